@@ -1,0 +1,14 @@
+test "words end at spaces outside quotes" {
+  expect split_words("a  b=1 ").join("|") == "a|b=1"
+  expect split_words(`a b="x y" c`).join("|") == `a|b="x y"|c`
+  expect split_words(`a b="x \" y" c\ d`).join("|") == `a|b="x \" y"|c\|d`
+  expect split_words(`a "é unfinished`).join("|") == `a|"é unfinished`
+  expect split_words("").is_empty()
+}
+
+test "a body has a kind, and no reference of its own" {
+  expect parse_body(`say text="a re=1" pre=2`) succeeds
+  expect parse_body(each("", " a", "re=1 a", "ack re=1", "a\nb")) fails :malformed
+  expect parse_body("a".repeat(max_body_size)) succeeds
+  expect parse_body("a".repeat(max_body_size + 1)) fails :too_long
+}
