@@ -1,0 +1,38 @@
+import ./helpers { begun, inbox, say }
+
+test "messages and a hang-up wait for the other program to join" {
+  var session = Session()
+  session.join(:client)
+  say(edit session, :client, "1 hello")
+  session.hang_up(:client)
+  expect inbox(session, :server).is_empty() and not session.seats.server.is_closed
+
+  session.join(:server)
+  expect inbox(session, :server) == ["1 hello"] and session.seats.server.is_closed
+}
+
+test "a program that has hung up still gets its replies" {
+  var session = begun()
+  say(edit session, :client, "1 ask")
+  session.hang_up(:client)
+  say(edit session, :server, "1 re=1 answer")
+  expect inbox(session, :client) == ["1 re=1 answer"] and not session.is_over
+
+  session.hang_up(:server)
+  expect session.is_over
+}
+
+test "a refused line is recorded, and uses up no number" {
+  var session = begun()
+  expect session.hear(:client, "2 early", false) == "the next message has to be number 1"
+  expect session.journal.get(2) is some(:refused(:client, "2 early", _))
+  say(edit session, :client, "1 hello")
+  expect inbox(session, :server) == ["1 hello"]
+}
+
+test "a session ends when no program is left" {
+  var session = Session()
+  session.join(:server)
+  session.disconnect(:server)
+  expect session.is_over and session.journal.get(2) is some(:ended(:deserted))
+}
