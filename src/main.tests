@@ -11,10 +11,24 @@ fn send(connection: Str, text: Str) -> Text {
   write_bytes(connection, text, 1s).bytes().utf8_lossy()
 }
 
+fn receive(connection: Str) -> Text { send(connection, "") }
+
+// Returns what arrives on a connection, which the relay then has to close.
+fn receive_last(connection: Str) -> Text {
+  reply = write_bytes(connection, "", 1s)
+  expect reply.is_closed()
+  reply.bytes().utf8_lossy()
+}
+
+// Connects the programs "client" and "server" to the room "bank".
+fn dial_in() {
+  expect send("client", "client bank\n") == "ok\n"
+  expect send("server", "server bank\n") == "ok\n"
+}
+
 test "a room has one seat for a client and one for a server" with scenarios {
   with_relay(() => {
-    expect send("client", "client bank\n") == "ok\n"
-    expect send("server", "server bank\n") == "ok\n"
+    dial_in()
     expect send("second", "client bank\n") == "error that seat is taken\n"
     expect send("elsewhere", "client shop\n") == "ok\n"
 
@@ -44,6 +58,86 @@ test "of clients that dial in at once, just one gets the seat" with scenarios {
 test "a shutdown doesn't wait for an idle program" with scenarios {
   with_relay(() => {
     expect send("client", "client bank\n") == "ok\n"
+    since = checkpoint()
+    send_sigterm()
+    expect since.exit_codes() == [0]
+    expect checkpoint().at - since.at < 1000
+  })
+}
+
+test "with no edits, each side receives exactly what the other sent" with scenarios {
+  with_relay(() => {
+    requests = "1 say  text=\"héllo there\" \n2 \{\"json\": true}\r\n"
+    expect send("client", "client bank\n{requests}") == "ok\n"
+    expect send("stranger", "server shop\n") == "ok\n"
+    expect send("server", "server bank\n") == "ok\n{requests}"
+
+    wait(2h)
+    replies = "1 re=2 ack\n2 re=1 ack\tlate\r\n"
+    expect send("server", replies) == ""
+    expect receive("client") == replies
+    expect receive("stranger") == ""
+  })
+}
+
+test "programs that talk at once each hear all of the other, in order" with scenarios {
+  with_relay(() => {
+    sides = ["client", "server"]
+    heard = simulate(only: [], () => tasks.map(sides, side => {
+      send(side, "{side} bank\n1 {side}\n2 b\n") + send(side, "3 c\n") + receive(side)
+    }))
+
+    expect heard == ["ok\n1 server\n2 b\n3 c\n", "ok\n1 client\n2 b\n3 c\n"]
+  })
+}
+
+test "a bad line is refused, and the conversation goes on" with scenarios {
+  with_relay(() => {
+    dial_in()
+    expect send("client", "2 early\n") == "error the next message has to be number 1\n"
+    expect send("client", "1 re=1 ack\n")
+      == "error re=1 names a message that you haven't received\n"
+    expect send("client", "1 {"x".repeat(20_000)}\n1 hello\n")
+      == "error a message's body is at most 16384 bytes\n"
+    expect receive("server") == "1 hello\n"
+  })
+}
+
+test "a hang-up follows the last whole message, and the room can be used again" with scenarios {
+  with_relay(() => {
+    dial_in()
+    expect send("client", "1 bye\n2 unfini") == ""
+    close("client")
+    expect receive_last("server") == "1 bye\n"
+    close("server")
+
+    wait(1s)
+    dial_in()
+    expect send("client", "1 again\n") == ""
+    expect receive("server") == "1 again\n"
+  })
+}
+
+test "what a program left behind is forgotten if it dials in again, or later on" with scenarios {
+  with_relay(() => {
+    for room in ["bank", "shop"] {
+      expect send("early", "client {room}\n1 stale\n") == "ok\n"
+      close("early")
+    }
+
+    wait(1s)
+    dial_in()
+    expect receive("server") == ""
+    wait(11m)
+    expect send("late", "server shop\n") == "ok\n"
+  })
+}
+
+test "a shutdown doesn't wait for a program that has hung up" with scenarios {
+  with_relay(() => {
+    expect send("client", "client bank\n") == "ok\n"
+    close("client")
+    wait(1s)
     since = checkpoint()
     send_sigterm()
     expect since.exit_codes() == [0]

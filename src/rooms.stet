@@ -1,38 +1,35 @@
 // The rooms, which all connections share. A room exists for as long as somebody is in it.
 import shared_state { SharedState, Table, Visitor }
-import ./side { Both, Side }
+import tasks
+import ./room { Room, RoomName }
 
 pub shared port Rooms = SharedState<State>
 
-pub type RoomName = Text where is_room_name(it)
-
-const max_name_size = 64
-const name_bytes = ascii_set_where(c => c is 'a'..='z' | 'A'..='Z' | '0'..='9' | '-' | '_')
-
-fn is_room_name(name: Str) -> Bool {
-  1 <= name.size <= max_name_size and name.bytes.all(byte => name_bytes.has(byte))
-}
-
-type Room { is_taken: Both<Bool> = Both { client: false, server: false } }
-
 pub type State { rooms: Table<RoomName, Room> = Table() }
 
-fn State.visit_tables(edit self, edit visitor: Visitor) { @rooms.visit(edit visitor) }
+fn State.visit_tables(edit self, edit visitor: Visitor) {
+  @rooms.visit_with_rows(edit visitor, Room.visit_tables)
+}
 
 pub fn new() -> SharedState<State> { shared_state.new(State {}, State.visit_tables) }
 
-// Returns false if the room already has a program on that side.
-pub fn join(name: RoomName, side: Side) -> Bool {
-  shared_state.change(Rooms, (state, _) => {
-    edit room = state.rooms.get_or_insert(name, Room {})
-    not replace(edit room.is_taken.of(side), true)
+const room_changed = tasks.Notify.new()
+
+// What to wait on for a change to this room.
+pub fn changes_to(name: RoomName) -> tasks.Notify { room_changed.derive_from_text(name) }
+
+// If `change` fails, the room stays as it was.
+pub fn change<R: Owned, E>(name: RoomName, apply: pure fn(edit Room) -> R fails E) -> R fails E {
+  shared_state.change(Rooms, (state, tx) => {
+    if not state.rooms.has(name) { state.rooms.put(name, Room()) }
+    answer = apply(edit state.rooms.at_to_edit(name))
+    if state.rooms.at(name).is_empty() { state.rooms.remove(name) }
+    tx.wake_all(changes_to(name))
+    answer
   })
 }
 
-pub fn leave(name: RoomName, side: Side) {
-  shared_state.change(Rooms, (state, _) => {
-    edit room = state.rooms.at_to_edit(name)
-    room.is_taken.of(side) = false
-    if not room.is_taken.client and not room.is_taken.server { state.rooms.remove(name) }
-  })
+// The caller has to be in the room.
+pub fn read<R: Owned>(name: RoomName, look: pure fn(Room) -> R) -> R {
+  shared_state.read(Rooms, state => look(state.rooms.at(name)))
 }

@@ -1,0 +1,140 @@
+// The connection of a student's client or server. It keeps its own place in the list of what the
+// program has been given, so a slow reader holds up nobody else.
+import net
+import server/listener { Connection }
+import ./message { BadLine, max_line_size }
+import ./room { RoomName }
+import ./rooms
+import ./session { Session }
+import ./side { Side }
+
+const batch_size = 32 << 10
+
+// How long a program that has hung up waits to hear more. TCP doesn't say if it's still there.
+const patience_after_hang_up = 10m
+
+data Place { room: RoomName, session: Int, side: Side }
+
+fn Place.read<R: Owned>(self, look: pure fn(Session) -> R) -> R {
+  rooms.read(@room, room => look(room.session(@session)))
+}
+
+fn Place.change<R: Owned>(self, apply: pure fn(edit Session) -> R) -> R {
+  rooms.change(@room, room => room.change_session(@session, apply))
+}
+
+// However the connection ends, this is dropped, and that frees the seat.
+unique type Occupant { place: Place } cleanup leave(place)
+
+fn leave(place: Place) {
+  rooms.change(place.room, room => room.leave(place.session, place.side))
+}
+
+// How far this connection has got.
+data Progress { written: Int = 0, is_reading: Bool = true, is_writing: Bool = true }
+
+type Output = messages(lines: Text, count: Int) | end_of_stream | end_of_session
+
+fn has_output(session: Session, side: Side, progress: Progress) -> Bool {
+  progress.written < session.conversation.received_count(side)
+    or (progress.is_writing and session.seats.of(side).is_closed)
+    or session.is_over
+}
+
+fn next_output(session: Session, side: Side, progress: Progress) -> Output? {
+  if not has_output(session, side, progress) { return none }
+  var lines = "", count = 0
+  for number in progress.written + 1..=session.conversation.received_count(side) {
+    if lines.size >= batch_size { break }
+    lines.add(session.conversation.received(side, number).message.line())
+    count += 1
+  }
+
+  if count > 0 { return :messages(lines, count) }
+  if session.is_over { :end_of_session } else { :end_of_stream }
+}
+
+pub fn serve(edit connection: Connection, name: RoomName, side: Side) {
+  number = rooms.change(name, room => room.join(side))
+    else return connection.send("error that seat is taken\n")
+  occupant = Occupant { place: Place { room: name, session: number, side } }
+  connection.send("ok\n")
+  relay(edit connection, occupant.place)
+}
+
+fn relay(edit connection: Connection, place: Place) {
+  var progress = Progress {}
+  loop {
+    connection.mark_idle()
+    match place.read(session => next_output(session, place.side, progress)) {
+      some(:messages(lines, count)) => {
+        connection.send(lines)
+        progress.written += count
+      }
+      some(:end_of_stream) => {
+        connection.flush()
+        Net.shutdown(connection.socket)
+        progress.is_writing = false
+      }
+      some(:end_of_session) => return
+      none if progress.is_reading => read_or_wake(edit connection, place, edit progress)
+      none => wait_for_output(edit connection, place, progress)
+    }
+  }
+}
+
+// Handles the program's next line, or returns early if there's something to write.
+fn read_or_wake(edit connection: Connection, place: Place, edit progress: Progress) {
+  line = connection.read_line_or(
+    max_line_size,
+    rooms.changes_to(place.room),
+    () => place.read(session => has_output(session, place.side, progress)),
+  ) catch e {
+    match e {
+      :too_long => {
+        refuse_buffered(edit connection, place, progress, "{BadLine.too_long}")
+        return connection.skip_line()
+      }
+      :closed => {
+        if connection.buffered_size() > 0 {
+          refuse_buffered(edit connection, place, progress, "the last line has no ending")
+        }
+
+        place.change(session => session.hang_up(place.side))
+        progress.is_reading = false
+        return
+      }
+      :full | :idle | :draining | :stopped(_) | :aborted => fail e
+    }
+  }
+
+  heard = line else return
+  if place.change(session => session.hear(place.side, heard, connection.had_crlf)) is some(reason) {
+    send_error(edit connection, progress, reason)
+  }
+}
+
+fn refuse_buffered(edit connection: Connection, place: Place, progress: Progress, reason: Str) {
+  place.change(session => session.refuse(place.side, connection.buffered(), reason))
+  send_error(edit connection, progress, reason)
+}
+
+fn send_error(edit connection: Connection, progress: Progress, reason: Str) {
+  if progress.is_writing { connection.send("error {reason}\n") }
+}
+
+// A shutdown doesn't interrupt `wait_for`, so this waits a little at a time.
+fn wait_for_output(edit connection: Connection, place: Place, progress: Progress) {
+  deadline = Clock.monotonic() + patience_after_hang_up
+  while Clock.monotonic() < deadline {
+    if listener.is_draining() { fail listener.EndReason.draining }
+    outcome = connection.wait_for(
+      rooms.changes_to(place.room),
+      500ms,
+      () => place.read(session => has_output(session, place.side, progress)),
+    )
+    if outcome is :condition_met { return }
+  }
+
+  place.change(session => session.end(:timed_out))
+}
