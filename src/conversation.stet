@@ -71,6 +71,10 @@ pub fn Conversation.answered(self, side: Side, number: Int) -> Origin? {
   @received(side, try @sent(side, number).reply_to).origin
 }
 
+pub fn Conversation.answers_insert(self, side: Side, number: Int) -> Bool {
+  @answered(side, number) is some(:inserted)
+}
+
 pub type Misnumbered = out_of_order(expected: Int) | never_received(Int) | never_sent(Int)
 
 Misnumbered is Shown {

@@ -2,8 +2,14 @@
 import tasks
 import server/scenarios { checkpoint, close, send_sigterm, wait, write_bytes }
 
+const token = "sixteen-bytes-or-more"
+
 fn with_relay(scenario: fn()) {
-  scenarios.run(main, settings: ["--listen", "127.0.0.1:8090"], scenario)
+  scenarios.run(
+    main,
+    settings: ["--listen", "127.0.0.1:8090", "INSTRUCTOR_TOKEN={token}"],
+    scenario,
+  )
 }
 
 // Sends text on the named connection, which stays open, and returns what arrives within a second.
@@ -24,6 +30,10 @@ fn receive_last(connection: Str) -> Text {
 fn dial_in() {
   expect send("client", "client bank\n") == "ok\n"
   expect send("server", "server bank\n") == "ok\n"
+}
+
+fn attach(connection: Str = "instructor") {
+  expect send(connection, "instructor bank {token}\n").ends_with("ok\n")
 }
 
 test "a room has one seat for a client and one for a server" with scenarios {
@@ -142,5 +152,49 @@ test "a shutdown doesn't wait for a program that has hung up" with scenarios {
     send_sigterm()
     expect since.exit_codes() == [0]
     expect checkpoint().at - since.at < 1000
+  })
+}
+
+test "the instructor sees her room's conversations, one after another" with scenarios {
+  with_relay(() => {
+    attach()
+    dial_in()
+    _ = send("stranger", "client shop\n1 private\n")
+    _ = send("client", "1 say \u{1b}[2J\n5 wrong\n")
+    expect receive("instructor") == """
+      client joined
+      server joined
+      client sent: 1 say \\u\{1b}[2J
+      server got: 1 say \\u\{1b}[2J
+      client was refused (the next message has to be number 2): 5 wrong
+
+      """
+
+    close("client")
+    expect receive("instructor") == "client hung up\n"
+    expect send("restarted", "client bank\n") == "ok\n"
+    news = receive("instructor")
+    expect news.starts_with("ended: a program that had left dialed in again\n")
+    expect news.ends_with("client joined\n")
+  })
+}
+
+test "a wrong token shows nothing, and doesn't unseat the instructor" with scenarios {
+  with_relay(() => {
+    attach()
+    reply = write_bytes("snoop", "instructor bank {token}x\n", 1s)
+    expect reply.bytes() == "error wrong token\n" and reply.is_closed()
+    dial_in()
+    expect receive("instructor") == "client joined\nserver joined\n"
+  })
+}
+
+test "a second instructor takes over from the first" with scenarios {
+  with_relay(() => {
+    attach("first")
+    attach("second")
+    expect receive_last("first") == "error another instructor has taken over this room\n"
+    dial_in()
+    expect receive("second") == "client joined\nserver joined\n"
   })
 }

@@ -12,9 +12,17 @@ fn is_room_name(name: Str) -> Bool {
   1 <= name.size <= max_name_size and name.bytes.all(byte => name_bytes.has(byte))
 }
 
+pub type InstructorId = distinct Int
+
+// She follows each session to its end before the next, so hers may be older than the current one.
+data Instructor { id: InstructorId, following: Int }
+
 pub type Room {
   sessions: Table<Int, Session>,  // the current one, and earlier ones that are still being read
   pub readonly current: Int = 1,
+  instructor: Instructor? = none,
+  attached: List<InstructorId> = [],  // This includes any who were replaced and have yet to leave.
+  attach_count: Int = 0,
 }
 
 pub fn Room.new() -> Room {
@@ -55,7 +63,44 @@ pub fn Room.join(edit self, side: Side) -> Int? {
 
 pub fn Room.leave(edit self, number: Int, side: Side) {
   @change_session(number, session => session.disconnect(side))
-  @sessions.retain((each, session) => each == @current or session.has_programs())
+  @forget_old_sessions()
 }
 
-pub fn Room.is_empty(self) -> Bool { not @sessions.any((_, session) => session.has_programs()) }
+// The newcomer takes over from any other instructor, so a dead connection can't lock her out.
+pub fn Room.attach(edit self) -> InstructorId {
+  @attach_count += 1
+  id = InstructorId(@attach_count)
+  @attached.push(id)
+  @instructor = Instructor { id, following: @current }
+  @forget_old_sessions()
+  id
+}
+
+pub fn Room.detach(edit self, id: InstructorId) {
+  @attached.retain(each => each != id)
+  if @followed_by(id) is none { return }
+  @instructor = none
+  @forget_old_sessions()
+}
+
+// Returns the number of the session that this instructor is following, or none if she was replaced.
+pub fn Room.followed_by(self, id: InstructorId) -> Int? {
+  instructor = try @instructor
+  if instructor.id == id { instructor.following } else { none }
+}
+
+// Moves her on from a session that's over.
+pub fn Room.follow_next(edit self, id: InstructorId) {
+  following = @followed_by(id) else return
+  @instructor = Instructor { id, following: following + 1 }
+  @forget_old_sessions()
+}
+
+fn Room.forget_old_sessions(edit self) {
+  oldest_wanted = @instructor?.following else @current
+  @sessions.retain((number, session) => number >= oldest_wanted or session.has_programs())
+}
+
+pub fn Room.is_empty(self) -> Bool {
+  @attached.is_empty() and not @sessions.any((_, session) => session.has_programs())
+}

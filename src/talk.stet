@@ -1,6 +1,9 @@
 // Reads a connection's greeting, which says who is calling and for which room.
 import net
-import server/listener
+import server/auth_throttle
+import server/config
+import server/listener { Connection }
+import ./instructor
 import ./program
 import ./room { RoomName }
 import ./side { Side }
@@ -14,25 +17,37 @@ pub const options: listener.Options = listener.Options {
   memory_per_connection: 128 << 10,
 }
 
-type Greeting = program(Side, RoomName)
+const greeting_help = "begin with `client ROOM`, `server ROOM` or `instructor ROOM TOKEN`"
+
+type Greeting = program(Side, RoomName) | instructor(RoomName, token: Text)
 
 fn parse_greeting(line: [u8]) -> Greeting? {
   match (try line.utf8()).words().list() {
+    ["instructor", room, token] => :instructor(try RoomName.of(room), token)
     [side, room] => :program(try Side.from_name(side), try RoomName.of(room))
     else => none
   }
 }
 
-pub fn handle_connection(edit connection: listener.Connection) {
+pub fn handle_connection(edit connection: Connection, tokens: config.Tokens) {
   connection.mark_idle()
 
   // A bad greeting closes the connection, since the caller may be speaking some other protocol.
-  :program(side, room) = parse_greeting(connection.read_line(max_greeting_size))
-    else return connection.send("error begin with `client ROOM` or `server ROOM`\n")
+  greeting = parse_greeting(connection.read_line(max_greeting_size))
+    else return connection.send("error {greeting_help}\n")
 
   // A pause lasts as long as the lesson needs. TCP keepalive drops a caller that has died.
   connection.idle_timeout = forever
-  program.serve(edit connection, room, side)
+  match greeting {
+    :program(side, room) => program.serve(edit connection, room, side)
+    :instructor(room, token) => {
+      match auth_throttle.verify_token_text(connection.socket, token, tokens) {
+        :valid(_) => instructor.serve(edit connection, room)
+        :invalid => connection.send("error wrong token\n")
+        :try_later => connection.send("error too many wrong tokens, so try later\n")
+      }
+    }
+  }
 }
 
 pub fn send_goodbye(socket: net.Conn, reason: listener.EndReason) {

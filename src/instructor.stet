@@ -1,0 +1,61 @@
+// The instructor's connection. It keeps its own place in the journal, so the programs never wait
+// for her to read.
+import server/listener { Connection }
+import ./message { max_line_size }
+import ./narration
+import ./room { InstructorId, Room, RoomName }
+import ./rooms
+import ./session { Session }
+
+data Desk { room: RoomName, id: InstructorId }
+
+// Another instructor has attached to the room.
+data Replaced {}
+
+// Looks at the session that she's following.
+fn Desk.read<R: Owned>(self, look: pure fn(Session) -> R) -> R fails Replaced {
+  rooms.read(@room, room => room.followed_by(@id).map(number => look(room.session(number))))
+    else fail Replaced {}
+}
+
+// However the connection ends, this is dropped.
+unique type Attached { desk: Desk } cleanup detach(desk)
+
+fn detach(desk: Desk) { rooms.change(desk.room, room => room.detach(desk.id)) }
+
+pub fn serve(edit connection: Connection, name: RoomName) {
+  (id, position) =
+    rooms.change(name, room => (room.attach(), room.session(room.current).journal.size()))
+  attached = Attached { desk: Desk { room: name, id } }
+  connection.send("ok\n")
+  follow(edit connection, attached.desk, position) catch Replaced(_) {
+    connection.send("error another instructor has taken over this room\n")
+  }
+}
+
+fn has_news(room: Room, id: InstructorId, position: Int) -> Bool {
+  session = room.session(room.followed_by(id) else return true)
+  position < session.journal.size() or session.is_over
+}
+
+fn follow(edit connection: Connection, desk: Desk, start: Int) {
+  var position = start
+  loop {
+    connection.mark_idle()
+    (page, is_over) =
+      desk.read(session => (narration.live_page(session, position), session.is_over))
+    if page.next > position {
+      connection.send(page.lines)
+      position = page.next
+    } else if is_over {
+      rooms.change(desk.room, room => room.follow_next(desk.id))
+      position = 0
+    } else {
+      _ = connection.read_line_or(
+        max_line_size,
+        rooms.changes_to(desk.room),
+        () => rooms.read(desk.room, room => has_news(room, desk.id, position)),
+      )
+    }
+  }
+}

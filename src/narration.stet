@@ -1,0 +1,57 @@
+// Puts a session's events into words for the instructor. What a program wrote always comes last on
+// its line, so it can't pass for a remark of the relay's.
+import ./journal { Event }
+import ./session { Session }
+
+// A student's text mustn't be able to control the instructor's terminal.
+pub fn printable(text: Str) -> Text {
+  var shown = ""
+  for char in text.chars {
+    if char.is_unsafe_to_print() {
+      shown.add("\\u\{{Int(char).hex(2)}}")
+    } else {
+      shown.push_char(char)
+    }
+  }
+
+  shown
+}
+
+fn describe(session: Session, event: Event) -> Text {
+  conversation = session.conversation
+  match event {
+    :joined(side) => "{side} joined"
+    :sent(side, number) => {
+      verb = if conversation.answers_insert(side, number) { "replied to you" } else { "sent" }
+      "{side} {verb}: {conversation.sent(side, number).written()}"
+    }
+    :refused(side, line, reason) => "{side} was refused ({reason}): {line}"
+    :received(side, number) => {
+      delivery = conversation.received(side, number)
+      remark = match delivery.origin {
+        :relayed(_, is_edited) => if is_edited { " (edited)" } else { "" }
+        :inserted => " (inserted)"
+      }
+
+      "{side} got{remark}: {delivery.message.written()}"
+    }
+    :hung_up(side) => "{side} hung up"
+    :disconnected(side) => "{side} was disconnected"
+    :ended(ending) => "ended: {ending.reason}"
+  }
+}
+
+const page_size = 32 << 10
+
+// Some lines, and the position in the journal of the first event that they don't cover.
+pub data Page { lines: Text, next: Int }
+
+pub fn live_page(session: Session, from: Int) -> Page {
+  var page = Page { lines: "", next: from }
+  while page.lines.size < page_size and session.journal.get(page.next) is some(event) {
+    page.lines.add("{printable(describe(session, event))}\n")
+    page.next += 1
+  }
+
+  page
+}
