@@ -1,6 +1,7 @@
 // The instructor's connection. It keeps its own place in the journal, so the programs never wait
 // for her to read.
 import server/listener { Connection }
+import ./command { Command, parse_command }
 import ./message { max_line_size }
 import ./narration
 import ./room { InstructorId, Room, RoomName }
@@ -24,10 +25,14 @@ unique type Attached { desk: Desk } cleanup detach(desk)
 fn detach(desk: Desk) { rooms.change(desk.room, room => room.detach(desk.id)) }
 
 pub fn serve(edit connection: Connection, name: RoomName) {
-  (id, position) =
-    rooms.change(name, room => (room.attach(), room.session(room.current).journal.size()))
+  (id, position, status) = rooms.change(name, room => {
+    session = room.session(room.current)
+    (position, status) = (session.journal.size(), narration.status(session))
+    (room.attach(), position, status)
+  })
+
   attached = Attached { desk: Desk { room: name, id } }
-  connection.send("ok\n")
+  connection.send("{status}ok\n")
   follow(edit connection, attached.desk, position) catch Replaced(_) {
     connection.send("error another instructor has taken over this room\n")
   }
@@ -51,11 +56,40 @@ fn follow(edit connection: Connection, desk: Desk, start: Int) {
       rooms.change(desk.room, room => room.follow_next(desk.id))
       position = 0
     } else {
-      _ = connection.read_line_or(
-        max_line_size,
-        rooms.changes_to(desk.room),
-        () => rooms.read(desk.room, room => has_news(room, desk.id, position)),
-      )
+      read_or_wake(edit connection, desk, position)
     }
+  }
+}
+
+// Answers her next command, or returns early if there's something to tell her.
+fn read_or_wake(edit connection: Connection, desk: Desk, position: Int) {
+  line = connection.read_line_or(
+    max_line_size,
+    rooms.changes_to(desk.room),
+    () => rooms.read(desk.room, room => has_news(room, desk.id, position)),
+  ) catch :too_long {
+    connection.skip_line()
+    return connection.send("error the line is too long\n")
+  }
+
+  typed = line else return
+  if typed.trim().is_empty() { return }
+  answer = "{obey(desk, parse_command(typed))}ok\n" catch e { "error {e}\n" }
+  connection.send(answer)
+}
+
+// A command that was meant for one conversation is never applied to the next.
+fn obey(desk: Desk, command: Command) -> Text {
+  rooms.change(desk.room, room => {
+    if room.followed_by(desk.id) != room.current { fail TooLate {} }
+    room.change_session(room.current, session => command.apply(edit session))
+  })
+}
+
+data TooLate {}
+
+TooLate is Shown {
+  fn text(self) -> Text {
+    "the conversation ended or changed hands before that arrived"
   }
 }

@@ -6,6 +6,9 @@ pub type Event =
   | sent(Side, number: Int)
   | refused(Side, line: Text, reason: Text)
   | received(Side, number: Int)
+  | paused
+  | held(Side, number: Int)
+  | resumed
   | hung_up(Side)       // It has finished sending, and may still be reading.
   | disconnected(Side)  // It can't be reached any more.
   | ended(Ending)
@@ -15,4 +18,5 @@ pub table Ending | reason: Str {
   deserted       | "no program is connected"
   timed_out      | "a program hung up, and the other stayed silent"
   restarted      | "a program that had left dialed in again"
+  stopped        | "the instructor ended it"
 }

@@ -198,3 +198,59 @@ test "a second instructor takes over from the first" with scenarios {
     expect receive("second") == "client joined\nserver joined\n"
   })
 }
+
+test "the instructor pauses and steps, and a pause outlasts a hang-up" with scenarios {
+  with_relay(() => {
+    dial_in()
+    attach()
+    expect send("instructor", "pause\n") == "ok\npaused\n"
+    _ = send("client", "1 a\n2 b\n")
+    close("client")
+    wait(25m)
+    expect send("redial", "client bank\n") == "error that seat is taken\n"
+    expect receive("server") == ""
+
+    _ = receive("instructor")
+    expect send("instructor", "status\n") == """
+      client: hung up
+      server: talking
+      paused, with 2 messages waiting
+      held from client: 1 a
+      ok
+
+      """
+    expect send("instructor", "step\n") == "ok\nserver got: 1 a\nheld from client: 2 b\n"
+    expect receive("server") == "1 a\n"
+    _ = send("instructor", "continue\n")
+    expect receive_last("server") == "2 b\n"
+  })
+}
+
+test "a pause passes to the next instructor, and ends when she leaves" with scenarios {
+  with_relay(() => {
+    dial_in()
+    attach("first")
+    _ = send("first", "pause\n")
+    _ = send("client", "1 a\n")
+    expect send("second", "instructor bank {token}\n").ends_with("held from client: 1 a\nok\n")
+    close("first")
+    expect receive("server") == ""
+    close("second")
+    expect receive("server") == "1 a\n"
+  })
+}
+
+test "a bad command changes nothing, and `end` disconnects both programs" with scenarios {
+  with_relay(() => {
+    dial_in()
+    attach()
+    expect send("instructor", "\nstop\nstep\n{"x".repeat(20_000)}\n") == """
+      error that isn't a command, so try `help`
+      error no message is held
+      error the line is too long
+
+      """
+    expect send("instructor", "end\n").starts_with("ok\nended: the instructor ended it\n")
+    expect receive_last("client") == "" and receive_last("server") == ""
+  })
+}

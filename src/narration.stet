@@ -2,6 +2,7 @@
 // its line, so it can't pass for a remark of the relay's.
 import ./journal { Event }
 import ./session { Session }
+import ./side { Side }
 
 // A student's text mustn't be able to control the instructor's terminal.
 pub fn printable(text: Str) -> Text {
@@ -35,6 +36,9 @@ fn describe(session: Session, event: Event) -> Text {
 
       "{side} got{remark}: {delivery.message.written()}"
     }
+    :paused => "paused"
+    :held(side, number) => "held from {side}: {conversation.sent(side, number).written()}"
+    :resumed => "running"
     :hung_up(side) => "{side} hung up"
     :disconnected(side) => "{side} was disconnected"
     :ended(ending) => "ended: {ending.reason}"
@@ -54,4 +58,12 @@ pub fn live_page(session: Session, from: Int) -> Page {
   }
 
   page
+}
+
+pub fn status(session: Session) -> Text {
+  var lines = Side.all.map(side => "{side}: {session.presence(side).name.replace("_", " ")}")
+  flow = if session.is_paused { "paused" } else { "running" }
+  lines.push("{flow}, with {session.waiting_count().with_noun("message", "messages")} waiting")
+  if session.held is some(held) { lines.push(describe(session, :held(held.from, held.number))) }
+  lines.map(line => "{printable(line)}\n").join("")
 }

@@ -125,7 +125,7 @@ fn send_error(edit connection: Connection, progress: Progress, reason: Str) {
 
 // A shutdown doesn't interrupt `wait_for`, so this waits a little at a time.
 fn wait_for_output(edit connection: Connection, place: Place, progress: Progress) {
-  deadline = Clock.monotonic() + patience_after_hang_up
+  var deadline = Clock.monotonic() + patience_after_hang_up
   while Clock.monotonic() < deadline {
     if listener.is_draining() { fail listener.EndReason.draining }
     outcome = connection.wait_for(
@@ -134,7 +134,10 @@ fn wait_for_output(edit connection: Connection, place: Place, progress: Progress
       () => place.read(session => has_output(session, place.side, progress)),
     )
     if outcome is :condition_met { return }
+    if place.read(session => session.is_paused) {
+      deadline = Clock.monotonic() + patience_after_hang_up
+    }
   }
 
-  place.change(session => session.end(:timed_out))
+  place.change(session => session.time_out())
 }

@@ -54,7 +54,11 @@ pub fn Room.join(edit self, side: Side) -> Int? {
   match @session(@current).presence(side) {
     :absent => {}
     :talking => return none
-    :hung_up | :disconnected => @change_session(@current, session => session.end(:restarted))
+    :hung_up | :disconnected => {
+      // A program that redials by itself mustn't pull a conversation from under the instructor.
+      if @session(@current).is_paused { return none }
+      @change_session(@current, session => session.end(:restarted))
+    }
   }
 
   @change_session(@current, session => session.join(side))
@@ -80,6 +84,7 @@ pub fn Room.detach(edit self, id: InstructorId) {
   @attached.retain(each => each != id)
   if @followed_by(id) is none { return }
   @instructor = none
+  @change_session(@current, session => session.lose_instructor())
   @forget_old_sessions()
 }
 

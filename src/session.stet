@@ -18,13 +18,18 @@ pub data Seat {
   is_closed: Bool = false,  // whether the program has been given all that it will ever get
 }
 
-pub data Waiting { from: Side, number: Int }
+data Waiting { from: Side, number: Int }
+
+// The message at the head of the queue, while it waits for the instructor.
+pub data Held { from: Side, number: Int }
 
 pub type Session {
   pub readonly conversation: Conversation = Conversation(),
   pub readonly journal: Queue<Event> = Queue(),
   pub readonly seats: Both<Seat> = Both { client: Seat {}, server: Seat {} },
   pub readonly is_over: Bool = false,
+  pub readonly is_paused: Bool = false,
+  pub readonly held: Held? = none,
   waiting: Queue<Waiting> = Queue(),  // from both sides, in order of arrival
 }
 
@@ -39,6 +44,8 @@ pub fn Session.visit_tables(edit self, edit visitor: Visitor) {
 pub fn Session.presence(self, side: Side) -> Presence { @seats.of(side).presence }
 
 pub fn Session.has_programs(self) -> Bool { Side.all.any(side => @presence(side).is_connected) }
+
+pub fn Session.waiting_count(self) -> Size { @waiting.size() }
 
 fn Session.has_begun(self) -> Bool { Side.all.all(side => @presence(side) != :absent) }
 
@@ -65,8 +72,15 @@ fn Session.set_presence(edit self, side: Side, presence: Presence, take event: E
 pub fn Session.end(edit self, ending: Ending) {
   if @is_over { return }
   @is_over = true
+  @is_paused = false
+  @held = none
   for side in Side.all { @seats.of(side).is_closed = true }
   @journal.push_back(:ended(ending))
+}
+
+// A paused session never times out, since its silence is the instructor's doing.
+pub fn Session.time_out(edit self) {
+  if not @is_paused { @end(:timed_out) }
 }
 
 // Takes a line from a program, and returns the reason if it's refused. A line that crosses with the
@@ -94,16 +108,67 @@ pub fn Session.refuse(edit self, from: Side, line: [u8], reason: Str) {
   @journal.push_back(:refused(from, excerpt + cut_mark, reason))
 }
 
+pub type Refusal = nothing_held | not_paused | already_paused
+
+Refusal is Shown {
+  fn text(self) -> Text {
+    match self {
+      :nothing_held => "no message is held"
+      :not_paused => "the conversation isn't paused"
+      :already_paused => "the conversation is already paused"
+    }
+  }
+}
+
+// Stops both directions.
+pub fn Session.pause(edit self) fails Refusal {
+  if @is_paused { fail :already_paused }
+  @is_paused = true
+  @journal.push_back(:paused)
+}
+
+// Passes on the held message, and stays paused.
+pub fn Session.step(edit self) fails Refusal {
+  if @held.take() is none { fail :nothing_held }
+  @pass_next()
+  @advance()
+}
+
+pub fn Session.resume(edit self) fails Refusal {
+  if not @is_paused { fail :not_paused }
+  @run()
+}
+
+// Leaves nothing waiting for an instructor who has gone.
+pub fn Session.lose_instructor(edit self) {
+  if @is_paused { @run() }
+}
+
+fn Session.run(edit self) {
+  @is_paused = false
+  @held = none
+  @journal.push_back(:resumed)
+  @advance()
+}
+
 // Passes on all that can be. A hang-up is passed on last, so it never overtakes a message.
 fn Session.advance(edit self) {
   if not @has_begun() { return }
-  while not @waiting.is_empty() { @pass_next() }
+  while @held is none and @waiting.first() is some(next) {
+    if @is_paused { @hold(next) } else { @pass_next() }
+  }
 
+  if @is_paused { return }
   for side in Side.all {
     if @presence(side).has_left { @seats.of(other(side)).is_closed = true }
   }
 
   if Side.all.all(side => @seats.of(side).is_closed) { @end(:finished) }
+}
+
+fn Session.hold(edit self, next: Waiting) {
+  @held = Held { from: next.from, number: next.number }
+  @journal.push_back(:held(next.from, next.number))
 }
 
 fn Session.pass_next(edit self) {

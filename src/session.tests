@@ -36,3 +36,31 @@ test "a session ends when no program is left" {
   session.disconnect(:server)
   expect session.is_over and session.journal.get(2) is some(:ended(:deserted))
 }
+
+test "a pause stops both directions, and steps follow the order of arrival" {
+  var session = begun()
+  session.pause()
+  say(edit session, :server, "1 first")
+  say(edit session, :client, "1 second")
+  say(edit session, :server, "2 third")
+  expect inbox(session, :client).is_empty() and inbox(session, :server).is_empty()
+
+  session.step()
+  session.step()
+  expect inbox(session, :client) == ["1 first"] and inbox(session, :server) == ["1 second"]
+
+  session.resume()
+  expect inbox(session, :client) == ["1 first", "2 third"]
+  expect session.step() fails :nothing_held
+  expect session.resume() fails :not_paused
+}
+
+test "a hang-up waits for a pause to end" {
+  var session = begun()
+  session.pause()
+  session.hang_up(:client)
+  session.time_out()
+  expect not session.seats.server.is_closed
+  session.resume()
+  expect session.seats.server.is_closed
+}
