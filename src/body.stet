@@ -37,3 +37,38 @@ pub fn split_words(text: Str) -> List<Str> {
   if start < text.size { words.push(text[start..]) }
   words
 }
+
+// A word after the kind that has the form NAME=VALUE.
+pub data Field { name: Text, value: Text }
+
+pub fn parse_field(word: Str) -> Field? {
+  (name, value) = word.cut('=')
+  if name.is_empty() or name.has('"') { return none }
+  Field { name, value: try value }
+}
+
+fn is_field_named(word: Str, name: Str) -> Bool {
+  parse_field(word) is some(field) and field.name == name
+}
+
+// Replaces the value of a field, or adds the field at the end.
+pub fn with_field(body: Body, field: Field) -> Text {
+  written = "{field.name}={field.value}"
+  var words = List<Str>(), is_present = false
+  for index, word in split_words(body) {
+    is_replaced = index > 0 and is_field_named(word, field.name)
+    words.push(if is_replaced { written } else { word })
+    is_present = is_present or is_replaced
+  }
+
+  if not is_present { words.push(written) }
+  words.join(" ")
+}
+
+// Returns none if there's no such field.
+pub fn without_field(body: Body, name: Str) -> Text? {
+  words = split_words(body)
+  kept = words[1..].filter(word => not is_field_named(word, name))
+  if kept.size == words.size - 1 { return none }
+  (words[..1] + kept).join(" ")
+}

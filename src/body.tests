@@ -12,3 +12,11 @@ test "a body has a kind, and no reference of its own" {
   expect parse_body("a".repeat(max_body_size)) succeeds
   expect parse_body("a".repeat(max_body_size + 1)) fails :too_long
 }
+
+test "a field is set or removed, and the other words stay" {
+  body: Body = `a=0 a=1 note="x a=2" loose a=3`
+  expect with_field(body, Field { name: "a", value: "9" }) == `a=0 a=9 note="x a=2" loose a=9`
+  expect with_field(body, Field { name: "b", value: "" }) == "{body} b="
+  expect without_field(body, "a") == `a=0 note="x a=2" loose`
+  expect without_field(body, "loose") is none
+}

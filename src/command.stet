@@ -1,39 +1,71 @@
 // The instructor's commands: how they're written, and what each does to a session.
+import ./body { Body, Field, parse_field, split_words, with_field, without_field }
+import ./message { BadLine, parse_content, read_body }
 import ./narration
 import ./session { Session }
+import ./side { Side }
 
 const help = """
   pause                     hold the next message
   step                      pass on the held message, and stay paused
   continue                  let the conversation run
+  edit BODY                 replace the held message's body
+  set NAME=VALUE            change or add one of its fields
+  unset NAME                remove one of its fields
+  drop                      remove it, and stay paused
+  insert SIDE [re=N] BODY   send a message of your own to the client or the server
   status                    show who is here and what is held
   end                       end the conversation, and disconnect both programs
 
   """
 
-pub type Command = pause | step | resume | status | end | help
+pub type Command =
+  | pause
+  | step
+  | resume
+  | rewrite(Body)
+  | set(Field)
+  | unset(name: Text)
+  | drop
+  | insert(to: Side, reply_to: Int?, body: Body)
+  | status
+  | end
+  | help
 
-pub type BadCommand = unknown
+pub type BadCommand = unknown | no_such_field
 
 BadCommand is Shown {
   fn text(self) -> Text {
     match self {
       :unknown => "that isn't a command, so try `help`"
+      :no_such_field => "the held message has no such field"
     }
   }
 }
 
 pub fn parse_command(line: [u8]) -> Command {
-  match (line.utf8() else fail BadCommand.unknown).trim() {
-    "pause" => :pause
-    "step" => :step
-    "continue" => :resume
-    "status" => :status
-    "end" => :end
-    "help" => :help
+  text = (line.utf8() else fail BadLine.not_utf8).trim()
+  match split_words(text) {
+    ["pause"] => :pause
+    ["step"] => :step
+    ["continue"] => :resume
+    ["edit", _, ..] => :rewrite(read_body(after_first_word(text)))
+    ["set", word] => :set(parse_field(word) else fail BadCommand.unknown)
+    ["unset", name] => :unset(name)
+    ["drop"] => :drop
+    ["insert", side, _, ..] => {
+      to = Side.from_name(side) else fail BadCommand.unknown
+      (reply_to, body) = parse_content(after_first_word(after_first_word(text)))
+      :insert(to, reply_to, body)
+    }
+    ["status"] => :status
+    ["end"] => :end
+    ["help"] => :help
     else => fail BadCommand.unknown
   }
 }
+
+fn after_first_word(text: Str) -> Str { text[text.find_or_end(' ')..].trim_start() }
 
 // Returns any lines that answer the command. What it causes is told through the journal.
 pub fn Command.apply(self, edit session: Session) -> Text {
@@ -41,10 +73,23 @@ pub fn Command.apply(self, edit session: Session) -> Text {
     :pause => session.pause()
     :step => session.step()
     :resume => session.resume()
+    :rewrite(body) => return rewrite(edit session, body)
+    :set(field) => return rewrite(edit session, read_body(with_field(session.held_body(), field)))
+    :unset(name) => {
+      rest = without_field(session.held_body(), name) else fail BadCommand.no_such_field
+      return rewrite(edit session, read_body(rest))
+    }
+    :drop => session.drop_held()
+    :insert(to, reply_to, body) => session.insert(to, reply_to, body)
     :status => return narration.status(session)
     :end => session.end(:stopped)
     :help => return help
   }
 
   ""
+}
+
+fn rewrite(edit session: Session, body: Body) -> Text {
+  session.edit_held(body)
+  "{narration.describe_edit(body)}\n"
 }

@@ -1,3 +1,4 @@
+import ./command { parse_command }
 import ./session { Session }
 import ./side { Side }
 
@@ -10,6 +11,10 @@ pub fn begun() -> Session {
 
 pub fn say(edit session: Session, from: Side, line: Str) {
   if session.hear(from, line, false) is some(reason) { panic("refused: {reason}") }
+}
+
+pub fn order(edit session: Session, line: Str) -> ignorable Text {
+  parse_command(line).apply(edit session)
 }
 
 pub fn inbox(session: Session, side: Side) -> List<Text> {

@@ -8,6 +8,7 @@ pub type Event =
   | received(Side, number: Int)
   | paused
   | held(Side, number: Int)
+  | dropped(Side, number: Int)
   | resumed
   | hung_up(Side)       // It has finished sending, and may still be reading.
   | disconnected(Side)  // It can't be reached any more.

@@ -254,3 +254,38 @@ test "a bad command changes nothing, and `end` disconnects both programs" with s
     expect receive_last("client") == "" and receive_last("server") == ""
   })
 }
+
+test "the instructor drops, forges, edits and inserts, and neither side sees a gap" with scenarios {
+  with_relay(() => {
+    dial_in()
+    attach()
+    _ = send("instructor", "pause\n")
+    _ = send("client", "1 deposit amount=5\n2 withdraw amount=3\n")
+    _ = send("instructor", "drop\ninsert client re=1 ok\ninsert server audit\n")
+    expect receive("client") == "1 re=1 ok\n"
+    expect receive("server") == "1 audit\n"
+
+    // She sees the reply at once, though it's behind the held message.
+    _ = send("server", "1 re=1 books balance=0\n")
+    expect receive("instructor") == "server replied to you: 1 re=1 books balance=0\n"
+
+    _ = send("instructor", "set amount=300\ncontinue\n")
+    expect receive("server") == "2 withdraw amount=300\n"
+    _ = send("server", "2 re=2 denied\n")
+    expect receive("client") == "2 re=2 denied\n"
+    _ = send("client", "3 re=1 ack\n4 re=2 ack\n")
+    expect receive("server") == "3 re=2 ack\n"
+  })
+}
+
+test "an insert that races with a message leaves the numbering unbroken" with scenarios {
+  with_relay(() => {
+    dial_in()
+    attach()
+    simulate(only: [], () => {
+      _ = tasks.all(() => send("client", "1 a\n"), () => send("instructor", "insert server b\n"))
+    })
+
+    expect receive("server") is "1 a\n2 b\n" | "1 b\n2 a\n"
+  })
+}

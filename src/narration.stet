@@ -1,5 +1,6 @@
 // Puts a session's events into words for the instructor. What a program wrote always comes last on
 // its line, so it can't pass for a remark of the relay's.
+import ./body { Body }
 import ./journal { Event }
 import ./session { Session }
 import ./side { Side }
@@ -38,6 +39,7 @@ fn describe(session: Session, event: Event) -> Text {
     }
     :paused => "paused"
     :held(side, number) => "held from {side}: {conversation.sent(side, number).written()}"
+    :dropped(side, number) => "dropped from {side}: {conversation.sent(side, number).written()}"
     :resumed => "running"
     :hung_up(side) => "{side} hung up"
     :disconnected(side) => "{side} was disconnected"
@@ -60,10 +62,16 @@ pub fn live_page(session: Session, from: Int) -> Page {
   page
 }
 
+pub fn describe_edit(body: Body) -> Text { "edited to: {printable(body)}" }
+
 pub fn status(session: Session) -> Text {
   var lines = Side.all.map(side => "{side}: {session.presence(side).name.replace("_", " ")}")
   flow = if session.is_paused { "paused" } else { "running" }
   lines.push("{flow}, with {session.waiting_count().with_noun("message", "messages")} waiting")
-  if session.held is some(held) { lines.push(describe(session, :held(held.from, held.number))) }
+  if session.held is some(held) {
+    lines.push(describe(session, :held(held.from, held.number)))
+    if held.edited is some(body) { lines.push(describe_edit(body)) }
+  }
+
   lines.map(line => "{printable(line)}\n").join("")
 }

@@ -1,6 +1,7 @@
 // One conversation from start to end: who is connected, and which message goes next. Nothing here
 // waits or touches a socket.
 import shared_state { Queue, Visitor }
+import ./body { Body }
 import ./conversation { Conversation }
 import ./journal { Ending, Event }
 import ./message { parse_message }
@@ -21,7 +22,7 @@ pub data Seat {
 data Waiting { from: Side, number: Int }
 
 // The message at the head of the queue, while it waits for the instructor.
-pub data Held { from: Side, number: Int }
+pub data Held { from: Side, number: Int, edited: Body? = none }
 
 pub type Session {
   pub readonly conversation: Conversation = Conversation(),
@@ -108,7 +109,7 @@ pub fn Session.refuse(edit self, from: Side, line: [u8], reason: Str) {
   @journal.push_back(:refused(from, excerpt + cut_mark, reason))
 }
 
-pub type Refusal = nothing_held | not_paused | already_paused
+pub type Refusal = nothing_held | not_paused | already_paused | unreachable(Side)
 
 Refusal is Shown {
   fn text(self) -> Text {
@@ -116,6 +117,7 @@ Refusal is Shown {
       :nothing_held => "no message is held"
       :not_paused => "the conversation isn't paused"
       :already_paused => "the conversation is already paused"
+      :unreachable(side) => "the {side} isn't here, or has been told that the other side hung up"
     }
   }
 }
@@ -129,9 +131,37 @@ pub fn Session.pause(edit self) fails Refusal {
 
 // Passes on the held message, and stays paused.
 pub fn Session.step(edit self) fails Refusal {
-  if @held.take() is none { fail :nothing_held }
-  @pass_next()
+  held = @held.take() else fail :nothing_held
+  @pass_next(held.edited)
   @advance()
+}
+
+// Removes the held message, and stays paused.
+pub fn Session.drop_held(edit self) fails Refusal {
+  Held { from, number, .. } = @held.take() else fail :nothing_held
+  @waiting.pop_front()
+  @conversation.drop_next(from)
+  @journal.push_back(:dropped(from, number))
+  @advance()
+}
+
+// The held message's body, with any edits so far.
+pub fn Session.held_body(self) -> Body fails Refusal {
+  held = @held else fail :nothing_held
+  held.edited else @conversation.sent(held.from, held.number).body
+}
+
+// The message stays held.
+pub fn Session.edit_held(edit self, take body: Body) fails Refusal {
+  edit held = @held else fail :nothing_held
+  held.edited = body
+}
+
+// Delivers a message at once, ahead of any that are waiting.
+pub fn Session.insert(edit self, to: Side, reply_to: Int?, body: Body) {
+  if not @presence(to).is_connected or @seats.of(to).is_closed { fail Refusal.unreachable(to) }
+  @conversation.insert(to, reply_to, body)
+  @journal.push_back(:received(to, @conversation.received_count(to)))
 }
 
 pub fn Session.resume(edit self) fails Refusal {
@@ -146,8 +176,8 @@ pub fn Session.lose_instructor(edit self) {
 
 fn Session.run(edit self) {
   @is_paused = false
-  @held = none
   @journal.push_back(:resumed)
+  if @held.take() is some(held) { @pass_next(held.edited) }
   @advance()
 }
 
@@ -155,7 +185,8 @@ fn Session.run(edit self) {
 fn Session.advance(edit self) {
   if not @has_begun() { return }
   while @held is none and @waiting.first() is some(next) {
-    if @is_paused { @hold(next) } else { @pass_next() }
+    is_for_instructor = @conversation.answers_insert(next.from, next.number)
+    if @is_paused and not is_for_instructor { @hold(next) } else { @pass_next(none) }
   }
 
   if @is_paused { return }
@@ -171,9 +202,9 @@ fn Session.hold(edit self, next: Waiting) {
   @journal.push_back(:held(next.from, next.number))
 }
 
-fn Session.pass_next(edit self) {
+fn Session.pass_next(edit self, edited: Body?) {
   Waiting { from, number } = @waiting.pop_front() else panic("a message is waiting")
-  @conversation.pass_next(from, none)
+  @conversation.pass_next(from, edited)
   if @conversation.fate(from, number) is some(:delivered(received)) {
     @journal.push_back(:received(other(from), received))
   }
