@@ -72,3 +72,19 @@ pub fn without_field(body: Body, name: Str) -> Text? {
   if kept.size == words.size - 1 { return none }
   (words[..1] + kept).join(" ")
 }
+
+pub fn kind_of(body: Body) -> Str { body[..body.find_or_end(' ')] }
+
+// Removes the quotes around a value. Any escapes inside stay as they're written.
+pub fn unquoted(value: Str) -> Str { value.strip_prefix("\"")?.strip_suffix("\"") else value }
+
+pub fn field_values(body: Body, name: Str) -> List<Text> {
+  var values = List<Text>()
+  for word in split_words(body)[1..] {
+    if parse_field(word) is some(field) and field.name == name {
+      values.push(unquoted(field.value))
+    }
+  }
+
+  values
+}

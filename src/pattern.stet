@@ -1,0 +1,98 @@
+// A description of a message, written `SIDE KIND TEST...`, as in `client withdraw amount>100`.
+import json
+import ./body { field_values, kind_of, unquoted }
+import ./message { Message }
+import ./side { Side }
+
+// A symbol comes before any that it begins with.
+table Operator | symbol: Str | needs_number: Bool {
+  unequal      | "!="        | false
+  at_most      | "<="        | true
+  at_least     | ">="        | true
+  equal        | "="         | false
+  below        | "<"         | true
+  above        | ">"         | true
+  contains     | "~"         | false
+}
+
+const operator_bytes = ascii_set("!<>=~")
+
+// The name `#` stands for the message's number.
+data Test { name: Text, operator: Operator, value: Text }
+
+// A none matches anything.
+pub type Pattern { from: Side?, kind: Text?, tests: List<Test> }
+
+pub type BadPattern = no_side_and_kind | bad_test | not_a_number
+
+BadPattern is Shown {
+  fn text(self) -> Text {
+    match self {
+      :no_side_and_kind => "a pattern begins with client, server or any, and then a kind or *"
+      :bad_test => "a test is a name, one of = != < <= > >= ~, and a value, with no spaces"
+      :not_a_number => "only numbers can be compared with < <= > >="
+    }
+  }
+}
+
+// Reads a pattern from the front of `words`, and returns it with the number of words that it took.
+pub fn parse_pattern(words: [Str]) -> (Pattern, Size) fails BadPattern {
+  [side, kind, ..] = words else fail :no_side_and_kind
+
+  // A test in place of the kind is a slip that would leave a breakpoint silently unmet.
+  if kind.find_in(operator_bytes) is not none { fail :no_side_and_kind }
+  var pattern = Pattern { from: Side.from_name(side), kind: none, tests: [] }
+  if pattern.from is none and side != "any" { fail :no_side_and_kind }
+  if kind != "*" { pattern.kind = kind }
+
+  for word in words[2..] {
+    at = word.find_in(operator_bytes) else break
+    pattern.tests.push(parse_test(word[..at], word[at..]))
+  }
+
+  size = 2 + pattern.tests.size
+  (pattern, size)
+}
+
+fn parse_test(name: Str, rest: Str) -> Test fails BadPattern {
+  operator = Operator.all.first_where(each => rest.starts_with(each.symbol)) else fail :bad_test
+  written = rest[operator.symbol.size..]
+
+  // `a==1` is far likelier a slip than a test for the value "=1", which can be quoted.
+  if name.is_empty() or name == "re" or written.find_in(operator_bytes) == 0 { fail :bad_test }
+  value = unquoted(written)
+  if operator.needs_number and json.Number.of(value) is none { fail :not_a_number }
+  Test { name, operator, value }
+}
+
+// Compares exactly, however many digits there are. Returns none unless both are numbers.
+fn compare_numbers(a: Str, b: Str) -> Int? {
+  (try json.Number.of(a)).compare(try json.Number.of(b))
+}
+
+fn Test.is_met_by(self, actual: Str) -> Bool {
+  order = compare_numbers(actual, @value)
+  match @operator {
+    :equal => order == 0 or actual == @value
+    :unequal => order != 0 and actual != @value
+    :below => order is some(sign) and sign < 0
+    :at_most => order is some(sign) and sign <= 0
+    :above => order is some(sign) and sign > 0
+    :at_least => order is some(sign) and sign >= 0
+    :contains => actual.contains(@value)
+  }
+}
+
+// A field may be missing or repeated. `!=` is always the opposite of `=`.
+fn Test.passes(self, message: Message) -> Bool {
+  if @name == "#" { return @is_met_by("{message.number}") }
+  values = field_values(message.body, @name)
+  if @operator == :unequal { return values.all(value => @is_met_by(value)) }
+  values.any(value => @is_met_by(value))
+}
+
+pub fn Pattern.matches(self, from: Side, message: Message) -> Bool {
+  if @from is some(side) and side != from { return false }
+  if @kind is some(kind) and kind != kind_of(message.body) { return false }
+  @tests.all(each => each.passes(message))
+}
