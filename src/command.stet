@@ -1,11 +1,14 @@
 // The instructor's commands: how they're written, and what each does to a session.
 import ./body { Body, Field, parse_field, split_words, with_field, without_field }
-import ./message { BadLine, parse_content, read_body }
+import ./breakpoints { Condition, parse_condition }
+import ./message { BadLine, parse_content, parse_number, read_body }
 import ./narration
 import ./session { Session }
 import ./side { Side }
 
 const help = """
+  break CONDITION           pause at each message that meets the condition
+  clear NUMBER              remove a breakpoint
   pause                     hold the next message
   step                      pass on the held message, and stay paused
   continue                  let the conversation run
@@ -14,12 +17,16 @@ const help = """
   unset NAME                remove one of its fields
   drop                      remove it, and stay paused
   insert SIDE [re=N] BODY   send a message of your own to the client or the server
-  status                    show who is here and what is held
+  status                    show who is here, the breakpoints and what is held
   end                       end the conversation, and disconnect both programs
+  A CONDITION is a PATTERN, and then any of: answering PATTERN, after PATTERN, before PATTERN.
+  A PATTERN is client, server or any, then a kind or *, then tests such as amount>100 or #=3.
 
   """
 
 pub type Command =
+  | add_breakpoint(Condition)
+  | clear(number: Int)
   | pause
   | step
   | resume
@@ -46,6 +53,8 @@ BadCommand is Shown {
 pub fn parse_command(line: [u8]) -> Command {
   text = (line.utf8() else fail BadLine.not_utf8).trim()
   match split_words(text) {
+    ["break", ..] => :add_breakpoint(parse_condition(after_first_word(text)))
+    ["clear", number] => :clear(parse_number(number) else fail BadCommand.unknown)
     ["pause"] => :pause
     ["step"] => :step
     ["continue"] => :resume
@@ -70,6 +79,8 @@ fn after_first_word(text: Str) -> Str { text[text.find_or_end(' ')..].trim_start
 // Returns any lines that answer the command. What it causes is told through the journal.
 pub fn Command.apply(self, edit session: Session) -> Text {
   match self {
+    :add_breakpoint(condition) => return "breakpoint {session.breakpoints.add(condition)}\n"
+    :clear(number) => session.breakpoints.remove(number)
     :pause => session.pause()
     :step => session.step()
     :resume => session.resume()

@@ -7,7 +7,7 @@ pub type Event =
   | refused(Side, line: Text, reason: Text)
   | received(Side, number: Int)
   | paused
-  | held(Side, number: Int)
+  | held(Side, number: Int, breakpoint: Int?)
   | dropped(Side, number: Int)
   | resumed
   | hung_up(Side)       // It has finished sending, and may still be reading.

@@ -289,3 +289,17 @@ test "an insert that races with a message leaves the numbering unbroken" with sc
     expect receive("server") is "1 a\n2 b\n" | "1 b\n2 a\n"
   })
 }
+
+test "a breakpoint is set before the programs dial in, and goes with its instructor"
+    with scenarios {
+  with_relay(() => {
+    attach()
+    expect send("instructor", "break client pay\n") == "breakpoint 1\nok\n"
+    dial_in()
+    _ = send("client", "1 hello\n2 pay\n3 pay\n")
+    expect receive("server") == "1 hello\n"
+    expect receive("instructor").contains("held from client at breakpoint 1: 2 pay\n")
+    close("instructor")
+    expect receive("server") == "2 pay\n3 pay\n"
+  })
+}

@@ -38,7 +38,10 @@ fn describe(session: Session, event: Event) -> Text {
       "{side} got{remark}: {delivery.message.written()}"
     }
     :paused => "paused"
-    :held(side, number) => "held from {side}: {conversation.sent(side, number).written()}"
+    :held(side, number, breakpoint) => {
+      cause = if breakpoint is some(met) { " at breakpoint {met}" } else { "" }
+      "held from {side}{cause}: {conversation.sent(side, number).written()}"
+    }
     :dropped(side, number) => "dropped from {side}: {conversation.sent(side, number).written()}"
     :resumed => "running"
     :hung_up(side) => "{side} hung up"
@@ -66,10 +69,11 @@ pub fn describe_edit(body: Body) -> Text { "edited to: {printable(body)}" }
 
 pub fn status(session: Session) -> Text {
   var lines = Side.all.map(side => "{side}: {session.presence(side).name.replace("_", " ")}")
+  lines.append(session.breakpoints.lines())
   flow = if session.is_paused { "paused" } else { "running" }
   lines.push("{flow}, with {session.waiting_count().with_noun("message", "messages")} waiting")
   if session.held is some(held) {
-    lines.push(describe(session, :held(held.from, held.number)))
+    lines.push(describe(session, :held(held.from, held.number, held.breakpoint)))
     if held.edited is some(body) { lines.push(describe_edit(body)) }
   }
 

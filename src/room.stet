@@ -42,8 +42,8 @@ pub fn Room.change_session<R, E>(edit self, number: Int, change: fn(edit Session
     fails E {
   answer = change(edit @sessions.at_to_edit(number))
   if @session(@current).is_over {
+    @sessions.put(@current + 1, @session(@current).successor())
     @current += 1
-    @sessions.put(@current, Session())
   }
 
   answer

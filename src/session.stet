@@ -2,6 +2,7 @@
 // waits or touches a socket.
 import shared_state { Queue, Visitor }
 import ./body { Body }
+import ./breakpoints { Breakpoints, Candidate }
 import ./conversation { Conversation }
 import ./journal { Ending, Event }
 import ./message { parse_message }
@@ -19,22 +20,24 @@ pub data Seat {
   is_closed: Bool = false,  // whether the program has been given all that it will ever get
 }
 
-data Waiting { from: Side, number: Int }
-
 // The message at the head of the queue, while it waits for the instructor.
-pub data Held { from: Side, number: Int, edited: Body? = none }
+pub data Held { from: Side, number: Int, breakpoint: Int?, edited: Body? = none }
 
 pub type Session {
   pub readonly conversation: Conversation = Conversation(),
   pub readonly journal: Queue<Event> = Queue(),
   pub readonly seats: Both<Seat> = Both { client: Seat {}, server: Seat {} },
+  pub breakpoints: Breakpoints = Breakpoints(),
   pub readonly is_over: Bool = false,
   pub readonly is_paused: Bool = false,
   pub readonly held: Held? = none,
-  waiting: Queue<Waiting> = Queue(),  // from both sides, in order of arrival
+  waiting: Queue<Candidate> = Queue(),  // from both sides, in order of arrival
 }
 
 pub fn Session.new() -> Session { Session {} }
+
+// The session that follows this one in its room.
+pub fn Session.successor(self) -> Session { Session { breakpoints: @breakpoints.rewound() } }
 
 pub fn Session.visit_tables(edit self, edit visitor: Visitor) {
   @conversation.visit_tables(edit visitor)
@@ -94,7 +97,7 @@ pub fn Session.hear(edit self, from: Side, line: [u8], has_crlf: Bool) -> Text? 
   }
 
   number = @conversation.sent_count(from)
-  @waiting.push_back(Waiting { from, number })
+  @waiting.push_back(Candidate { from, number, position: @journal.size() })
   @journal.push_back(:sent(from, number))
   @advance()
   none
@@ -171,13 +174,20 @@ pub fn Session.resume(edit self) fails Refusal {
 
 // Leaves nothing waiting for an instructor who has gone.
 pub fn Session.lose_instructor(edit self) {
+  @breakpoints = Breakpoints()
   if @is_paused { @run() }
 }
 
 fn Session.run(edit self) {
   @is_paused = false
   @journal.push_back(:resumed)
-  if @held.take() is some(held) { @pass_next(held.edited) }
+
+  // A message that was only held for the pause, and that she hasn't touched, has yet to face the
+  // breakpoints. Otherwise `drop` and then `continue` could run past one.
+  if @held.take() is some(held) and (held.breakpoint is not none or held.edited is not none) {
+    @pass_next(held.edited)
+  }
+
   @advance()
 }
 
@@ -185,8 +195,15 @@ fn Session.run(edit self) {
 fn Session.advance(edit self) {
   if not @has_begun() { return }
   while @held is none and @waiting.first() is some(next) {
-    is_for_instructor = @conversation.answers_insert(next.from, next.number)
-    if @is_paused and not is_for_instructor { @hold(next) } else { @pass_next(none) }
+    if @conversation.answers_insert(next.from, next.number) {
+      @pass_next(none)
+    } else if @is_paused {
+      @hold(next, none)
+    } else if @breakpoints.first_met(next, @conversation, @journal) is some(breakpoint) {
+      @hold(next, breakpoint)
+    } else {
+      @pass_next(none)
+    }
   }
 
   if @is_paused { return }
@@ -197,13 +214,14 @@ fn Session.advance(edit self) {
   if Side.all.all(side => @seats.of(side).is_closed) { @end(:finished) }
 }
 
-fn Session.hold(edit self, next: Waiting) {
-  @held = Held { from: next.from, number: next.number }
-  @journal.push_back(:held(next.from, next.number))
+fn Session.hold(edit self, next: Candidate, breakpoint: Int?) {
+  @is_paused = true
+  @held = Held { from: next.from, number: next.number, breakpoint }
+  @journal.push_back(:held(next.from, next.number, breakpoint))
 }
 
 fn Session.pass_next(edit self, edited: Body?) {
-  Waiting { from, number } = @waiting.pop_front() else panic("a message is waiting")
+  Candidate { from, number, .. } = @waiting.pop_front() else panic("a message is waiting")
   @conversation.pass_next(from, edited)
   if @conversation.fate(from, number) is some(:delivered(received)) {
     @journal.push_back(:received(other(from), received))
