@@ -18,6 +18,7 @@ const help = """
   drop                      remove it, and stay paused
   insert SIDE [re=N] BODY   send a message of your own to the client or the server
   status                    show who is here, the breakpoints and what is held
+  report                    show each side's version of events so far
   end                       end the conversation, and disconnect both programs
   A CONDITION is a PATTERN, and then any of: answering PATTERN, after PATTERN, before PATTERN.
   A PATTERN is client, server or any, then a kind or *, then tests such as amount>100 or #=3.

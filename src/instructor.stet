@@ -4,6 +4,7 @@ import server/listener { Connection }
 import ./command { Command, parse_command }
 import ./message { max_line_size }
 import ./narration
+import ./report { Report }
 import ./room { InstructorId, Room, RoomName }
 import ./rooms
 import ./session { Session }
@@ -53,11 +54,21 @@ fn follow(edit connection: Connection, desk: Desk, start: Int) {
       connection.send(page.lines)
       position = page.next
     } else if is_over {
+      send_report(edit connection, desk)
       rooms.change(desk.room, room => room.follow_next(desk.id))
       position = 0
     } else {
       read_or_wake(edit connection, desk, position)
     }
+  }
+}
+
+fn send_report(edit connection: Connection, desk: Desk) {
+  number = rooms.read(desk.room, room => room.followed_by(desk.id)) else fail Replaced {}
+  var report = desk.read(session => Report(desk.room, number, session))
+  while desk.read(session => report.next_page(session)) is some((lines, rest)) {
+    connection.send(lines)
+    report = rest
   }
 }
 
@@ -74,6 +85,11 @@ fn read_or_wake(edit connection: Connection, desk: Desk, position: Int) {
 
   typed = line else return
   if typed.trim().is_empty() { return }
+  if typed.trim() == "report" {
+    send_report(edit connection, desk)
+    return connection.send("ok\n")
+  }
+
   answer = "{obey(desk, parse_command(typed))}ok\n" catch e { "error {e}\n" }
   connection.send(answer)
 }

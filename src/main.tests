@@ -303,3 +303,42 @@ test "a breakpoint is set before the programs dial in, and goes with its instruc
     expect receive("server") == "2 pay\n3 pay\n"
   })
 }
+
+const report_of_one_exchange = """
+  == bank, conversation 1: the client's version
+  sent                      1 ask
+  got                       1 re=1 answer
+  == bank, conversation 1: the server's version
+  got                       1 ask
+  sent                      1 re=1 answer
+  == end of report
+
+  """
+
+fn exchange_once() {
+  dial_in()
+  _ = send("client", "1 ask\n")
+  _ = send("server", "1 re=1 answer\n")
+}
+
+test "the report is given on request, and is sent and printed at the end" with scenarios {
+  with_relay(() => {
+    since = checkpoint()
+    exchange_once()
+    attach()
+    expect send("instructor", "report\n") == "{report_of_one_exchange}ok\n"
+    expect since.output() == ""
+    expect send("instructor", "end\n")
+      == "ok\nended: the instructor ended it\n{report_of_one_exchange}"
+    expect since.output() == report_of_one_exchange
+  })
+}
+
+test "a shutdown prints the conversations that it cuts short" with scenarios {
+  with_relay(() => {
+    exchange_once()
+    since = checkpoint()
+    send_sigterm()
+    expect since.output().replace("was disconnected\n", "") == report_of_one_exchange
+  })
+}

@@ -50,7 +50,7 @@ fn describe(session: Session, event: Event) -> Text {
   }
 }
 
-const page_size = 32 << 10
+pub const page_size = 32 << 10
 
 // Some lines, and the position in the journal of the first event that they don't cover.
 pub data Page { lines: Text, next: Int }

@@ -20,6 +20,7 @@ data Instructor { id: InstructorId, following: Int }
 pub type Room {
   sessions: Table<Int, Session>,  // the current one, and earlier ones that are still being read
   pub readonly current: Int = 1,
+  occupants: List<(Int, Side)> = [],  // the session and side of each program's connection
   instructor: Instructor? = none,
   attached: List<InstructorId> = [],  // This includes any who were replaced and have yet to leave.
   attach_count: Int = 0,
@@ -62,11 +63,13 @@ pub fn Room.join(edit self, side: Side) -> Int? {
   }
 
   @change_session(@current, session => session.join(side))
+  @occupants.push((@current, side))
   @current
 }
 
+// Call this once the program's connection has no more need of its session.
 pub fn Room.leave(edit self, number: Int, side: Side) {
-  @change_session(number, session => session.disconnect(side))
+  @occupants.retain(each => each != (number, side))
   @forget_old_sessions()
 }
 
@@ -103,9 +106,9 @@ pub fn Room.follow_next(edit self, id: InstructorId) {
 
 fn Room.forget_old_sessions(edit self) {
   oldest_wanted = @instructor?.following else @current
-  @sessions.retain((number, session) => number >= oldest_wanted or session.has_programs())
+  @sessions.retain(
+    (number, _) => number >= oldest_wanted or @occupants.any(each => each.0 == number)
+  )
 }
 
-pub fn Room.is_empty(self) -> Bool {
-  @attached.is_empty() and not @sessions.any((_, session) => session.has_programs())
-}
+pub fn Room.is_empty(self) -> Bool { @attached.is_empty() and @occupants.is_empty() }

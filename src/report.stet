@@ -1,0 +1,97 @@
+// Each side's version of events: what it sent and received, by its own numbers, with a remark
+// wherever the other side saw something else. A report can be long, so it's made a page at a time.
+import ./conversation { Conversation }
+import ./journal { Event }
+import ./narration { page_size, printable }
+import ./session { Session }
+import ./side { Side, other }
+
+const label_width = 25
+
+pub type Report {
+  title: Text,
+  end: Int,  // Events from this position on came after the report was asked for.
+  side: Side? = :client,
+  position: Int = 0,
+  is_disconnected: Bool = false,
+}
+
+pub fn Report.new(room: Str, number: Int, session: Session) -> Report {
+  Report { title: "{room}, conversation {number}", end: session.journal.size() }
+}
+
+// Returns some whole lines and the rest of the report, or none if it's finished.
+pub fn Report.next_page(take self, session: Session) -> (Text, Report)? {
+  side = try @side
+  var lines = if @position == 0 { "== {@title}: the {side}'s version\n" } else { "" }
+  while @position < @end and lines.size < page_size {
+    event = session.journal.get(@position) else panic("a journal only grows")
+    if row(session.conversation, side, event, @is_disconnected) is some((label, text)) {
+      lines.add(
+        if text.is_empty() { label } else { "{label.pad_end(label_width)} {printable(text)}" }
+      )
+      lines.add("\n")
+    }
+
+    if event == :disconnected(side) { @is_disconnected = true }
+    @position += 1
+  }
+
+  if @position < @end { return (lines, self) }
+  match side {
+    :client => (lines, Report { title: @title, end: @end, side: :server })
+    :server => (lines + "== end of report\n", Report { ..self, side: none })
+  }
+}
+
+// Returns a label and a program's text, or none if the event isn't part of this side's version.
+fn row(
+  conversation: Conversation,
+  side: Side,
+  event: Event,
+  is_disconnected: Bool,
+) -> (Text, Text)? {
+  match event {
+    :sent(from, number) if from == side => {
+      ("sent{fate_remark(conversation, side, number)}", conversation.sent(side, number).written())
+    }
+    :received(to, number) if to == side => {
+      verb = if is_disconnected { "missed" } else { "got" }
+      message = conversation.received(side, number).message
+      ("{verb}{origin_remark(conversation, side, number)}", message.written())
+    }
+    :refused(from, line, _) if from == side => ("refused", line)
+    :hung_up(who) if who == side => ("hung up", "")
+    :disconnected(who) if who == side => ("was disconnected", "")
+    else => none
+  }
+}
+
+fn fate_remark(conversation: Conversation, side: Side, number: Int) -> Text {
+  if conversation.answers_insert(side, number) { return " (to the instructor)" }
+  match conversation.fate(side, number) {
+    none => " (not delivered)"
+    some(:dropped) => " (dropped)"
+    some(:to_instructor) => panic("only a reply to an insert goes to the instructor")
+    some(:delivered(there)) => {
+      is_edited = conversation.received(other(side), there).origin is :relayed(_, true)
+      crossing_remark(number, there, is_edited)
+    }
+  }
+}
+
+fn origin_remark(conversation: Conversation, side: Side, number: Int) -> Text {
+  match conversation.received(side, number).origin {
+    :inserted => " (inserted)"
+    :relayed(there, is_edited) => crossing_remark(number, there, is_edited)
+  }
+}
+
+// `here` and `there` are the numbers that this side and the other know one message by.
+fn crossing_remark(here: Int, there: Int, is_edited: Bool) -> Text {
+  if here == there {
+    return if is_edited { " (edited)" } else { "" }
+  }
+
+  if is_edited { " (edited, their {there})" } else { " (their {there})" }
+}
