@@ -1,6 +1,7 @@
 // The connection of a student's client or server. It keeps its own place in the list of what the
 // program has been given, so a slow reader holds up nobody else.
 import net
+import server/config
 import server/listener { Connection }
 import ./message { BadLine, max_line_size }
 import ./report { Report }
@@ -92,45 +93,75 @@ fn relay(edit connection: Connection, place: Place) {
         progress.is_writing = false
       }
       some(:end_of_session) => return
-      none if progress.is_reading => read_or_wake(edit connection, place, edit progress)
+      none if progress.is_reading => {
+        input = read_input(edit connection, place, progress) else continue
+        progress.is_reading = handle_input(edit connection, place, progress, input)
+        if not progress.is_reading { place.change(session => session.hang_up(place.side)) }
+      }
       none => wait_for_output(edit connection, place, progress)
     }
   }
 }
 
-// Handles the program's next line, or returns early if there's something to write.
-fn read_or_wake(edit connection: Connection, place: Place, edit progress: Progress) {
+// A flawed line comes with as much of it as has arrived.
+type Input = line(List<u8>) | too_long(List<u8>) | unfinished(List<u8>) | end_of_stream
+
+// Returns none if there's something to write before a line arrives.
+fn read_input(edit connection: Connection, place: Place, progress: Progress) -> Input? {
   line = connection.read_line_or(
     max_line_size,
     rooms.changes_to(place.room),
     () => place.read(session => has_output(session, place.side, progress)),
   ) catch e {
     match e {
-      :too_long => {
-        refuse_buffered(edit connection, place, progress, "{BadLine.too_long}")
-        return connection.skip_line()
-      }
-      :closed => {
-        if connection.buffered_size() > 0 {
-          refuse_buffered(edit connection, place, progress, "the last line has no ending")
-        }
-
-        place.change(session => session.hang_up(place.side))
-        progress.is_reading = false
-        return
-      }
+      :too_long => return :too_long(copy connection.buffered())
+      :closed if connection.buffered_size() > 0 => return :unfinished(copy connection.buffered())
+      :closed => return :end_of_stream
       :full | :idle | :draining | :stopped(_) | :aborted => fail e
     }
   }
 
-  heard = line else return
-  if place.change(session => session.hear(place.side, heard, connection.had_crlf)) is some(reason) {
-    send_error(edit connection, progress, reason)
+  :line(try line)
+}
+
+// Returns false once nothing more is to be read from the program.
+fn handle_input(
+  edit connection: Connection,
+  place: Place,
+  progress: Progress,
+  input: Input,
+) -> Bool {
+  if input is :line(line) | :too_long(line) and lack_of_room(place) is some(reason) {
+    refuse(edit connection, place, progress, line, reason)
+    return false
+  }
+
+  match input {
+    :line(line) => {
+      refusal = place.change(session => session.hear(place.side, line, connection.had_crlf))
+      if refusal is some(reason) { send_error(edit connection, progress, reason) }
+      true
+    }
+    :too_long(line) => {
+      refuse(edit connection, place, progress, line, "{BadLine.too_long}")
+      connection.skip_line() catch :closed { return false }
+      true
+    }
+    :unfinished(line) => {
+      refuse(edit connection, place, progress, line, "the last line has no ending")
+      false
+    }
+    :end_of_stream => false
   }
 }
 
-fn refuse_buffered(edit connection: Connection, place: Place, progress: Progress, reason: Str) {
-  place.change(session => session.refuse(place.side, connection.buffered(), reason))
+fn lack_of_room(place: Place) -> Text? {
+  if place.read(session => session.is_full()) { return "the conversation is full" }
+  if config.has_memory_for_growth() { none } else { "the relay is full" }
+}
+
+fn refuse(edit connection: Connection, place: Place, progress: Progress, line: [u8], reason: Str) {
+  place.change(session => session.refuse(place.side, line, reason))
   send_error(edit connection, progress, reason)
 }
 

@@ -8,6 +8,10 @@ import ./journal { Ending, Event }
 import ./message { parse_message }
 import ./side { Both, Side, other }
 
+// A session remembers all that its programs send, so there's a quota on that.
+const max_lines = 250_000
+const max_bytes = 64 << 20
+
 pub table Presence | is_connected: Bool | has_left: Bool {
   absent           | false              | false
   talking          | true               | false
@@ -31,6 +35,8 @@ pub type Session {
   pub readonly is_over: Bool = false,
   pub readonly is_paused: Bool = false,
   pub readonly held: Held? = none,
+  lines_heard: Int = 0,
+  bytes_heard: Int = 0,
   waiting: Queue<Candidate> = Queue(),  // from both sides, in order of arrival
 }
 
@@ -48,6 +54,8 @@ pub fn Session.visit_tables(edit self, edit visitor: Visitor) {
 pub fn Session.presence(self, side: Side) -> Presence { @seats.of(side).presence }
 
 pub fn Session.has_programs(self) -> Bool { Side.all.any(side => @presence(side).is_connected) }
+
+pub fn Session.is_full(self) -> Bool { @lines_heard >= max_lines or @bytes_heard >= max_bytes }
 
 pub fn Session.waiting_count(self) -> Size { @waiting.size() }
 
@@ -96,6 +104,7 @@ pub fn Session.hear(edit self, from: Side, line: [u8], has_crlf: Bool) -> Text? 
     return "{e}"
   }
 
+  @count_line(line)
   number = @conversation.sent_count(from)
   @waiting.push_back(Candidate { from, number, position: @journal.size() })
   @journal.push_back(:sent(from, number))
@@ -103,10 +112,16 @@ pub fn Session.hear(edit self, from: Side, line: [u8], has_crlf: Bool) -> Text? 
   none
 }
 
+fn Session.count_line(edit self, line: [u8]) {
+  @lines_heard += 1
+  @bytes_heard += line.size
+}
+
 const excerpt_size = 80
 
 pub fn Session.refuse(edit self, from: Side, line: [u8], reason: Str) {
   if @is_over { return }
+  @count_line(line)
   excerpt = line.first_items(excerpt_size).trim_partial_char().utf8_lossy()
   cut_mark = if line.size > excerpt_size { "..." } else { "" }
   @journal.push_back(:refused(from, excerpt + cut_mark, reason))

@@ -64,3 +64,14 @@ test "a hang-up waits for a pause to end" {
   session.resume()
   expect session.seats.server.is_closed
 }
+
+test "refused lines count toward the quota too" {
+  var session = begun()
+  line = "x".repeat(1 << 20)
+  for _ in 0..64 {
+    expect not session.is_full()
+    session.refuse(:client, line, "too long")
+  }
+
+  expect session.is_full()
+}

@@ -1,0 +1,121 @@
+// Runs the built relay, for what a simulation can't show: half-closed sockets, a class's worth of
+// rooms, and conversations that fill their quotas.
+import exec
+import net
+import settings
+import tasks
+import server/listener { Connection }
+
+const token = "sixteen-bytes-or-more"
+
+unique type Caller { socket: net.Conn, connection: Connection }
+
+fn dial(port: net.Port, greeting: Str) -> Caller {
+  socket = net.connect("127.0.0.1", port)
+  var caller = Caller { connection: listener.wrap_outgoing(socket.id(), 60s), socket }
+  caller.say(greeting)
+  caller.skip_to("ok")
+  caller
+}
+
+fn Caller.say(self, line: Str) { @socket.add("{line}\n".bytes) }
+
+fn Caller.next_line(edit self) -> Text { @connection.read_line(1 << 20).utf8_lossy() }
+
+fn Caller.hear(edit self, expected: Str) {
+  line = @next_line()
+  if line != expected { panic("expected {expected}, and got {line}") }
+}
+
+// Returns how many lines came before it.
+fn Caller.skip_to(edit self, wanted: Str) -> ignorable Int {
+  var count = 0
+  while @next_line() != wanted { count += 1 }
+  count
+}
+
+fn Caller.hear_end(edit self) {
+  line = @next_line() catch :closed { return }
+  panic("expected the end, and got {line}")
+}
+
+// The client sends all that it has and closes its sending side, before the server has dialed in.
+fn half_closed_client(port: net.Port, room: Str) {
+  var client = dial(port, "client {room}")
+  client.say("1 ask room={room}")
+  Net.shutdown(client.socket)
+
+  var server = dial(port, "server {room}")
+  server.hear("1 ask room={room}")
+  server.hear_end()
+  server.say("1 re=1 answer room={room}")
+  Net.shutdown(server.socket)
+  client.hear("1 re=1 answer room={room}")
+  client.hear_end()
+}
+
+// The client sends `count` messages, which fill the quota, while the first is held. That one is
+// dropped, so all the others are renumbered, and each is tested against 100 breakpoints.
+fn full_conversation(port: net.Port, room: Str, count: Int, body: Str) {
+  var instructor = dial(port, "instructor {room} {token}")
+  for condition in ["client * #=1"] + List.filled(99, "any * after server * a>1") {
+    instructor.say("break {condition}")
+    instructor.skip_to("ok")
+  }
+
+  _ = tasks.all(
+    () => {
+      for _ in 0..2 {
+        while instructor.next_line() is not "client hung up" | "server joined" {}
+      }
+
+      instructor.say("drop\ncontinue")
+      instructor.skip_to("== {room}, conversation 1: the client's version")
+      client_rows = instructor.skip_to("== {room}, conversation 1: the server's version")
+      server_rows = instructor.skip_to("== end of report")
+
+      // Besides messages, the client's version has the refusal, and each has a hang-up.
+      if client_rows != count + 2 or server_rows != count { panic("the report is incomplete") }
+    },
+    () => {
+      var server = dial(port, "server {room}")
+      for number in 1..count { server.hear("{number} {body}") }
+      server.hear_end()
+    },
+    () => {
+      var client = dial(port, "client {room}")
+      for number in 1..=count + 1 { client.say("{number} {body}") }
+      client.hear("error the conversation is full")
+      client.hear_end()
+    },
+  )
+}
+
+fn main() {
+  program = Env.get("PROGRAM") else panic("PROGRAM isn't set")
+  port = settings.port("PORT") else panic("PORT isn't set")
+  command = exec.any_program(program, ["--listen", "127.0.0.1:{port}"])
+  start = exec.Start {
+    output: :pipe,
+    error: :inherit,
+    settings: [exec.EnvVar { name: "INSTRUCTOR_TOKEN", value: token }],
+  }
+
+  :started(relay) = exec.start(command, start) else panic("the relay didn't start")
+  var output = listener.wrap_outgoing(Exec.stream(relay, :output) else panic("no output"), 120s)
+  _ = output.read_line(1000)
+
+  room_count = 100
+  _ = tasks.all(
+    () => for _ in 0..room_count + 2 {
+      while output.read_line(1 << 20) != "== end of report" {}
+    },
+    () => {
+      _ = tasks.map_index(room_count, i => half_closed_client(port, "room-{i}"))
+      full_conversation(port, "many", 250_000, "tick")
+      full_conversation(port, "large", 4095, "x".repeat(16 << 10))
+    },
+  )
+
+  if exec.stop(relay, :term, 10s) is not :exited(0) { panic("the relay didn't stop cleanly") }
+}
