@@ -11,6 +11,7 @@ import ./session { Session }
 import ./side { Side }
 
 const batch_size = 32 << 10
+const max_remains_size = 8 << 20  // more than a socket's buffer holds
 
 // How long a program that has hung up waits to hear more. TCP doesn't say if it's still there.
 const patience_after_hang_up = 10m
@@ -75,11 +76,32 @@ pub fn serve(edit connection: Connection, name: RoomName, side: Side) {
     else return connection.send("error that seat is taken\n")
   occupant = Occupant { place: Place { room: name, session: number, side } }
   connection.send("ok\n")
-  relay(edit connection, occupant.place)
+  var progress = Progress {}
+  relay(edit connection, occupant.place, edit progress) catch :aborted {
+    if progress.is_reading { read_remains(edit connection, occupant.place) }
+    fail listener.EndReason.aborted
+  }
 }
 
-fn relay(edit connection: Connection, place: Place) {
-  var progress = Progress {}
+// A program may send its last messages and exit, and then a write to it fails before they've all
+// been read. The Connection reads no more after that, but the socket still has what arrived.
+fn read_remains(edit connection: Connection, place: Place) {
+  var remains = copy connection.buffered()
+  while remains.size < max_remains_size {
+    :ok(count) = Net.read_some(connection.socket, edit remains, batch_size) else break
+    if count == 0 { break }
+  }
+
+  (whole_lines, after) = remains.cut_last('\n')
+  if after is none { return }
+  for ended in whole_lines.split('\n') {
+    if lack_of_room(place) is not none { return }
+    line = ended.strip_suffix("\r") else ended
+    _ = place.change(session => session.hear(place.side, line, line.size < ended.size))
+  }
+}
+
+fn relay(edit connection: Connection, place: Place, edit progress: Progress) {
   loop {
     connection.mark_idle()
     match place.read(session => next_output(session, place.side, progress)) {

@@ -54,6 +54,18 @@ fn half_closed_client(port: net.Port, room: Str) {
   client.hear_end()
 }
 
+// The client sends a burst and exits without reading, so the relay's writes to it fail.
+fn client_that_exits_at_once(port: net.Port) {
+  count = 3000
+  var server = dial(port, "server exit")
+  client = dial(port, "client exit")
+  client.say("bad\n" + List.filled_by(count, i => "{i + 1} hi").join("\n"))
+  Net.reset_on_close(client.socket)
+  Net.close(client.socket)
+  for number in 1..=count { server.hear("{number} hi") }
+  server.hear_end()
+}
+
 // The client sends `count` messages, which fill the quota, while the first is held. That one is
 // dropped, so all the others are renumbered, and each is tested against 100 breakpoints.
 fn full_conversation(port: net.Port, room: Str, count: Int, body: Str) {
@@ -107,11 +119,12 @@ fn main() {
 
   room_count = 100
   _ = tasks.all(
-    () => for _ in 0..room_count + 2 {
+    () => for _ in 0..room_count + 3 {
       while output.read_line(1 << 20) != "== end of report" {}
     },
     () => {
       _ = tasks.map_index(room_count, i => half_closed_client(port, "room-{i}"))
+      client_that_exits_at_once(port)
       full_conversation(port, "many", 250_000, "tick")
       full_conversation(port, "large", 4095, "x".repeat(16 << 10))
     },
