@@ -1,9 +1,9 @@
 // The numbering of a conversation. Each program has its own count of what it sent and of what it
-// received, and this module translates between the two programs' counts. Its lists only grow, and
-// message number n is at index n - 1.
-import shared_state { Queue, Visitor }
+// received, and this module translates between the two programs' counts.
+import shared_state { Visitor }
 import ./body { Body }
 import ./message { Message }
+import ./numbered { Numbered }
 import ./side { Both, Side, other }
 
 // What became of a message that a program sent. The number is the one that its receiver saw.
@@ -16,14 +16,121 @@ pub data Delivery { message: Message, origin: Origin }
 
 // One program's messages. They're settled in order, so those that have no fate yet are waiting.
 type History {
-  sent: Queue<Message> = Queue(),
-  fates: Queue<Fate> = Queue(),
-  received: Queue<Delivery> = Queue(),
+  sent: Numbered<Message> = Numbered(),
+  fates: Numbered<Fate> = Numbered(),
+  received: Numbered<Delivery> = Numbered(),
 }
 
 pub type Conversation {
   sides: Both<History> = Both { client: History {}, server: History {} },
   pub readonly changes: Int = 0,  // how many messages were edited, dropped or inserted
+}
+  // Rules 1 to 5 of NOTES.md, for both programs.
+  claim every side: Side { is_numbered(@sides.of(side)) }
+  claim every side: Side { refers_to_known_messages(@sides.of(side)) }
+  claim every side: Side { is_faithful(@sides.of(side), @sides.of(other(side))) }
+  claim every side: Side { is_in_order(@sides.of(side)) }
+  claim every side: Side { is_accounted_for(@sides.of(side), @sides.of(other(side))) }
+  claim @changes >= 0
+  claim every side: Side {
+    if @changes == 0 { is_exact_copy(@sides.of(side), @sides.of(other(side))) }
+  }
+  claim every method {
+    every side: Side { only_grows((old self).sides.of(side), @sides.of(side)) }
+  }
+
+// What a program has sent or received is never rewritten.
+spec fn only_grows(was: History, now: History) -> Bool {
+  was.sent.count <= now.sent.count
+    and was.received.count <= now.received.count
+    and (every i in 1..=was.sent.count { now.sent.get(i) == was.sent.get(i) })
+    and every i in 1..=was.received.count { now.received.get(i) == was.received.get(i) }
+}
+
+// Both of a program's lists are numbered 1, 2, 3 and so on.
+spec fn is_numbered(own: History) -> Bool {
+  (every i in 1..=own.sent.count { own.sent.get(i) is some(sent) and sent.number == i })
+    and every i in 1..=own.received.count {
+      own.received.get(i) is some(got) and got.message.number == i
+    }
+}
+
+// No reply, even an inserted one, names a message that the program doesn't know of.
+spec fn refers_to_known_messages(own: History) -> Bool {
+  (every i in 1..=own.sent.count {
+    if own.sent.get(i) is some(sent) and sent.reply_to is some(n) { 1 <= n <= own.received.count }
+  })
+    and every i in 1..=own.received.count {
+      if own.received.get(i) is some(got) and got.message.reply_to is some(n) {
+        1 <= n <= own.sent.count
+      }
+    }
+}
+
+// Whatever wasn't inserted is a message of the peer's, and says the same unless it was edited.
+spec fn is_faithful(own: History, peer: History) -> Bool {
+  every i in 1..=own.received.count {
+    if own.received.get(i) is some(got) and got.origin is :relayed(n, is_edited) {
+      1 <= n <= peer.fates.count
+        and peer.fates.get(n) is some(:delivered(number))
+        and number == i
+        and peer.sent.get(n) is some(sent)
+        and (is_edited or got.message.body == sent.body)
+        and answers_the_same(sent.reply_to, got.message.reply_to, peer)
+    }
+  }
+}
+
+// The sender's reference and the receiver's name the same message, which is one that the receiver
+// sent. So a reply to an inserted message can't meet this.
+spec fn answers_the_same(written: Int?, repaired: Int?, sender: History) -> Bool {
+  match written {
+    none => repaired is none
+    some(n) => sender.received.get(n) is some(answered)
+      and answered.origin is :relayed(original, _)
+      and repaired == original
+  }
+}
+
+// No message is repeated or overtaken.
+spec fn is_in_order(own: History) -> Bool {
+  every j in 1..=own.received.count {
+    every i in 1..j {
+      if own.received.get(i) is some(earlier)
+          and earlier.origin is :relayed(m, _)
+          and own.received.get(j) is some(later)
+          and later.origin is :relayed(n, _) {
+        m < n
+      }
+    }
+  }
+}
+
+// A message that's said to be delivered was, and only a reply to an insert is kept for her.
+spec fn is_accounted_for(own: History, peer: History) -> Bool {
+  own.fates.count <= own.sent.count and every i in 1..=own.fates.count {
+    match own.fates.get(i) {
+      some(:delivered(n)) =>
+        peer.received.get(n) is some(got) and got.origin is :relayed(number, _) and number == i
+      some(:to_instructor) => own.sent.get(i) is some(sent)
+        and sent.reply_to is some(n)
+        and own.received.get(n) is some(answered)
+        and answered.origin is :inserted
+      some(:dropped) => true
+      none => false
+    }
+  }
+}
+
+// The program has received all of the peer's messages that aren't waiting, just as they were sent.
+spec fn is_exact_copy(own: History, peer: History) -> Bool {
+  own.received.count == peer.fates.count and every i in 1..=own.received.count {
+    own.received.get(i) is some(got)
+      and got.origin is :relayed(n, _)
+      and n == i
+      and peer.sent.get(i) is some(sent)
+      and got.message == sent
+  }
 }
 
 pub fn Conversation.new() -> Conversation { Conversation {} }
@@ -39,29 +146,27 @@ pub fn Conversation.visit_tables(edit self, edit visitor: Visitor) {
   @sides.server.visit_tables(edit visitor)
 }
 
-pub fn Conversation.sent_count(self, side: Side) -> Size { @sides.of(side).sent.size() }
+pub fn Conversation.sent_count(self, side: Side) -> Size { @sides.of(side).sent.count }
 
-pub fn Conversation.settled_count(self, side: Side) -> Size { @sides.of(side).fates.size() }
+pub fn Conversation.settled_count(self, side: Side) -> Size { @sides.of(side).fates.count }
 
-pub fn Conversation.received_count(self, side: Side) -> Size { @sides.of(side).received.size() }
+pub fn Conversation.received_count(self, side: Side) -> Size { @sides.of(side).received.count }
 
 pub fn Conversation.sent(self, side: Side, number: Int) -> read Message {
   require 1 <= number <= @sent_count(side)
 
-  @sides.of(side).sent.get(number - 1) else panic("the number is in range")
+  @sides.of(side).sent.get(number) else panic("the number is in range")
 }
 
 pub fn Conversation.received(self, side: Side, number: Int) -> read Delivery {
   require 1 <= number <= @received_count(side)
 
-  @sides.of(side).received.get(number - 1) else panic("the number is in range")
+  @sides.of(side).received.get(number) else panic("the number is in range")
 }
 
 // Returns none for a message that's still waiting.
 pub fn Conversation.fate(self, side: Side, number: Int) -> Fate? {
-  require 1 <= number
-
-  @sides.of(side).fates.get(number - 1)
+  @sides.of(side).fates.get(number)
 }
 
 // Returns where the message that this one answers came from, or none if it isn't a reply.
@@ -89,25 +194,39 @@ Misnumbered is Shown {
 
 // Takes a message from a program. It then waits to be passed on or dropped.
 pub fn Conversation.accept(edit self, from: Side, take message: Message) fails Misnumbered {
+  claim succeeds
+    == (message.number == old @sent_count(from) + 1
+      and (message.reply_to is none
+        or (message.reply_to is some(n) and 1 <= n <= @received_count(from))))
+  claim if succeeds {
+    @sent_count(from) == old message.number and @sent(from, @sent_count(from)) == old message
+  }
+
+  claim if fails { identical(self, old self) }
+  claim @changes == old @changes
+
   expected = @sent_count(from) + 1
   if message.number != expected { fail :out_of_order(expected) }
   if message.reply_to is some(answered) and not (1 <= answered <= @received_count(from)) {
     fail :never_received(answered)
   }
 
-  @sides.of(from).sent.push_back(message)
+  @sides.of(from).sent.add(message)
 }
 
 // Passes on the oldest message that's waiting from a side, with the `edited` body if there is one.
 // It goes to the other program, unless it answers an inserted message.
 pub fn Conversation.pass_next(edit self, from: Side, edited: Body?) {
   require @settled_count(from) < @sent_count(from)
+  claim @settled_count(from) == old @settled_count(from) + 1
+  claim @fate(from, @settled_count(from)) is some(:delivered(_) | :to_instructor)
+  claim if edited is none { @changes == old @changes }
 
   number = @settled_count(from) + 1
   reply_to: Int? = match @answered(from, number) {
     none => none
     some(:relayed(original, _)) => original
-    some(:inserted) => return @sides.of(from).fates.push_back(:to_instructor)
+    some(:inserted) => return @sides.of(from).fates.add(:to_instructor)
   }
 
   var message = Message {
@@ -121,16 +240,16 @@ pub fn Conversation.pass_next(edit self, from: Side, edited: Body?) {
     @changes += 1
   }
 
-  @sides.of(from).fates.push_back(:delivered(message.number))
+  @sides.of(from).fates.add(:delivered(message.number))
   origin = Origin.relayed(number, edited is not none)
-  @sides.of(other(from)).received.push_back(Delivery { message, origin })
+  @sides.of(other(from)).received.add(Delivery { message, origin })
 }
 
 // Removes the oldest message that's waiting from a side.
 pub fn Conversation.drop_next(edit self, from: Side) {
   require @settled_count(from) < @sent_count(from)
 
-  @sides.of(from).fates.push_back(:dropped)
+  @sides.of(from).fates.add(:dropped)
   @changes += 1
 }
 
@@ -141,6 +260,6 @@ pub fn Conversation.insert(edit self, to: Side, reply_to: Int?, body: Body) fail
   }
 
   message = Message { number: @received_count(to) + 1, reply_to, body }
-  @sides.of(to).received.push_back(Delivery { message, origin: :inserted })
+  @sides.of(to).received.add(Delivery { message, origin: :inserted })
   @changes += 1
 }
