@@ -98,6 +98,9 @@ pub fn Session.time_out(edit self) {
 // Takes a line from a program, and returns the reason if it's refused. A line that crosses with the
 // end of the session comes too late to count.
 pub fn Session.hear(edit self, from: Side, line: [u8], has_crlf: Bool) -> Text? {
+  // Nothing that a program sends counts as a change of the instructor's.
+  claim @conversation.changes == old @conversation.changes
+
   if @is_over { return none }
   @conversation.accept(from, parse_message(line, has_crlf)) catch e {
     @refuse(from, line, "{e}")
@@ -189,6 +192,8 @@ pub fn Session.resume(edit self) fails Refusal {
 
 // Leaves nothing waiting for an instructor who has gone.
 pub fn Session.lose_instructor(edit self) {
+  claim not @is_paused
+
   @breakpoints = Breakpoints()
   if @is_paused { @run() }
 }

@@ -30,6 +30,10 @@ fn parse_greeting(line: [u8]) -> Greeting? {
 }
 
 pub fn handle_connection(edit connection: Connection, tokens: config.Tokens) {
+  claim before instructor.serve(_, _) {
+    auth_throttle.verify_token_text(tokens: tokens) returned :valid(_)
+  }
+
   connection.mark_idle()
 
   // A bad greeting closes the connection, since the caller may be speaking some other protocol.
