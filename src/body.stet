@@ -47,16 +47,14 @@ pub fn parse_field(word: Str) -> Field? {
   Field { name, value: try value }
 }
 
-fn is_field_named(word: Str, name: Str) -> Bool {
-  parse_field(word) is some(field) and field.name == name
-}
+fn value_if_named(word: Str, name: Str) -> Str? { word.strip_prefix(name)?.strip_prefix("=") }
 
 // Replaces the value of a field, or adds the field at the end.
 pub fn with_field(body: Body, field: Field) -> Text {
   written = "{field.name}={field.value}"
   var words = List<Str>(), is_present = false
   for index, word in split_words(body) {
-    is_replaced = index > 0 and is_field_named(word, field.name)
+    is_replaced = index > 0 and value_if_named(word, field.name) is not none
     words.push(if is_replaced { written } else { word })
     is_present = is_present or is_replaced
   }
@@ -68,7 +66,7 @@ pub fn with_field(body: Body, field: Field) -> Text {
 // Returns none if there's no such field.
 pub fn without_field(body: Body, name: Str) -> Text? {
   words = split_words(body)
-  kept = words[1..].filter(word => not is_field_named(word, name))
+  kept = words[1..].filter(word => value_if_named(word, name) is none)
   if kept.size == words.size - 1 { return none }
   (words[..1] + kept).join(" ")
 }
@@ -78,13 +76,7 @@ pub fn kind_of(body: Body) -> Str { body[..body.find_or_end(' ')] }
 // Removes the quotes around a value. Any escapes inside stay as they're written.
 pub fn unquoted(value: Str) -> Str { value.strip_prefix("\"")?.strip_suffix("\"") else value }
 
-pub fn field_values(body: Body, name: Str) -> List<Text> {
-  var values = List<Text>()
-  for word in split_words(body)[1..] {
-    if parse_field(word) is some(field) and field.name == name {
-      values.push(unquoted(field.value))
-    }
-  }
-
-  values
+pub fn any_value(body: Body, name: Str, passes: fn(Str) -> Bool) -> Bool {
+  split_words(body)[1..]
+    .any(word => value_if_named(word, name) is some(value) and passes(unquoted(value)))
 }

@@ -7,10 +7,13 @@ import ./journal { Event }
 import ./pattern { Pattern, parse_pattern }
 import ./side { Side, other }
 
-const max_breakpoints = 100
+pub const max_breakpoints = 100
 
 // A message that's about to be passed on, and where its `sent` event is in the journal.
 pub data Candidate { from: Side, number: Int, position: Int }
+
+// A search of earlier messages has used up its `budget`. Ask again, and it goes on from there.
+pub data OutOfBudget {}
 
 // Looks for the first message that matches. None does before the journal's position `searched`,
 // so a long conversation is only searched once.
@@ -21,14 +24,17 @@ fn Search.finds_before(
   position: Int,
   conversation: Conversation,
   journal: Queue<Event>,
-) -> Bool {
+  edit budget: Int,
+) -> Bool fails OutOfBudget {
   while @searched < position {
+    if budget <= 0 { fail OutOfBudget {} }
     if journal.get(@searched) is some(:sent(from, number))
         and @pattern.matches(from, conversation.sent(from, number)) {
       return true
     }
 
     @searched += 1
+    budget -= 1
   }
 
   false
@@ -77,15 +83,16 @@ fn Condition.is_met(
   candidate: Candidate,
   conversation: Conversation,
   journal: Queue<Event>,
-) -> Bool {
+  edit budget: Int,
+) -> Bool fails OutOfBudget {
   Candidate { from, number, position } = candidate
   if not @pattern.matches(from, conversation.sent(from, number)) { return false }
   for edit clause in @clauses {
     holds = match edit clause {
       :answering(pattern) => conversation.answered(from, number) is some(:relayed(original, _))
         and pattern.matches(other(from), conversation.sent(other(from), original))
-      :after(search) => search.finds_before(position, conversation, journal)
-      :before(search) => not search.finds_before(position, conversation, journal)
+      :after(search) => search.finds_before(position, conversation, journal, edit budget)
+      :before(search) => not search.finds_before(position, conversation, journal, edit budget)
     }
 
     if not holds { return false }
@@ -122,9 +129,10 @@ pub fn Breakpoints.first_met(
   candidate: Candidate,
   conversation: Conversation,
   journal: Queue<Event>,
-) -> Int? {
+  edit budget: Int,
+) -> Int? fails OutOfBudget {
   for edit each in @list {
-    if each.condition.is_met(candidate, conversation, journal) { return each.number }
+    if each.condition.is_met(candidate, conversation, journal, edit budget) { return each.number }
   }
 
   none

@@ -74,3 +74,16 @@ test "breakpoints are listed, cleared and limited" {
   expect order(edit session, "break any pay when any *") fails BadBreakpoint.bad_clause
   expect session.breakpoints.lines() == ["breakpoint 100: any pay"]
 }
+
+test "a long search is spread over several slices, and nothing passes meanwhile" {
+  var session = begun()
+  for number in 1..=3000 { say(edit session, :client, "{number} tick") }
+  say(edit session, :client, "3001 login")
+  order(edit session, "break any pay after any login")
+  say(edit session, :client, "3002 pay")
+  session.hang_up(:client)
+  expect session.has_backlog() and not session.seats.server.is_closed
+
+  while session.has_backlog() { session.advance() }
+  expect held_number(session) == 3002 and inbox(session, :server).size == 3001
+}

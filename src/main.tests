@@ -342,3 +342,13 @@ test "a shutdown prints the conversations that it cuts short" with scenarios {
     expect since.output().replace("was disconnected\n", "") == report_of_one_exchange
   })
 }
+
+test "a long queue is passed on in full, before the hang-up behind it" with scenarios {
+  with_relay(() => {
+    lines = List.filled_by(500, i => "{i + 1} tick\n").join("")
+    _ = send("client", "client bank\n{lines}")
+    close("client")
+    reply = write_bytes("server", "server bank\n", 1s)
+    expect reply.bytes() == "ok\n{lines}" and reply.is_closed()
+  })
+}

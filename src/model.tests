@@ -118,6 +118,7 @@ fn take_step(edit model: Model, edit session: Session, step: Step, name: Int) {
   }
 
   model.flow()
+  while session.has_backlog() { session.advance() }
 }
 
 fn obeys(edit session: Session, line: Str) -> Bool {
@@ -135,6 +136,7 @@ fn compare(steps: [Step]) {
 
   // When she leaves, all that was waiting arrives.
   session.lose_instructor()
+  while session.has_backlog() { session.advance() }
   while not model.queue.is_empty() { model.pass_first() }
   for side in Side.all { expect inbox(session, side) == model.inbox(side) }
 }

@@ -1,6 +1,6 @@
 // A description of a message, written `SIDE KIND TEST...`, as in `client withdraw amount>100`.
 import json
-import ./body { field_values, kind_of, unquoted }
+import ./body { any_value, kind_of, unquoted }
 import ./message { Message }
 import ./side { Side }
 
@@ -86,9 +86,11 @@ fn Test.is_met_by(self, actual: Str) -> Bool {
 // A field may be missing or repeated. `!=` is always the opposite of `=`.
 fn Test.passes(self, message: Message) -> Bool {
   if @name == "#" { return @is_met_by("{message.number}") }
-  values = field_values(message.body, @name)
-  if @operator == :unequal { return values.all(value => @is_met_by(value)) }
-  values.any(value => @is_met_by(value))
+  if @operator == :unequal {
+    return not any_value(message.body, @name, value => not @is_met_by(value))
+  }
+
+  any_value(message.body, @name, value => @is_met_by(value))
 }
 
 pub fn Pattern.matches(self, from: Side, message: Message) -> Bool {

@@ -1,6 +1,7 @@
 // The connection of a student's client or server. It keeps its own place in the list of what the
 // program has been given, so a slow reader holds up nobody else.
 import net
+import tasks
 import server/config
 import server/listener { Connection }
 import ./message { BadLine, max_line_size }
@@ -50,16 +51,17 @@ fn print_report(place: Place) {
 // How far this connection has got.
 data Progress { written: Int = 0, is_reading: Bool = true, is_writing: Bool = true }
 
-type Output = messages(lines: Text, count: Int) | end_of_stream | end_of_session
+type Work = messages(lines: Text, count: Int) | backlog | end_of_stream | end_of_session
 
-fn has_output(session: Session, side: Side, progress: Progress) -> Bool {
+fn has_work(session: Session, side: Side, progress: Progress) -> Bool {
   progress.written < session.conversation.received_count(side)
     or (progress.is_writing and session.seats.of(side).is_closed)
+    or session.has_backlog()
     or session.is_over
 }
 
-fn next_output(session: Session, side: Side, progress: Progress) -> Output? {
-  if not has_output(session, side, progress) { return none }
+fn next_work(session: Session, side: Side, progress: Progress) -> Work? {
+  if not has_work(session, side, progress) { return none }
   var lines = "", count = 0
   for number in progress.written + 1..=session.conversation.received_count(side) {
     if lines.size >= batch_size { break }
@@ -68,6 +70,7 @@ fn next_output(session: Session, side: Side, progress: Progress) -> Output? {
   }
 
   if count > 0 { return :messages(lines, count) }
+  if session.has_backlog() { return :backlog }
   if session.is_over { :end_of_session } else { :end_of_stream }
 }
 
@@ -104,10 +107,15 @@ fn read_remains(edit connection: Connection, place: Place) {
 fn relay(edit connection: Connection, place: Place, edit progress: Progress) {
   loop {
     connection.mark_idle()
-    match place.read(session => next_output(session, place.side, progress)) {
+    match place.read(session => next_work(session, place.side, progress)) {
       some(:messages(lines, count)) => {
         connection.send(lines)
         progress.written += count
+      }
+      some(:backlog) => {
+        place.change(session => session.advance())
+        connection.flush()
+        if not tasks.yield_now() { fail listener.EndReason.draining }
       }
       some(:end_of_stream) => {
         connection.flush()
@@ -120,7 +128,7 @@ fn relay(edit connection: Connection, place: Place, edit progress: Progress) {
         progress.is_reading = handle_input(edit connection, place, progress, input)
         if not progress.is_reading { place.change(session => session.hang_up(place.side)) }
       }
-      none => wait_for_output(edit connection, place, progress)
+      none => wait_for_work(edit connection, place, progress)
     }
   }
 }
@@ -128,12 +136,12 @@ fn relay(edit connection: Connection, place: Place, edit progress: Progress) {
 // A flawed line comes with as much of it as has arrived.
 type Input = line(List<u8>) | too_long(List<u8>) | unfinished(List<u8>) | end_of_stream
 
-// Returns none if there's something to write before a line arrives.
+// Returns none if there's other work before a line arrives.
 fn read_input(edit connection: Connection, place: Place, progress: Progress) -> Input? {
   line = connection.read_line_or(
     max_line_size,
     rooms.changes_to(place.room),
-    () => place.read(session => has_output(session, place.side, progress)),
+    () => place.read(session => has_work(session, place.side, progress)),
   ) catch e {
     match e {
       :too_long => return :too_long(copy connection.buffered())
@@ -192,14 +200,14 @@ fn send_error(edit connection: Connection, progress: Progress, reason: Str) {
 }
 
 // A shutdown doesn't interrupt `wait_for`, so this waits a little at a time.
-fn wait_for_output(edit connection: Connection, place: Place, progress: Progress) {
+fn wait_for_work(edit connection: Connection, place: Place, progress: Progress) {
   var deadline = Clock.monotonic() + patience_after_hang_up
   while Clock.monotonic() < deadline {
     if listener.is_draining() { fail listener.EndReason.draining }
     outcome = connection.wait_for(
       rooms.changes_to(place.room),
       500ms,
-      () => place.read(session => has_output(session, place.side, progress)),
+      () => place.read(session => has_work(session, place.side, progress)),
     )
     if outcome is :condition_met { return }
     if place.read(session => session.is_paused) {

@@ -57,7 +57,7 @@ pub fn Room.join(edit self, side: Side) -> Int? {
     :talking => return none
     :hung_up | :disconnected => {
       // A program that redials by itself mustn't pull a conversation from under the instructor.
-      if @session(@current).is_paused { return none }
+      if @session(@current).is_paused or @session(@current).has_backlog() { return none }
       @change_session(@current, session => session.end(:restarted))
     }
   }

@@ -2,7 +2,7 @@
 // waits or touches a socket.
 import shared_state { Queue, Visitor }
 import ./body { Body }
-import ./breakpoints { Breakpoints, Candidate }
+import ./breakpoints { Breakpoints, Candidate, max_breakpoints }
 import ./conversation { Conversation }
 import ./journal { Ending, Event }
 import ./message { parse_message }
@@ -11,6 +11,10 @@ import ./side { Both, Side, other }
 // A session remembers all that its programs send, so there's a quota on that.
 const max_lines = 250_000
 const max_bytes = 64 << 20
+
+// About how many times one call of `advance` may match a message against a pattern. All rooms share
+// one core, so a long queue or a long search is worked through a slice at a time.
+const budget_per_slice = 2000
 
 pub table Presence | is_connected: Bool | has_left: Bool {
   absent           | false              | false
@@ -148,6 +152,7 @@ pub fn Session.pause(edit self) fails Refusal {
   if @is_paused { fail :already_paused }
   @is_paused = true
   @journal.push_back(:paused)
+  @advance()
 }
 
 // Passes on the held message, and stays paused.
@@ -211,22 +216,29 @@ fn Session.run(edit self) {
   @advance()
 }
 
-// Passes on all that can be. A hang-up is passed on last, so it never overtakes a message.
-fn Session.advance(edit self) {
-  if not @has_begun() { return }
-  while @held is none and @waiting.first() is some(next) {
+// Whether there are messages that only need another call of `advance`.
+pub fn Session.has_backlog(self) -> Bool {
+  @has_begun() and not @is_over and @held is none and not @waiting.is_empty()
+}
+
+// Passes on a slice of what can be. A hang-up goes last, so it never overtakes a message.
+pub fn Session.advance(edit self) {
+  if @is_over or not @has_begun() { return }
+  var budget = budget_per_slice
+  while budget > 0 and @held is none and @waiting.first() is some(next) {
     if @conversation.answers_insert(next.from, next.number) {
       @pass_next(none)
     } else if @is_paused {
       @hold(next, none)
-    } else if @breakpoints.first_met(next, @conversation, @journal) is some(breakpoint) {
-      @hold(next, breakpoint)
     } else {
-      @pass_next(none)
+      met = @breakpoints.first_met(next, @conversation, @journal, edit budget) catch _ { return }
+      if met is none { @pass_next(none) } else { @hold(next, met) }
     }
+
+    budget -= max_breakpoints
   }
 
-  if @is_paused { return }
+  if @is_paused or not @waiting.is_empty() { return }
   for side in Side.all {
     if @presence(side).has_left { @seats.of(other(side)).is_closed = true }
   }
