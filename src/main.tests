@@ -352,3 +352,29 @@ test "a long queue is passed on in full, before the hang-up behind it" with scen
     expect reply.bytes() == "ok\n{lines}" and reply.is_closed()
   })
 }
+
+test "an instructor who stops reading holds up nobody, and misses nothing" with scenarios {
+  with_relay(() => {
+    attach()
+    dial_in()
+    lines = List.filled_by(20, i => "{i + 1} {"x".repeat(10_000)}\n")
+    for line in lines {
+      _ = write_bytes("client", line, 10ms)
+      expect receive("server") == line
+    }
+
+    expect receive("instructor")
+      == "client joined\nserver joined\n"
+        + lines.map(line => "client sent: {line}server got: {line}").join("")
+  })
+}
+
+test "an unfinished line times out, and the other side hears just a hang-up" with scenarios {
+  with_relay(() => {
+    dial_in()
+    _ = send("client", "1 no ending")
+    wait(61s)
+    expect receive_last("client") == "error timed out waiting for the end of a line\n"
+    expect receive_last("server") == ""
+  })
+}
