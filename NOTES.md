@@ -18,3 +18,50 @@
 5. No message is repeated or overtaken, and none is skipped unless she drops it or rule 3 applies.
 6. A message that meets a breakpoint waits for her, and nothing is left paused once she has gone.
 7. Nobody can watch or change a conversation without the instructor's token.
+
+## Other rules
+Pausing
+- A pause stops both directions, and messages keep the order in which they reached the relay.
+- An insert goes ahead of the held message. To put one after it, `step` first.
+- A reply to an insert is shown to the instructor at once, and never meets a breakpoint. If none is
+  attached, it's only in the report.
+- An edit can't change a message's number or reference. To do that, `drop` and `insert`.
+- `continue` never runs past a breakpoint unannounced. So if a message that was only held for the
+  pause meets one, it's held again, unless she has edited it.
+- `set` and `unset` leave one space between the body's words.
+
+Conditions
+- They see messages as their senders wrote and numbered them. A dropped message counts as an earlier
+  one, as does one from before the breakpoint was set. An inserted one doesn't.
+- Numbers are written as in JSON and compared by exact value, so `a=1` matches `a=1.0`.
+- A test on a repeated field passes if any of its values does, and on a missing field it fails.
+  `!=` is always the opposite of `=`.
+
+Instructors
+- A room has one instructor. A new one takes over, with the breakpoints and any pause.
+- Breakpoints last from one conversation to the next. When she leaves they're cleared, and a held
+  message goes on, with any edits.
+- Control characters in a program's text are shown to her as escapes, such as `\u{1b}`.
+
+Beginnings and endings
+- Messages wait until both programs have joined.
+- A hang-up is passed on after the messages before it, and not during a pause. A program that closes
+  only its sending side still gets its replies.
+- A conversation ends when both programs have hung up, when neither can be reached, on `end`, or at
+  a shutdown. It also ends when a program that has hung up hears nothing for 10 unpaused minutes.
+- A program that dials in to a seat whose holder has left ends the old conversation and starts a new
+  one. It's refused while the old one is paused or still working through its queue.
+- Messages that are waiting at the end are the exception to rules 4 and 5. The report marks them
+  `not delivered`.
+- In a report, `got` means that the relay had the message ready for that connection, since it can't
+  know what a program has read. After the connection has broken, it says `missed`.
+- If standard output isn't being read, a printed report may be cut short. The instructor's isn't.
+
+Limits
+- A message keeps its line ending, LF or CR LF. The relay's own lines and inserts end with LF.
+- A body has at most 16,384 bytes, and no word of it may begin with `re=`.
+- A conversation takes 250,000 lines or 64 MiB from its programs. A further line is refused and
+  counts as a hang-up, as does any line while the relay is short of memory.
+- A room has at most 100 breakpoints.
+- A caller is disconnected if it takes 60 seconds over its greeting, goes silent for that long in
+  the middle of a line, or leaves a full connection unread for that long.
