@@ -223,9 +223,13 @@ pub fn Session.has_backlog(self) -> Bool {
 
 // Passes on a slice of what can be. A hang-up goes last, so it never overtakes a message.
 pub fn Session.advance(edit self) {
+  claim @conversation.changes == old @conversation.changes
+
   if @is_over or not @has_begun() { return }
   var budget = budget_per_slice
   while budget > 0 and @held is none and @waiting.first() is some(next) {
+    invariant @conversation.changes == old @conversation.changes
+
     if @conversation.answers_insert(next.from, next.number) {
       @pass_next(none)
     } else if @is_paused {
@@ -253,6 +257,8 @@ fn Session.hold(edit self, next: Candidate, breakpoint: Int?) {
 }
 
 fn Session.pass_next(edit self, edited: Body?) {
+  claim if edited is none { @conversation.changes == old @conversation.changes }
+
   Candidate { from, number, .. } = @waiting.pop_front() else panic("a message is waiting")
   @conversation.pass_next(from, edited)
   if @conversation.fate(from, number) is some(:delivered(received)) {
