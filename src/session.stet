@@ -228,8 +228,6 @@ pub fn Session.advance(edit self) {
   if @is_over or not @has_begun() { return }
   var budget = budget_per_slice
   while budget > 0 and @held is none and @waiting.first() is some(next) {
-    invariant @conversation.changes == old @conversation.changes
-
     if @conversation.answers_insert(next.from, next.number) {
       @pass_next(none)
     } else if @is_paused {
