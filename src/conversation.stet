@@ -39,11 +39,13 @@ pub type Conversation {
     every side: Side { only_grows((old self).sides.of(side), @sides.of(side)) }
   }
 
-// What a program has sent or received is never rewritten.
+// What a program has sent or received is never rewritten, and nor is what became of it.
 spec fn only_grows(was: History, now: History) -> Bool {
   was.sent.count <= now.sent.count
+    and was.fates.count <= now.fates.count
     and was.received.count <= now.received.count
     and (every i in 1..=was.sent.count { now.sent.get(i) == was.sent.get(i) })
+    and (every i in 1..=was.fates.count { now.fates.get(i) == was.fates.get(i) })
     and every i in 1..=was.received.count { now.received.get(i) == was.received.get(i) }
 }
 
@@ -180,6 +182,20 @@ pub fn Conversation.answers_insert(self, side: Side, number: Int) -> Bool {
   @answered(side, number) is some(:inserted)
 }
 
+// Since `was`, the program has been given one more message, and it's this one.
+pub spec fn Conversation.has_given(
+  self,
+  was: Conversation,
+  to: Side,
+  body: Body,
+  origin: Origin,
+) -> Bool {
+  @received_count(to) == was.received_count(to) + 1
+    and @sides.of(to).received.get(@received_count(to)) is some(got)
+    and got.message.body == body
+    and got.origin == origin
+}
+
 pub type Misnumbered = out_of_order(expected: Int) | never_received(Int) | never_sent(Int)
 
 Misnumbered is Shown {
@@ -221,6 +237,17 @@ pub fn Conversation.pass_next(edit self, from: Side, edited: Body?) {
   claim @settled_count(from) == old @settled_count(from) + 1
   claim @fate(from, @settled_count(from)) is some(:delivered(_) | :to_instructor)
   claim if edited is none { @changes == old @changes }
+  spec next = old @settled_count(from) + 1
+  claim if (old self).answers_insert(from, next) {
+    @received_count(other(from)) == old @received_count(other(from))
+  } else {
+    @has_given(
+      old self,
+      other(from),
+      edited else @sent(from, next).body,
+      :relayed(next, edited is not none),
+    )
+  }
 
   number = @settled_count(from) + 1
   reply_to: Int? = match @answered(from, number) {
@@ -248,6 +275,8 @@ pub fn Conversation.pass_next(edit self, from: Side, edited: Body?) {
 // Removes the oldest message that's waiting from a side.
 pub fn Conversation.drop_next(edit self, from: Side) {
   require @settled_count(from) < @sent_count(from)
+  claim @fate(from, old @settled_count(from) + 1) is some(:dropped)
+  claim every side: Side { @received_count(side) == (old self).received_count(side) }
 
   @sides.of(from).fates.add(:dropped)
   @changes += 1
@@ -255,6 +284,15 @@ pub fn Conversation.drop_next(edit self, from: Side) {
 
 // Delivers a message that the other program never sent. `reply_to` is in the receiver's numbering.
 pub fn Conversation.insert(edit self, to: Side, reply_to: Int?, body: Body) fails Misnumbered {
+  claim succeeds == (reply_to is none or (reply_to is some(n) and 1 <= n <= @sent_count(to)))
+  claim if succeeds {
+    @has_given(old self, to, body, :inserted)
+      and @received(to, @received_count(to)).message.reply_to == reply_to
+  }
+
+  claim @received_count(other(to)) == old @received_count(other(to))
+  claim if fails { identical(self, old self) }
+
   if reply_to is some(answered) and not (1 <= answered <= @sent_count(to)) {
     fail :never_sent(answered)
   }
