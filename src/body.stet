@@ -20,8 +20,15 @@ pub fn parse_body(text: Str) -> Body fails BadBody {
 
 // Splits at spaces, except those in double quotes. In quotes, a backslash escapes the next byte.
 pub fn split_words(text: Str) -> List<Str> {
+  // So no body begins with what would be read as a reference.
+  claim if text.starts_with("re=") { result.size > 0 and result[0].starts_with("re=") }
+
   var words = List<Str>(), start = 0, is_quoted = false, is_escaped = false
   for at, byte in text.bytes {
+    invariant if text.starts_with("re=") {
+      if words.is_empty() { start == 0 } else { words[0].starts_with("re=") }
+    }
+
     if is_escaped {
       is_escaped = false
     } else if byte == '\\' {

@@ -11,6 +11,22 @@ pub data Message {
   has_crlf: Bool = false,
 }
 
+// The bytes that stand for a message, with their ending.
+pub spec fn wire_form(message: Message) -> [u8] {
+  signed_decimal(message.number)
+    + " "
+    + content_form(message.reply_to, message.body)
+    + ending_form(message.has_crlf)
+}
+
+spec fn content_form(reply_to: Int?, body: [u8]) -> [u8] {
+  if reply_to is some(answered) { "re=" + signed_decimal(answered) + " " + body } else { body }
+}
+
+pub spec fn ending_form(has_crlf: Bool) -> [u8] {
+  if has_crlf { ['\r', '\n'] } else { ['\n'] }
+}
+
 pub type BadLine = not_utf8 | bad_number | bad_body | too_long
 
 BadLine is Shown {
@@ -26,11 +42,20 @@ BadLine is Shown {
 
 // Each number has just one spelling, so writing it out again gives the same bytes.
 pub fn parse_number(text: Str) -> Int? {
+  claim if result is some(number) { number >= 1 and signed_decimal(number) == text }
+  claim every number: Int {
+    if number >= 1 and signed_decimal(number) == text { result == number }
+  }
+
+  proof one_decimal(text)
   if text.starts_with("0") or not text.bytes.all(byte => byte.is_digit()) { return none }
   text.to_int()
 }
 
 pub fn read_body(text: Str) -> Body fails BadLine {
+  claim if succeeds { result == text }
+  claim succeeds == (Body.of(text) is not none)
+
   parse_body(text) catch e {
     match e {
       :too_long => fail :too_long
@@ -41,6 +66,8 @@ pub fn read_body(text: Str) -> Body fails BadLine {
 
 // Reads `[re=NUMBER] BODY`.
 pub fn parse_content(text: Str) -> (Int?, Body) fails BadLine {
+  claim if succeeds { content_form(result.0, result.1) == text }
+
   reference = text.strip_prefix("re=") else return (none, read_body(text))
   (digits, rest) = reference.cut(' ')
   reply_to = parse_number(digits) else fail :bad_number
@@ -49,6 +76,9 @@ pub fn parse_content(text: Str) -> (Int?, Body) fails BadLine {
 
 // `line` has no ending, and `has_crlf` says which it had.
 pub fn parse_message(line: [u8], has_crlf: Bool) -> Message fails BadLine {
+  // With `Message.line`, this says that a line is written out just as it was read.
+  claim if succeeds { wire_form(result) == line + ending_form(has_crlf) }
+
   (digits, rest) = (line.utf8() else fail :not_utf8).cut(' ')
   number = parse_number(digits) else fail :bad_number
   (reply_to, body) = parse_content(rest else fail :bad_body)
@@ -57,9 +87,33 @@ pub fn parse_message(line: [u8], has_crlf: Bool) -> Message fails BadLine {
 
 // The message's line without its ending.
 pub fn Message.written(self) -> Text {
+  claim result == signed_decimal(@number) + " " + content_form(@reply_to, @body)
+
   if @reply_to is some(answered) { "{@number} re={answered} {@body}" } else { "{@number} {@body}" }
 }
 
 pub fn Message.line(self) -> Text {
+  claim result == wire_form(self)
+
   @written() + if @has_crlf { "\r\n" } else { "\n" }
+}
+
+// No body, even one of the instructor's, can end its line early and so pass for another message.
+pub proof fn is_one_line(message: Message) { claim wire_form(message).count_of('\n') == 1 }
+
+// Every well-formed line is accepted, and what the relay writes means what its record says.
+pub proof fn reads_back(message: Message) {
+  require message.number >= 1
+  require message.reply_to is none or (message.reply_to is some(answered) and answered >= 1)
+  claim parse_message(message.written(), message.has_crlf) == message
+
+  prove not message.body.starts_with("re=")
+
+  spec content = content_form(message.reply_to, message.body)
+  prove (signed_decimal(message.number) + " " + content).cut(' ')
+    == (signed_decimal(message.number), some(content))
+  if message.reply_to is some(answered) {
+    prove (signed_decimal(answered) + " " + message.body).cut(' ')
+      == (signed_decimal(answered), some(message.body.bytes))
+  }
 }
