@@ -2,7 +2,7 @@
 // received, and this module translates between the two programs' counts.
 import shared_state { Visitor }
 import ./body { Body }
-import ./message { Message }
+import ./message { Message, wire_form }
 import ./numbered { Numbered }
 import ./side { Both, Side, other }
 
@@ -194,6 +194,15 @@ pub spec fn Conversation.has_given(
     and @sides.of(to).received.get(@received_count(to)) is some(got)
     and got.message.body == body
     and got.origin == origin
+}
+
+// The lines of the messages that a program was given, from number `first` to `last`.
+pub spec fn Conversation.lines_given(self, to: Side, first: Int, last: Int) -> [u8] {
+  decreases last - first + 1
+
+  if last < first { return [] }
+  got = @sides.of(to).received.get(last) else return []
+  @lines_given(to, first, last - 1) + wire_form(got.message)
 }
 
 pub type Misnumbered = out_of_order(expected: Int) | never_received(Int) | never_sent(Int)

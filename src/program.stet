@@ -61,9 +61,24 @@ fn has_work(session: Session, side: Side, progress: Progress) -> Bool {
 }
 
 fn next_work(session: Session, side: Side, progress: Progress) -> Work? {
+  // The program's next messages go out whole and in order, and before its stream is ended.
+  claim (result is some(:messages(_, _)))
+    == (progress.written < session.conversation.received_count(side))
+  claim if result is some(:messages(lines, count)) {
+    1 <= count <= session.conversation.received_count(side) - progress.written
+      and lines
+        == session.conversation.lines_given(side, progress.written + 1, progress.written + count)
+  }
+
+  claim if result is some(:end_of_stream) { session.seats.of(side).is_closed }
+  claim if result is some(:end_of_session) { session.is_over }
+
   if not has_work(session, side, progress) { return none }
   var lines = "", count = 0
   for number in progress.written + 1..=session.conversation.received_count(side) {
+    invariant number == progress.written + count + 1
+    invariant lines == session.conversation.lines_given(side, progress.written + 1, number - 1)
+
     if lines.size >= batch_size { break }
     lines.add(session.conversation.received(side, number).message.line())
     count += 1
