@@ -107,6 +107,8 @@ pub type Breakpoints { list: List<Breakpoint> = [], added: Int = 0 }
 
 pub fn Breakpoints.new() -> Breakpoints { Breakpoints {} }
 
+pub spec fn Breakpoints.is_empty(self) -> Bool { @list.is_empty() }
+
 // Returns the new breakpoint's number.
 pub fn Breakpoints.add(edit self, take condition: Condition) -> Int fails BadBreakpoint {
   if @list.size >= max_breakpoints { fail :too_many }
@@ -131,6 +133,8 @@ pub fn Breakpoints.first_met(
   journal: Queue<Event>,
   edit budget: Int,
 ) -> Int? fails OutOfBudget {
+  claim if old @is_empty() { succeeds and result is none and @is_empty() }
+
   for edit each in @list {
     if each.condition.is_met(candidate, conversation, journal, edit budget) { return each.number }
   }

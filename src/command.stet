@@ -80,8 +80,8 @@ fn after_first_word(text: Str) -> Str { text[text.find_or_end(' ')..].trim_start
 // Returns any lines that answer the command. What it causes is told through the journal.
 pub fn Command.apply(self, edit session: Session) -> Text {
   match self {
-    :add_breakpoint(condition) => return "breakpoint {session.breakpoints.add(condition)}\n"
-    :clear(number) => session.breakpoints.remove(number)
+    :add_breakpoint(condition) => return "breakpoint {session.add_breakpoint(condition)}\n"
+    :clear(number) => session.clear_breakpoint(number)
     :pause => session.pause()
     :step => session.step()
     :resume => session.resume()

@@ -178,8 +178,24 @@ pub fn Conversation.answered(self, side: Side, number: Int) -> Origin? {
   @received(side, try @sent(side, number).reply_to).origin
 }
 
+pub spec fn Conversation.is_reply_to_insert(self, side: Side, number: Int) -> Bool {
+  own = @sides.of(side)
+  own.sent.get(number) is some(sent)
+    and sent.reply_to is some(n)
+    and own.received.get(n) is some(answered)
+    and answered.origin is :inserted
+}
+
 pub fn Conversation.answers_insert(self, side: Side, number: Int) -> Bool {
+  claim result == @is_reply_to_insert(side, number)
+
   @answered(side, number) is some(:inserted)
+}
+
+// Since `was`, neither program has sent a message.
+pub spec fn Conversation.has_heard_no_more(self, was: Conversation) -> Bool {
+  identical(@sides.client.sent, was.sides.client.sent)
+    and identical(@sides.server.sent, was.sides.server.sent)
 }
 
 // Since `was`, the program has been given one more message, and it's this one.
@@ -247,7 +263,7 @@ pub fn Conversation.pass_next(edit self, from: Side, edited: Body?) {
   claim @fate(from, @settled_count(from)) is some(:delivered(_) | :to_instructor)
   claim if edited is none { @changes == old @changes }
   spec next = old @settled_count(from) + 1
-  claim if (old self).answers_insert(from, next) {
+  claim if (old self).is_reply_to_insert(from, next) {
     @received_count(other(from)) == old @received_count(other(from))
   } else {
     @has_given(

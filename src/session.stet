@@ -2,10 +2,11 @@
 // waits or touches a socket.
 import shared_state { Queue, Visitor }
 import ./body { Body }
-import ./breakpoints { Breakpoints, Candidate, max_breakpoints }
+import ./breakpoints { Breakpoints, Candidate, Condition, max_breakpoints }
 import ./conversation { Conversation }
+import ./fifo { Fifo }
 import ./journal { Ending, Event }
-import ./message { parse_message }
+import ./message { ending_form, parse_message, wire_form }
 import ./side { Both, Side, other }
 
 // A session remembers all that its programs send, so there's a quota on that.
@@ -35,14 +36,58 @@ pub type Session {
   pub readonly conversation: Conversation = Conversation(),
   pub readonly journal: Queue<Event> = Queue(),
   pub readonly seats: Both<Seat> = Both { client: Seat {}, server: Seat {} },
-  pub breakpoints: Breakpoints = Breakpoints(),
+  pub readonly breakpoints: Breakpoints = Breakpoints(),
   pub readonly is_over: Bool = false,
   pub readonly is_paused: Bool = false,
   pub readonly held: Held? = none,
   lines_heard: Int = 0,
   bytes_heard: Int = 0,
-  waiting: Queue<Candidate> = Queue(),  // from both sides, in order of arrival
+  waiting: Fifo<Candidate> = Fifo(),  // from both sides, in order of arrival
 }
+  // The queue has just the messages that the record says are waiting, each once and in order.
+  claim every side: Side {
+    count_from(side, @waiting.items)
+      == @conversation.sent_count(side) - @conversation.settled_count(side)
+  }
+  claim every index, each in @waiting.items {
+    each.number
+      == @conversation.settled_count(each.from) + count_from(each.from, @waiting.items[..index]) + 1
+  }
+  // What she's shown as held is the next to go, and isn't a reply that only she may see.
+  claim if @held is some(held) {
+    @is_paused
+      and @waiting.size > 0
+      and held.from == @waiting.items[0].from
+      and held.number == @waiting.items[0].number
+      and not @conversation.is_reply_to_insert(held.from, held.number)
+  }
+  // Short of the end, a program is told that the other has hung up only when nothing is waiting.
+  claim every method {
+    every side: Side {
+      if @seats.of(side).is_closed and not (old self).seats.of(side).is_closed and not @is_over {
+        @presence(other(side)).has_left and @waiting.size == 0 and not @is_paused
+      }
+    }
+  }
+  // Only she can bring about a pause. `hold` is only called for her pause or her breakpoint.
+  claim every method except [pause, add_breakpoint, hold] {
+    if (old self).is_unattended() { @is_unattended() }
+  }
+
+spec fn count_from(side: Side, queue: [Candidate]) -> Int { queue.count(each => each.from == side) }
+
+proof fn without_first(queue: [Candidate]) {
+  require queue.size > 0
+  claim every index in 0..queue.size {
+    every side: Side {
+      count_from(side, queue[1..][..index])
+        == count_from(side, queue[..index + 1]) - Int(queue[0].from == side)
+    }
+  }
+}
+
+// There's nothing to stop a message.
+pub spec fn Session.is_unattended(self) -> Bool { not @is_paused and @breakpoints.is_empty() }
 
 pub fn Session.new() -> Session { Session {} }
 
@@ -61,7 +106,7 @@ pub fn Session.has_programs(self) -> Bool { Side.all.any(side => @presence(side)
 
 pub fn Session.is_full(self) -> Bool { @lines_heard >= max_lines or @bytes_heard >= max_bytes }
 
-pub fn Session.waiting_count(self) -> Size { @waiting.size() }
+pub fn Session.waiting_count(self) -> Size { @waiting.size }
 
 fn Session.has_begun(self) -> Bool { Side.all.all(side => @presence(side) != :absent) }
 
@@ -105,16 +150,25 @@ pub fn Session.hear(edit self, from: Side, line: [u8], has_crlf: Bool) -> Text? 
   // Nothing that a program sends counts as a change of the instructor's.
   claim @conversation.changes == old @conversation.changes
 
+  // A line that isn't refused is recorded byte for byte, and one that is leaves no message.
+  spec next = old @conversation.sent_count(from) + 1
+  claim if result is none and not old @is_over {
+    @conversation.sent_count(from) == next
+      and wire_form(@conversation.sent(from, next)) == line + ending_form(has_crlf)
+  } else {
+    identical(@conversation, old @conversation)
+  }
+
   if @is_over { return none }
   @conversation.accept(from, parse_message(line, has_crlf)) catch e {
     @refuse(from, line, "{e}")
     return "{e}"
   }
 
-  @count_line(line)
   number = @conversation.sent_count(from)
   @waiting.push_back(Candidate { from, number, position: @journal.size() })
   @journal.push_back(:sent(from, number))
+  @count_line(line)
   @advance()
   none
 }
@@ -147,6 +201,13 @@ Refusal is Shown {
   }
 }
 
+// Returns the new breakpoint's number.
+pub fn Session.add_breakpoint(edit self, take condition: Condition) -> Int {
+  @breakpoints.add(condition)
+}
+
+pub fn Session.clear_breakpoint(edit self, number: Int) { @breakpoints.remove(number) }
+
 // Stops both directions.
 pub fn Session.pause(edit self) fails Refusal {
   if @is_paused { fail :already_paused }
@@ -165,7 +226,8 @@ pub fn Session.step(edit self) fails Refusal {
 // Removes the held message, and stays paused.
 pub fn Session.drop_held(edit self) fails Refusal {
   Held { from, number, .. } = @held.take() else fail :nothing_held
-  @waiting.pop_front()
+  proof without_first(@waiting.items)
+  @waiting.remove_first()
   @conversation.drop_next(from)
   @journal.push_back(:dropped(from, number))
   @advance()
@@ -197,19 +259,22 @@ pub fn Session.resume(edit self) fails Refusal {
 
 // Leaves nothing waiting for an instructor who has gone.
 pub fn Session.lose_instructor(edit self) {
-  claim not @is_paused
+  claim @is_unattended()
 
   @breakpoints = Breakpoints()
   if @is_paused { @run() }
 }
 
 fn Session.run(edit self) {
+  claim if old @breakpoints.is_empty() { @is_unattended() }
+
+  was_held = @held.take()
   @is_paused = false
   @journal.push_back(:resumed)
 
   // A message that was only held for the pause, and that she hasn't touched, has yet to face the
   // breakpoints. Otherwise `drop` and then `continue` could run past one.
-  if @held.take() is some(held) and (held.breakpoint is not none or held.edited is not none) {
+  if was_held is some(held) and (held.breakpoint is not none or held.edited is not none) {
     @pass_next(held.edited)
   }
 
@@ -223,9 +288,19 @@ pub fn Session.has_backlog(self) -> Bool {
 
 // Passes on a slice of what can be. A hang-up goes last, so it never overtakes a message.
 pub fn Session.advance(edit self) {
+  claim @conversation.has_heard_no_more(old @conversation)
   claim @conversation.changes == old @conversation.changes
 
   if @is_over or not @has_begun() { return }
+  @pass_slice()
+  if not @is_paused and @waiting.is_empty() { @pass_hang_ups() }
+}
+
+fn Session.pass_slice(edit self) {
+  claim @conversation.has_heard_no_more(old @conversation)
+  claim @conversation.changes == old @conversation.changes
+  claim @seats == old @seats and @is_over == old @is_over
+
   var budget = budget_per_slice
   while budget > 0 and @held is none and @waiting.first() is some(next) {
     if @conversation.answers_insert(next.from, next.number) {
@@ -239,25 +314,35 @@ pub fn Session.advance(edit self) {
 
     budget -= max_breakpoints
   }
+}
 
-  if @is_paused or not @waiting.is_empty() { return }
-  for side in Side.all {
-    if @presence(side).has_left { @seats.of(other(side)).is_closed = true }
-  }
+fn Session.pass_hang_ups(edit self) {
+  proved require not @is_paused and @waiting.size == 0
 
-  if Side.all.all(side => @seats.of(side).is_closed) { @end(:finished) }
+  if @seats.client.presence.has_left { @seats.server.is_closed = true }
+  if @seats.server.presence.has_left { @seats.client.is_closed = true }
+  if @seats.client.is_closed and @seats.server.is_closed { @end(:finished) }
 }
 
 fn Session.hold(edit self, next: Candidate, breakpoint: Int?) {
+  proved require @waiting.size > 0 and next == @waiting.items[0]
+  proved require not @conversation.is_reply_to_insert(next.from, next.number)
+
   @is_paused = true
   @held = Held { from: next.from, number: next.number, breakpoint }
   @journal.push_back(:held(next.from, next.number, breakpoint))
 }
 
 fn Session.pass_next(edit self, edited: Body?) {
+  proved require @held is none and @waiting.size > 0
+  claim @seats == old @seats and @is_over == old @is_over and @is_paused == old @is_paused
+  claim @held is none and identical(@breakpoints, old @breakpoints)
+  claim @conversation.has_heard_no_more(old @conversation)
   claim if edited is none { @conversation.changes == old @conversation.changes }
 
-  Candidate { from, number, .. } = @waiting.pop_front() else panic("a message is waiting")
+  Candidate { from, number, .. } = @waiting.first() else panic("a message is waiting")
+  proof without_first(@waiting.items)
+  @waiting.remove_first()
   @conversation.pass_next(from, edited)
   if @conversation.fate(from, number) is some(:delivered(received)) {
     @journal.push_back(:received(other(from), received))
