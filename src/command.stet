@@ -79,6 +79,21 @@ fn after_first_word(text: Str) -> Str { text[text.find_or_end(' ')..].trim_start
 
 // Returns any lines that answer the command. What it causes is told through the journal.
 pub fn Command.apply(self, edit session: Session) -> Text {
+  claim if self is not :rewrite(_) | :set(_) | :unset(_) | :drop | :insert(_, _, _)
+      and not (old session).has_edit() {
+    session.has_changed_nothing(old session)
+  }
+
+  claim if succeeds and self is :rewrite(body) { session.held?.edited == body }
+  claim if succeeds and self is :insert(to, reply_to, body) {
+    session.conversation.has_inserted(old session.conversation, to, reply_to, body)
+  }
+
+  claim if self is :step and old session.held is some(held) { session.has_passed(held) }
+  claim if self is :resume and old session.held is some(held) and held.may_pass() {
+    session.has_passed(held)
+  }
+
   match self {
     :add_breakpoint(condition) => return "breakpoint {session.add_breakpoint(condition)}\n"
     :clear(number) => session.clear_breakpoint(number)

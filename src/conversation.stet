@@ -35,9 +35,11 @@ pub type Conversation {
   claim every side: Side {
     if @changes == 0 { is_exact_copy(@sides.of(side), @sides.of(other(side))) }
   }
-  claim every method {
-    every side: Side { only_grows((old self).sides.of(side), @sides.of(side)) }
-  }
+  claim every method { @continues(old self) }
+
+pub spec fn Conversation.continues(self, was: Conversation) -> Bool {
+  every side: Side { only_grows(was.sides.of(side), @sides.of(side)) }
+}
 
 // What a program has sent or received is never rewritten, and nor is what became of it.
 spec fn only_grows(was: History, now: History) -> Bool {
@@ -198,18 +200,28 @@ pub spec fn Conversation.has_heard_no_more(self, was: Conversation) -> Bool {
     and identical(@sides.server.sent, was.sides.server.sent)
 }
 
-// Since `was`, the program has been given one more message, and it's this one.
-pub spec fn Conversation.has_given(
+// Since `was`, this program has been given just her message, and the other one nothing.
+pub spec fn Conversation.has_inserted(
   self,
   was: Conversation,
   to: Side,
+  reply_to: Int?,
   body: Body,
-  origin: Origin,
 ) -> Bool {
   @received_count(to) == was.received_count(to) + 1
+    and @received_count(other(to)) == was.received_count(other(to))
     and @sides.of(to).received.get(@received_count(to)) is some(got)
+    and got.origin is :inserted
+    and got.message.reply_to == reply_to
     and got.message.body == body
-    and got.origin == origin
+}
+
+// The other program has been given this message, with the `edited` body or else its own.
+pub spec fn Conversation.has_delivered(self, from: Side, number: Int, edited: Body?) -> Bool {
+  @sides.of(from).sent.get(number) is some(sent)
+    and @sides.of(from).fates.get(number) is some(:delivered(there))
+    and @sides.of(other(from)).received.get(there) is some(got)
+    and got.message.body == (edited else sent.body)
 }
 
 // The lines of the messages that a program was given, from number `first` to `last`.
@@ -266,12 +278,10 @@ pub fn Conversation.pass_next(edit self, from: Side, edited: Body?) {
   claim if (old self).is_reply_to_insert(from, next) {
     @received_count(other(from)) == old @received_count(other(from))
   } else {
-    @has_given(
-      old self,
-      other(from),
-      edited else @sent(from, next).body,
-      :relayed(next, edited is not none),
-    )
+    @has_delivered(from, next, edited)
+      and @received_count(other(from)) == old @received_count(other(from)) + 1
+      and @received(other(from), @received_count(other(from))).origin
+        == :relayed(next, edited is not none)
   }
 
   number = @settled_count(from) + 1
@@ -310,12 +320,7 @@ pub fn Conversation.drop_next(edit self, from: Side) {
 // Delivers a message that the other program never sent. `reply_to` is in the receiver's numbering.
 pub fn Conversation.insert(edit self, to: Side, reply_to: Int?, body: Body) fails Misnumbered {
   claim succeeds == (reply_to is none or (reply_to is some(n) and 1 <= n <= @sent_count(to)))
-  claim if succeeds {
-    @has_given(old self, to, body, :inserted)
-      and @received(to, @received_count(to)).message.reply_to == reply_to
-  }
-
-  claim @received_count(other(to)) == old @received_count(other(to))
+  claim if succeeds { @has_inserted(old self, to, reply_to, body) }
   claim if fails { identical(self, old self) }
 
   if reply_to is some(answered) and not (1 <= answered <= @sent_count(to)) {

@@ -32,6 +32,9 @@ pub data Seat {
 // The message at the head of the queue, while it waits for the instructor.
 pub data Held { from: Side, number: Int, breakpoint: Int?, edited: Body? = none }
 
+// She has been stopped at this message by a breakpoint, or has edited it.
+pub spec fn Held.may_pass(self) -> Bool { @breakpoint is not none or @edited is not none }
+
 pub type Session {
   pub readonly conversation: Conversation = Conversation(),
   pub readonly journal: Queue<Event> = Queue(),
@@ -69,6 +72,18 @@ pub type Session {
       }
     }
   }
+  claim every method { @conversation.continues((old self).conversation) }
+  // Only an edit, a drop or an insert counts as a change. `pass_next` is handed her edit.
+  claim every method except [edit_held, drop_held, insert, pass_next] {
+    if not (old self).has_edit() { @has_changed_nothing(old self) }
+  }
+  // A held message keeps her edits, and nothing passes it, until she lets it go or the session
+  // ends.
+  claim every method except [edit_held, step, drop_held, resume, lose_instructor, run] {
+    if (old self).held is not none {
+      (@is_over or @held == (old self).held) and @has_settled_nothing(old self)
+    }
+  }
   // Only she can bring about a pause. `hold` is only called for her pause or her breakpoint.
   claim every method except [pause, add_breakpoint, hold] {
     if (old self).is_unattended() { @is_unattended() }
@@ -84,6 +99,23 @@ proof fn without_first(queue: [Candidate]) {
         == count_from(side, queue[..index + 1]) - Int(queue[0].from == side)
     }
   }
+}
+
+pub spec fn Session.has_edit(self) -> Bool { @held is some(held) and held.edited is not none }
+
+pub spec fn Session.has_changed_nothing(self, was: Session) -> Bool {
+  @conversation.changes == was.conversation.changes and not @has_edit()
+}
+
+pub spec fn Session.has_settled_nothing(self, was: Session) -> Bool {
+  every side: Side {
+    @conversation.settled_count(side) == was.conversation.settled_count(side)
+  }
+}
+
+// The other program has been given the message, with any edits.
+pub spec fn Session.has_passed(self, held: Held) -> Bool {
+  @conversation.has_delivered(held.from, held.number, held.edited)
 }
 
 // There's nothing to stop a message.
@@ -218,6 +250,8 @@ pub fn Session.pause(edit self) fails Refusal {
 
 // Passes on the held message, and stays paused.
 pub fn Session.step(edit self) fails Refusal {
+  claim if old @held is some(was_held) { succeeds and @has_passed(was_held) } else { fails }
+
   held = @held.take() else fail :nothing_held
   @pass_next(held.edited)
   @advance()
@@ -225,6 +259,12 @@ pub fn Session.step(edit self) fails Refusal {
 
 // Removes the held message, and stays paused.
 pub fn Session.drop_held(edit self) fails Refusal {
+  claim if old @held is some(was_held) {
+    succeeds and @conversation.fate(was_held.from, was_held.number) is some(:dropped)
+  } else {
+    fails
+  }
+
   Held { from, number, .. } = @held.take() else fail :nothing_held
   proof without_first(@waiting.items)
   @waiting.remove_first()
@@ -241,18 +281,39 @@ pub fn Session.held_body(self) -> Body fails Refusal {
 
 // The message stays held.
 pub fn Session.edit_held(edit self, take body: Body) fails Refusal {
+  claim if old @held is some(was_held) {
+    succeeds and @held == Held { ..was_held, edited: old body }
+  } else {
+    fails
+  }
+
+  claim identical(@conversation, old @conversation)
+
   edit held = @held else fail :nothing_held
   held.edited = body
 }
 
 // Delivers a message at once, ahead of any that are waiting.
 pub fn Session.insert(edit self, to: Side, reply_to: Int?, body: Body) {
+  claim succeeds
+    == (@presence(to).is_connected
+      and not @seats.of(to).is_closed
+      and (reply_to is none or (reply_to is some(n) and 1 <= n <= @conversation.sent_count(to))))
+  claim if succeeds {
+    @conversation.has_inserted(old @conversation, to, reply_to, body)
+  } else {
+    identical(self, old self)
+  }
+
   if not @presence(to).is_connected or @seats.of(to).is_closed { fail Refusal.unreachable(to) }
   @conversation.insert(to, reply_to, body)
   @journal.push_back(:received(to, @conversation.received_count(to)))
 }
 
 pub fn Session.resume(edit self) fails Refusal {
+  claim succeeds == old @is_paused
+  claim if old @held is some(held) and held.may_pass() { @has_passed(held) }
+
   if not @is_paused { fail :not_paused }
   @run()
 }
@@ -260,6 +321,7 @@ pub fn Session.resume(edit self) fails Refusal {
 // Leaves nothing waiting for an instructor who has gone.
 pub fn Session.lose_instructor(edit self) {
   claim @is_unattended()
+  claim if old @held is some(held) and held.may_pass() { @has_passed(held) }
 
   @breakpoints = Breakpoints()
   if @is_paused { @run() }
@@ -267,6 +329,7 @@ pub fn Session.lose_instructor(edit self) {
 
 fn Session.run(edit self) {
   claim if old @breakpoints.is_empty() { @is_unattended() }
+  claim if old @held is some(held) and held.may_pass() { @has_passed(held) }
 
   was_held = @held.take()
   @is_paused = false
@@ -325,7 +388,7 @@ fn Session.pass_hang_ups(edit self) {
 }
 
 fn Session.hold(edit self, next: Candidate, breakpoint: Int?) {
-  proved require @waiting.size > 0 and next == @waiting.items[0]
+  proved require @held is none and @waiting.size > 0 and next == @waiting.items[0]
   proved require not @conversation.is_reply_to_insert(next.from, next.number)
 
   @is_paused = true
@@ -339,6 +402,9 @@ fn Session.pass_next(edit self, edited: Body?) {
   claim @held is none and identical(@breakpoints, old @breakpoints)
   claim @conversation.has_heard_no_more(old @conversation)
   claim if edited is none { @conversation.changes == old @conversation.changes }
+  spec next = old @waiting.items[0]
+  claim @conversation.is_reply_to_insert(next.from, next.number)
+    == not @conversation.has_delivered(next.from, next.number, edited)
 
   Candidate { from, number, .. } = @waiting.first() else panic("a message is waiting")
   proof without_first(@waiting.items)
