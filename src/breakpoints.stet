@@ -1,8 +1,8 @@
 // The conditions that pause a conversation. They look at messages as their senders wrote them, so
 // a dropped message still counts as an earlier one, and an inserted one doesn't.
-import shared_state { Queue }
 import ./body { split_words }
 import ./conversation { Conversation }
+import ./fifo { Fifo }
 import ./journal { Event }
 import ./pattern { Pattern, parse_pattern }
 import ./side { Side, other }
@@ -23,9 +23,15 @@ fn Search.finds_before(
   edit self,
   position: Int,
   conversation: Conversation,
-  journal: Queue<Event>,
+  journal: Fifo<Event>,
   edit budget: Int,
 ) -> Bool fails OutOfBudget {
+  proved require @is_sound(conversation, journal.items) and position <= journal.size
+  claim @is_sound(conversation, journal.items) and identical(@pattern, old @pattern)
+  claim if succeeds {
+    result == was_sent(@pattern, conversation, journal.items, position)
+  }
+
   while @searched < position {
     if budget <= 0 { fail OutOfBudget {} }
     if journal.get(@searched) is some(:sent(from, number))
@@ -78,27 +84,62 @@ pub fn parse_condition(written: Str) -> Condition {
   Condition { written, pattern, clauses }
 }
 
+fn Clause.holds(
+  edit self,
+  candidate: Candidate,
+  conversation: Conversation,
+  journal: Fifo<Event>,
+  edit budget: Int,
+) -> Bool fails OutOfBudget {
+  proved require @is_sound(conversation, journal.items) and candidate.position <= journal.size
+  claim @is_sound(conversation, journal.items) and @is_like(old self)
+  claim if succeeds {
+    result == (old self).is_true_of(candidate, conversation, journal.items)
+  }
+
+  Candidate { from, number, position } = candidate
+  match edit self {
+    :answering(pattern) => conversation.answered(from, number) is some(:relayed(original, _))
+      and pattern.matches(other(from), conversation.sent(other(from), original))
+    :after(search) => search.finds_before(position, conversation, journal, edit budget)
+    :before(search) => not search.finds_before(position, conversation, journal, edit budget)
+  }
+}
+
 fn Condition.is_met(
   edit self,
   candidate: Candidate,
   conversation: Conversation,
-  journal: Queue<Event>,
+  journal: Fifo<Event>,
   edit budget: Int,
 ) -> Bool fails OutOfBudget {
-  Candidate { from, number, position } = candidate
+  proved require @is_sound(conversation, journal.items) and candidate.position <= journal.size
+  claim @is_sound(conversation, journal.items) and @is_like(old self)
+  claim if succeeds {
+    result == (old self).is_true_of(candidate, conversation, journal.items)
+  }
+
+  Candidate { from, number, .. } = candidate
   if not @pattern.matches(from, conversation.sent(from, number)) { return false }
-  for edit clause in @clauses {
-    holds = match edit clause {
-      :answering(pattern) => conversation.answered(from, number) is some(:relayed(original, _))
-        and pattern.matches(other(from), conversation.sent(other(from), original))
-      :after(search) => search.finds_before(position, conversation, journal, edit budget)
-      :before(search) => not search.finds_before(position, conversation, journal, edit budget)
+  for at in 0..@clauses.size {
+    invariant @is_sound(conversation, journal.items) and @is_like(old self)
+    invariant every later in at..@clauses.size { identical(@clauses[later], (old @clauses)[later]) }
+    invariant every done in 0..at {
+      (old @clauses)[done].is_true_of(candidate, conversation, journal.items)
     }
 
-    if not holds { return false }
+    if not @clauses[at].holds(candidate, conversation, journal, edit budget) { return false }
   }
 
   true
+}
+
+fn Condition.rewind(edit self) {
+  claim @is_like(old self) and @is_fresh()
+
+  for edit clause in @clauses {
+    if edit clause is :after(search) | :before(search) { search.searched = 0 }
+  }
 }
 
 data Breakpoint { number: Int, condition: Condition }
@@ -107,17 +148,32 @@ pub type Breakpoints { list: List<Breakpoint> = [], added: Int = 0 }
 
 pub fn Breakpoints.new() -> Breakpoints { Breakpoints {} }
 
-pub spec fn Breakpoints.is_empty(self) -> Bool { @list.is_empty() }
-
 // Returns the new breakpoint's number.
 pub fn Breakpoints.add(edit self, take condition: Condition) -> Int fails BadBreakpoint {
+  claim succeeds == (old @list.size < max_breakpoints)
+  claim if succeeds {
+    @list.size == old @list.size + 1
+      and identical(@list[..old @list.size], old @list)
+      and @list[old @list.size].condition.is_like(old condition)
+      and @list[old @list.size].condition.is_fresh()
+  } else {
+    identical(self, old self)
+  }
+
   if @list.size >= max_breakpoints { fail :too_many }
+  condition.rewind()
   @added += 1
   @list.push(Breakpoint { number: @added, condition })
   @added
 }
 
 pub fn Breakpoints.remove(edit self, number: Int) fails BadBreakpoint {
+  claim if old @list.find_where(each => each.number == number) is some(at) {
+    succeeds and identical(@list, (old @list).without(at))
+  } else {
+    fails and identical(self, old self)
+  }
+
   _ = @list.remove(@list.find_where(each => each.number == number) else fail :no_such_number)
 }
 
@@ -130,12 +186,25 @@ pub fn Breakpoints.first_met(
   edit self,
   candidate: Candidate,
   conversation: Conversation,
-  journal: Queue<Event>,
+  journal: Fifo<Event>,
   edit budget: Int,
 ) -> Int? fails OutOfBudget {
-  claim if old @is_empty() { succeeds and result is none and @is_empty() }
+  proved require @is_sound(conversation, journal.items) and candidate.position <= journal.size
+  claim @is_sound(conversation, journal.items) and @is_like(old self)
+  claim if succeeds {
+    (result is not none) == (old self).stop(candidate, conversation, journal.items)
+  }
 
-  for edit each in @list {
+  claim if old @is_empty() { succeeds }
+
+  for at in 0..@list.size {
+    invariant @is_sound(conversation, journal.items) and @is_like(old self)
+    invariant every later in at..@list.size { identical(@list[later], (old @list)[later]) }
+    invariant every done in 0..at {
+      not (old @list)[done].condition.is_true_of(candidate, conversation, journal.items)
+    }
+
+    edit each = @list[at]
     if each.condition.is_met(candidate, conversation, journal, edit budget) { return each.number }
   }
 
@@ -144,11 +213,110 @@ pub fn Breakpoints.first_met(
 
 // The same breakpoints, for a conversation that has no history yet.
 pub fn Breakpoints.rewound(take self) -> Breakpoints {
-  for edit each in @list {
-    for edit clause in each.condition.clauses {
-      if edit clause is :after(search) | :before(search) { search.searched = 0 }
-    }
-  }
+  claim result.is_like(old self) and every each in result.list { each.condition.is_fresh() }
 
+  for edit each in @list { each.condition.rewind() }
   self
+}
+
+// The rest defines the terms of the claims above.
+
+spec fn fits(pattern: Pattern, conversation: Conversation, from: Side, number: Int) -> Bool {
+  conversation.message(from, number) is some(message)
+    and if pattern.matches(from, message) returns is_match { is_match }
+}
+
+// One of the journal's first `count` events is a message that matches.
+spec fn was_sent(
+  pattern: Pattern,
+  conversation: Conversation,
+  events: [Event],
+  count: Int,
+) -> Bool {
+  any at in 0..count {
+    events.get(at) is some(:sent(from, number)) and fits(pattern, conversation, from, number)
+  }
+}
+
+spec fn Search.is_sound(self, conversation: Conversation, events: [Event]) -> Bool {
+  0 <= @searched <= events.size and not was_sent(@pattern, conversation, events, @searched)
+}
+
+// What a clause means, as README.md and NOTES.md give it.
+spec fn Clause.is_true_of(
+  self,
+  next: Candidate,
+  conversation: Conversation,
+  events: [Event],
+) -> Bool {
+  match self {
+    :answering(pattern) => {
+      conversation.subject(next.from, next.number) is some(:relayed(original, _))
+        and fits(pattern, conversation, other(next.from), original)
+    }
+    :after(search) => was_sent(search.pattern, conversation, events, next.position)
+    :before(search) => not was_sent(search.pattern, conversation, events, next.position)
+  }
+}
+
+spec fn Clause.is_sound(self, conversation: Conversation, events: [Event]) -> Bool {
+  if self is :after(search) | :before(search) { search.is_sound(conversation, events) }
+}
+
+// They differ at most in how far they have searched.
+spec fn Clause.is_like(self, was: Clause) -> Bool {
+  match self {
+    :answering(pattern) => was is :answering(before) and identical(pattern, before)
+    :after(search) => was is :after(before) and identical(search.pattern, before.pattern)
+    :before(search) => was is :before(before) and identical(search.pattern, before.pattern)
+  }
+}
+
+spec fn Condition.is_true_of(
+  self,
+  next: Candidate,
+  conversation: Conversation,
+  events: [Event],
+) -> Bool {
+  fits(@pattern, conversation, next.from, next.number)
+    and every clause in @clauses { clause.is_true_of(next, conversation, events) }
+}
+
+spec fn Condition.is_sound(self, conversation: Conversation, events: [Event]) -> Bool {
+  every clause in @clauses { clause.is_sound(conversation, events) }
+}
+
+spec fn Condition.is_like(self, was: Condition) -> Bool {
+  identical(@pattern, was.pattern)
+    and @clauses.size == was.clauses.size
+    and every at in 0..@clauses.size { @clauses[at].is_like(was.clauses[at]) }
+}
+
+spec fn Condition.is_fresh(self) -> Bool {
+  every clause in @clauses {
+    if clause is :after(search) | :before(search) { search.searched == 0 }
+  }
+}
+
+pub spec fn Breakpoints.is_empty(self) -> Bool { @list.is_empty() }
+
+// No search has gone past a message that it should have found.
+pub spec fn Breakpoints.is_sound(self, conversation: Conversation, events: [Event]) -> Bool {
+  every each in @list { each.condition.is_sound(conversation, events) }
+}
+
+// They're the same breakpoints, though they may have searched further.
+pub spec fn Breakpoints.is_like(self, was: Breakpoints) -> Bool {
+  @list.size == was.list.size and every at in 0..@list.size {
+    @list[at].number == was.list[at].number and @list[at].condition.is_like(was.list[at].condition)
+  }
+}
+
+pub spec fn Breakpoints.stop(
+  self,
+  next: Candidate,
+  conversation: Conversation,
+  events: [Event],
+) -> Bool {
+  any each in @list { each.condition.is_true_of(next, conversation, events) }
 }

@@ -176,16 +176,22 @@ pub fn Conversation.fate(self, side: Side, number: Int) -> Fate? {
 // Returns where the message that this one answers came from, or none if it isn't a reply.
 pub fn Conversation.answered(self, side: Side, number: Int) -> Origin? {
   require 1 <= number <= @sent_count(side)
+  claim result == @subject(side, number)
 
   @received(side, try @sent(side, number).reply_to).origin
 }
 
+// These are `sent` and `answered` for claims, which need an answer for every number.
+pub spec fn Conversation.message(self, side: Side, number: Int) -> Message? {
+  @sides.of(side).sent.get(number)
+}
+
+pub spec fn Conversation.subject(self, side: Side, number: Int) -> Origin? {
+  @sides.of(side).received.get(try (try @message(side, number)).reply_to)?.origin
+}
+
 pub spec fn Conversation.is_reply_to_insert(self, side: Side, number: Int) -> Bool {
-  own = @sides.of(side)
-  own.sent.get(number) is some(sent)
-    and sent.reply_to is some(n)
-    and own.received.get(n) is some(answered)
-    and answered.origin is :inserted
+  @subject(side, number) is some(:inserted)
 }
 
 pub fn Conversation.answers_insert(self, side: Side, number: Int) -> Bool {

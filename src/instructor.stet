@@ -28,7 +28,7 @@ fn detach(desk: Desk) { rooms.change(desk.room, room => room.detach(desk.id)) }
 pub fn serve(edit connection: Connection, name: RoomName) {
   (id, position, status) = rooms.change(name, room => {
     session = room.session(room.current)
-    (position, status) = (session.journal.size(), narration.status(session))
+    (position, status) = (session.journal.size, narration.status(session))
     (room.attach(), position, status)
   })
 
@@ -41,7 +41,7 @@ pub fn serve(edit connection: Connection, name: RoomName) {
 
 fn has_news(room: Room, id: InstructorId, position: Int) -> Bool {
   session = room.session(room.followed_by(id) else return true)
-  position < session.journal.size() or session.is_over
+  position < session.journal.size or session.is_over
 }
 
 fn follow(edit connection: Connection, desk: Desk, start: Int) {

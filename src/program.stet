@@ -70,6 +70,7 @@ fn next_work(session: Session, side: Side, progress: Progress) -> Work? {
         == session.conversation.lines_given(side, progress.written + 1, progress.written + count)
   }
 
+  claim if session.has_backlog() { result is some(:messages(_, _) | :backlog) }
   claim if result is some(:end_of_stream) { session.seats.of(side).is_closed }
   claim if result is some(:end_of_session) { session.is_over }
 

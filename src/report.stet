@@ -17,7 +17,7 @@ pub type Report {
 }
 
 pub fn Report.new(room: Str, number: Int, session: Session) -> Report {
-  Report { title: "{room}, conversation {number}", end: session.journal.size() }
+  Report { title: "{room}, conversation {number}", end: session.journal.size }
 }
 
 // Returns some whole lines and the rest of the report, or none if it's finished.

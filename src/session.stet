@@ -1,8 +1,8 @@
 // One conversation from start to end: who is connected, and which message goes next. Nothing here
 // waits or touches a socket.
-import shared_state { Queue, Visitor }
+import shared_state { Visitor }
 import ./body { Body }
-import ./breakpoints { Breakpoints, Candidate, Condition, max_breakpoints }
+import ./breakpoints { Breakpoints, Candidate, Condition, OutOfBudget, max_breakpoints }
 import ./conversation { Conversation }
 import ./fifo { Fifo }
 import ./journal { Ending, Event }
@@ -32,12 +32,9 @@ pub data Seat {
 // The message at the head of the queue, while it waits for the instructor.
 pub data Held { from: Side, number: Int, breakpoint: Int?, edited: Body? = none }
 
-// She has been stopped at this message by a breakpoint, or has edited it.
-pub spec fn Held.may_pass(self) -> Bool { @breakpoint is not none or @edited is not none }
-
 pub type Session {
   pub readonly conversation: Conversation = Conversation(),
-  pub readonly journal: Queue<Event> = Queue(),
+  pub readonly journal: Fifo<Event> = Fifo(),
   pub readonly seats: Both<Seat> = Both { client: Seat {}, server: Seat {} },
   pub readonly breakpoints: Breakpoints = Breakpoints(),
   pub readonly is_over: Bool = false,
@@ -56,6 +53,17 @@ pub type Session {
     each.number
       == @conversation.settled_count(each.from) + count_from(each.from, @waiting.items[..index]) + 1
   }
+  // The journal has every message, so no condition on earlier messages can overlook one.
+  claim lists_messages(@journal.items, @conversation)
+  claim every each in @waiting.items {
+    @journal.items.get(each.position) is some(:sent(from, number))
+      and from == each.from
+      and number == each.number
+  }
+  claim every index in 1..@waiting.size {
+    @waiting.items[index - 1].position < @waiting.items[index].position
+  }
+  claim @breakpoints.is_sound(@conversation, @journal.items)
   // What she's shown as held is the next to go, and isn't a reply that only she may see.
   claim if @held is some(held) {
     @is_paused
@@ -73,58 +81,37 @@ pub type Session {
     }
   }
   claim every method { @conversation.continues((old self).conversation) }
-  // Only an edit, a drop or an insert counts as a change. `pass_next` is handed her edit.
-  claim every method except [edit_held, drop_held, insert, pass_next] {
+  // Only an edit, a drop or an insert counts as a change.
+  claim every method except [edit_held, drop_held, insert] {
     if not (old self).has_edit() { @has_changed_nothing(old self) }
   }
   // A held message keeps her edits, and nothing passes it, until she lets it go or the session
   // ends.
-  claim every method except [edit_held, step, drop_held, resume, lose_instructor, run] {
+  claim every method except [edit_held, step, drop_held, resume, lose_instructor, run, pass_next] {
     if (old self).held is not none {
       (@is_over or @held == (old self).held) and @has_settled_nothing(old self)
     }
   }
-  // Only she can bring about a pause. `hold` is only called for her pause or her breakpoint.
-  claim every method except [pause, add_breakpoint, hold] {
+  // Her breakpoints stay until she changes them or leaves, and so does a pause.
+  claim every method except [add_breakpoint, clear_breakpoint, lose_instructor] {
+    @breakpoints.is_like((old self).breakpoints)
+  }
+  claim every method except [resume, lose_instructor, run] {
+    if (old self).is_paused { @is_paused or @is_over }
+  }
+  // Only she can bring about a pause.
+  claim every method except [pause, add_breakpoint] {
     if (old self).is_unattended() { @is_unattended() }
   }
-
-spec fn count_from(side: Side, queue: [Candidate]) -> Int { queue.count(each => each.from == side) }
-
-proof fn without_first(queue: [Candidate]) {
-  require queue.size > 0
-  claim every index in 0..queue.size {
-    every side: Side {
-      count_from(side, queue[1..][..index])
-        == count_from(side, queue[..index + 1]) - Int(queue[0].from == side)
-    }
-  }
-}
-
-pub spec fn Session.has_edit(self) -> Bool { @held is some(held) and held.edited is not none }
-
-pub spec fn Session.has_changed_nothing(self, was: Session) -> Bool {
-  @conversation.changes == was.conversation.changes and not @has_edit()
-}
-
-pub spec fn Session.has_settled_nothing(self, was: Session) -> Bool {
-  every side: Side {
-    @conversation.settled_count(side) == was.conversation.settled_count(side)
-  }
-}
-
-// The other program has been given the message, with any edits.
-pub spec fn Session.has_passed(self, held: Held) -> Bool {
-  @conversation.has_delivered(held.from, held.number, held.edited)
-}
-
-// There's nothing to stop a message.
-pub spec fn Session.is_unattended(self) -> Bool { not @is_paused and @breakpoints.is_empty() }
 
 pub fn Session.new() -> Session { Session {} }
 
 // The session that follows this one in its room.
-pub fn Session.successor(self) -> Session { Session { breakpoints: @breakpoints.rewound() } }
+pub fn Session.successor(self) -> Session {
+  claim result.breakpoints.is_like(@breakpoints) and not result.is_paused and not result.is_over
+
+  Session { breakpoints: @breakpoints.rewound() }
+}
 
 pub fn Session.visit_tables(edit self, edit visitor: Visitor) {
   @conversation.visit_tables(edit visitor)
@@ -155,6 +142,8 @@ pub fn Session.disconnect(edit self, side: Side) {
 }
 
 fn Session.set_presence(edit self, side: Side, presence: Presence, take event: Event) {
+  proved require event is :joined(_) | :hung_up(_) | :disconnected(_)
+
   @seats.of(side).presence = presence
   if @is_over { return }
   @journal.push_back(event)
@@ -198,7 +187,7 @@ pub fn Session.hear(edit self, from: Side, line: [u8], has_crlf: Bool) -> Text? 
   }
 
   number = @conversation.sent_count(from)
-  @waiting.push_back(Candidate { from, number, position: @journal.size() })
+  @waiting.push_back(Candidate { from, number, position: @journal.size })
   @journal.push_back(:sent(from, number))
   @count_line(line)
   @advance()
@@ -252,8 +241,8 @@ pub fn Session.pause(edit self) fails Refusal {
 pub fn Session.step(edit self) fails Refusal {
   claim if old @held is some(was_held) { succeeds and @has_passed(was_held) } else { fails }
 
-  held = @held.take() else fail :nothing_held
-  @pass_next(held.edited)
+  if @held is none { fail :nothing_held }
+  @pass_next()
   @advance()
 }
 
@@ -313,6 +302,9 @@ pub fn Session.insert(edit self, to: Side, reply_to: Int?, body: Body) {
 pub fn Session.resume(edit self) fails Refusal {
   claim succeeds == old @is_paused
   claim if old @held is some(held) and held.may_pass() { @has_passed(held) }
+  claim if old @held is some(held) and not held.may_pass() and (old self).first_meets_breakpoint() {
+    @has_settled_nothing(old self)
+  }
 
   if not @is_paused { fail :not_paused }
   @run()
@@ -330,22 +322,31 @@ pub fn Session.lose_instructor(edit self) {
 fn Session.run(edit self) {
   claim if old @breakpoints.is_empty() { @is_unattended() }
   claim if old @held is some(held) and held.may_pass() { @has_passed(held) }
+  claim if old @held is some(held) and not held.may_pass() and (old self).first_meets_breakpoint() {
+    @has_settled_nothing(old self)
+  }
 
-  was_held = @held.take()
-  @is_paused = false
   @journal.push_back(:resumed)
 
   // A message that was only held for the pause, and that she hasn't touched, has yet to face the
   // breakpoints. Otherwise `drop` and then `continue` could run past one.
-  if was_held is some(held) and (held.breakpoint is not none or held.edited is not none) {
-    @pass_next(held.edited)
+  if @held is some(held) and (held.breakpoint is not none or held.edited is not none) {
+    @pass_next()
   }
 
+  @held = none
+  @is_paused = false
   @advance()
 }
 
 // Whether there are messages that only need another call of `advance`.
 pub fn Session.has_backlog(self) -> Bool {
+  claim if @is_unattended() and @has_begun() and not @is_over and not result {
+    every side: Side {
+      @conversation.settled_count(side) == @conversation.sent_count(side)
+    }
+  }
+
   @has_begun() and not @is_over and @held is none and not @waiting.is_empty()
 }
 
@@ -353,6 +354,12 @@ pub fn Session.has_backlog(self) -> Bool {
 pub fn Session.advance(edit self) {
   claim @conversation.has_heard_no_more(old @conversation)
   claim @conversation.changes == old @conversation.changes
+  claim if (old self).first_meets_breakpoint() { @has_settled_nothing(old self) }
+
+  // With nothing to stop them, each call passes on some of the messages, until none is left.
+  claim if old @is_unattended() and old @has_begun() and not old @is_over {
+    @waiting.size < old @waiting.size or @waiting.size == 0
+  }
 
   if @is_over or not @has_begun() { return }
   @pass_slice()
@@ -363,24 +370,46 @@ fn Session.pass_slice(edit self) {
   claim @conversation.has_heard_no_more(old @conversation)
   claim @conversation.changes == old @conversation.changes
   claim @seats == old @seats and @is_over == old @is_over
+  claim if (old self).first_meets_breakpoint() { @has_settled_nothing(old self) }
+  claim if old @is_unattended() { @waiting.size < old @waiting.size or @waiting.size == 0 }
 
   var budget = budget_per_slice
-  while budget > 0 and @held is none and @waiting.first() is some(next) {
-    if @conversation.answers_insert(next.from, next.number) {
-      @pass_next(none)
-    } else if @is_paused {
-      @hold(next, none)
-    } else {
-      met = @breakpoints.first_met(next, @conversation, @journal, edit budget) catch _ { return }
-      if met is none { @pass_next(none) } else { @hold(next, met) }
+  while budget > 0 and @held is none and not @waiting.is_empty() {
+    invariant if (old self).first_meets_breakpoint() {
+      @has_settled_nothing(old self) and (@held is not none or identical(self, old self))
     }
 
+    invariant if old @is_unattended() {
+      @is_unattended()
+        and (@waiting.size < old @waiting.size
+          or (budget == budget_per_slice and @waiting.size == old @waiting.size))
+    }
+
+    @pass_or_hold(edit budget) catch OutOfBudget(_) { return }
     budget -= max_breakpoints
   }
 }
 
+fn Session.pass_or_hold(edit self, edit budget: Int) fails OutOfBudget {
+  proved require @held is none and @waiting.size > 0
+  claim @conversation.has_heard_no_more(old @conversation)
+  claim @seats == old @seats and @is_over == old @is_over and not @has_edit()
+  claim if (old self).first_meets_breakpoint() {
+    @has_settled_nothing(old self) and (fails or @held is not none)
+  }
+
+  claim if old @is_unattended() { succeeds and @waiting.size < old @waiting.size }
+
+  next = @waiting.first() else panic("a message is waiting")
+  if @conversation.answers_insert(next.from, next.number) { return @pass_next() }
+  if @is_paused { return @hold(next, none) }
+  met = @breakpoints.first_met(next, @conversation, @journal, edit budget)
+  if met is none { @pass_next() } else { @hold(next, met) }
+}
+
 fn Session.pass_hang_ups(edit self) {
   proved require not @is_paused and @waiting.size == 0
+  claim @waiting.size == 0
 
   if @seats.client.presence.has_left { @seats.server.is_closed = true }
   if @seats.server.presence.has_left { @seats.client.is_closed = true }
@@ -389,28 +418,95 @@ fn Session.pass_hang_ups(edit self) {
 
 fn Session.hold(edit self, next: Candidate, breakpoint: Int?) {
   proved require @held is none and @waiting.size > 0 and next == @waiting.items[0]
-  proved require not @conversation.is_reply_to_insert(next.from, next.number)
+  proved require @must_wait(next)
 
   @is_paused = true
   @held = Held { from: next.from, number: next.number, breakpoint }
   @journal.push_back(:held(next.from, next.number, breakpoint))
 }
 
-fn Session.pass_next(edit self, edited: Body?) {
-  proved require @held is none and @waiting.size > 0
+// Every message that's passed on goes through here.
+fn Session.pass_next(edit self) {
+  proved require @waiting.size > 0
+
+  // Rule 6: unless she lets it go, no message gets past a pause or a breakpoint that it meets.
+  proved require @held is not none or not @must_wait(@waiting.items[0])
   claim @seats == old @seats and @is_over == old @is_over and @is_paused == old @is_paused
   claim @held is none and identical(@breakpoints, old @breakpoints)
+  claim @waiting.size == old @waiting.size - 1
   claim @conversation.has_heard_no_more(old @conversation)
-  claim if edited is none { @conversation.changes == old @conversation.changes }
+  claim if old @held is some(held) { @has_passed(held) }
   spec next = old @waiting.items[0]
   claim @conversation.is_reply_to_insert(next.from, next.number)
-    == not @conversation.has_delivered(next.from, next.number, edited)
+    == not @conversation.has_delivered(next.from, next.number, old @held?.edited)
 
   Candidate { from, number, .. } = @waiting.first() else panic("a message is waiting")
   proof without_first(@waiting.items)
   @waiting.remove_first()
-  @conversation.pass_next(from, edited)
+  @conversation.pass_next(from, @held.take()?.edited)
   if @conversation.fate(from, number) is some(:delivered(received)) {
     @journal.push_back(:received(other(from), received))
   }
 }
+
+// The rest defines the terms of the claims above.
+
+// She has been stopped at this message by a breakpoint, or has edited it.
+pub spec fn Held.may_pass(self) -> Bool { @breakpoint is not none or @edited is not none }
+
+spec fn sent_count_in(side: Side, events: [Event]) -> Int {
+  events.count(event => event is :sent(from, _) and from == side)
+}
+
+spec fn lists_messages(events: [Event], conversation: Conversation) -> Bool {
+  (every side: Side { sent_count_in(side, events) == conversation.sent_count(side) })
+    and every at, event in events {
+      if event is :sent(from, number) {
+        number == sent_count_in(from, events[..at]) + 1
+          and 1 <= number <= conversation.sent_count(from)
+      }
+    }
+}
+
+spec fn count_from(side: Side, queue: [Candidate]) -> Int { queue.count(each => each.from == side) }
+
+proof fn without_first(queue: [Candidate]) {
+  require queue.size > 0
+  claim every index in 0..queue.size {
+    every side: Side {
+      count_from(side, queue[1..][..index])
+        == count_from(side, queue[..index + 1]) - Int(queue[0].from == side)
+    }
+  }
+}
+
+pub spec fn Session.has_edit(self) -> Bool { @held is some(held) and held.edited is not none }
+
+pub spec fn Session.has_changed_nothing(self, was: Session) -> Bool {
+  @conversation.changes == was.conversation.changes and not @has_edit()
+}
+
+pub spec fn Session.has_settled_nothing(self, was: Session) -> Bool {
+  every side: Side {
+    @conversation.settled_count(side) == was.conversation.settled_count(side)
+  }
+}
+
+// The other program has been given the message, with any edits.
+pub spec fn Session.has_passed(self, held: Held) -> Bool {
+  @conversation.has_delivered(held.from, held.number, held.edited)
+}
+
+spec fn Session.must_wait(self, next: Candidate) -> Bool {
+  not @conversation.is_reply_to_insert(next.from, next.number)
+    and (@is_paused or @breakpoints.stop(next, @conversation, @journal.items))
+}
+
+spec fn Session.first_meets_breakpoint(self) -> Bool {
+  @waiting.items.first() is some(next)
+    and not @conversation.is_reply_to_insert(next.from, next.number)
+    and @breakpoints.stop(next, @conversation, @journal.items)
+}
+
+// There's nothing to stop a message.
+pub spec fn Session.is_unattended(self) -> Bool { not @is_paused and @breakpoints.is_empty() }
