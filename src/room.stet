@@ -84,6 +84,8 @@ pub fn Room.attach(edit self) -> InstructorId {
 }
 
 pub fn Room.detach(edit self, id: InstructorId) {
+  claim if old @followed_by(id) is not none { @session(@current).is_unattended() }
+
   @attached.retain(each => each != id)
   if @followed_by(id) is none { return }
   @instructor = none
@@ -105,10 +107,15 @@ pub fn Room.follow_next(edit self, id: InstructorId) {
 }
 
 fn Room.forget_old_sessions(edit self) {
+  claim @current == old @current
+  claim identical(@sessions.get(@current), (old @sessions).get(@current))
+
   oldest_wanted = @instructor?.following else @current
-  @sessions.retain(
-    (number, _) => number >= oldest_wanted or @occupants.any(each => each.0 == number)
-  )
+  for number in @sessions.keys() {
+    is_wanted =
+      number == @current or number >= oldest_wanted or @occupants.any(each => each.0 == number)
+    if not is_wanted { @sessions.remove(number) }
+  }
 }
 
 pub fn Room.is_empty(self) -> Bool { @attached.is_empty() and @occupants.is_empty() }
