@@ -7,8 +7,36 @@ import net
 import tasks
 import server/config
 import server/listener
+import ./conversation { Conversation }
+import ./instructor
+import ./narration
+import ./program
+import ./report { Report }
+import ./room { Room }
 import ./rooms { Rooms }
+import ./session { Session }
 import ./talk
+
+// Rule 7. `handle_connection` checks the token before `instructor.serve`, and there's no other way
+// to take her place, to use her commands or to be shown a conversation.
+claim never uses instructor.serve except [talk.handle_connection]
+claim never uses Room.attach except [instructor.serve]
+claim never uses Session.lose_instructor except [instructor.serve]
+claim never uses Session.add_breakpoint except [instructor.serve]
+claim never uses Session.clear_breakpoint except [instructor.serve]
+claim never uses Session.pause except [instructor.serve]
+claim never uses Session.step except [instructor.serve]
+claim never uses Session.resume except [instructor.serve]
+claim never uses Session.edit_held except [instructor.serve]
+claim never uses Session.drop_held except [instructor.serve]
+claim never uses Session.insert except [instructor.serve]
+claim never uses narration.live_page except [instructor.serve]
+claim never uses narration.status except [instructor.serve]
+claim never uses Report.next_page except [instructor.serve, program.print_report]
+
+// Rules 5 and 6. No other code settles a message.
+claim never uses Conversation.drop_next except [Session.drop_held]
+claim never uses Conversation.pass_next except [Session.pass_next]
 
 data Options is cli.Cli {
   listen: net.Address,  // where programs and instructors connect

@@ -189,6 +189,50 @@ test "a wrong token shows nothing, and doesn't unseat the instructor" with scena
   })
 }
 
+// All that callers without the token are told when they try her greeting and her commands.
+fn outsider_transcript(name: Str) -> List<Text> {
+  commands = "status\nreport\ncontinue\n"
+  greetings = [
+    "instructor bank",
+    "instructor bank {token[1..]}",
+    "instructor bank {token.upper_ascii()}",
+    "instructor b@nk {token}",
+    "client {name}",
+  ]
+
+  List.filled_by(greetings.size, i => send("{name}{i}", "{greetings[i]}\n{commands}"))
+}
+
+test "without the token, a room that's in use looks like an empty one, and stays as it was"
+    with scenarios {
+  with_relay(() => {
+    since = checkpoint()
+    when_empty = outsider_transcript("early")
+    dial_in()
+    attach()
+    _ = send("instructor", "break client login\n")
+    _ = send("client", "1 login password=hunter2\n")
+    _ = receive("instructor")
+
+    expect outsider_transcript("late") == when_empty
+    expect when_empty.all(reply => reply.contains("error") and not reply.contains(token))
+    expect receive("instructor") == "" and receive("server") == ""
+    expect since.places_reached(token).is_empty() and since.places_reached("hunter2").is_empty()
+  })
+}
+
+test "a program can't use her commands in its own room" with scenarios {
+  with_relay(() => {
+    dial_in()
+    attach()
+    _ = send("instructor", "pause\n")
+    _ = send("client", "1 secret\n")
+    line = each("continue", "status", "report", "instructor bank {token}")
+    expect send("server", "{line}\n")
+      == "error a message's number or reference is 1, 2, 3 and so on, with no leading zero\n"
+  })
+}
+
 test "a second instructor takes over from the first" with scenarios {
   with_relay(() => {
     attach("first")

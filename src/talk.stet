@@ -6,6 +6,7 @@ import server/listener { Connection }
 import ./instructor
 import ./program
 import ./room { RoomName }
+import ./rooms { Rooms }
 import ./side { Side }
 
 const max_greeting_size = 1024
@@ -33,6 +34,9 @@ pub fn handle_connection(edit connection: Connection, tokens: config.Tokens) {
   claim before instructor.serve(_, _) {
     auth_throttle.verify_token_text(tokens: tokens) returned :valid(_)
   }
+
+  // So nothing that a caller is told about its greeting or its token depends on any room.
+  claim never uses Rooms except [program.serve, instructor.serve]
 
   connection.mark_idle()
 
