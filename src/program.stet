@@ -49,7 +49,12 @@ fn print_report(place: Place) {
 }
 
 // How far this connection has got.
-data Progress { written: Int = 0, is_reading: Bool = true, is_writing: Bool = true }
+data Progress {
+  written: Int = 0,
+  is_reading: Bool = true,
+  is_writing: Bool = true,
+  is_skipping: Bool = false,  // whether the next input is the rest of a line that was refused
+}
 
 type Work = messages(lines: Text, count: Int) | backlog | end_of_stream | end_of_session
 
@@ -94,17 +99,16 @@ pub fn serve(edit connection: Connection, name: RoomName, side: Side) {
   number = rooms.change(name, room => room.join(side))
     else return connection.send("error that seat is taken\n")
   occupant = Occupant { place: Place { room: name, session: number, side } }
-  connection.send("ok\n")
   var progress = Progress {}
   relay(edit connection, occupant.place, edit progress) catch :aborted {
-    if progress.is_reading { read_remains(edit connection, occupant.place) }
+    if progress.is_reading { read_remains(edit connection, occupant.place, progress) }
     fail listener.EndReason.aborted
   }
 }
 
 // A program may send its last messages and exit, and then a write to it fails before they've all
 // been read. The Connection reads no more after that, but the socket still has what arrived.
-fn read_remains(edit connection: Connection, place: Place) {
+fn read_remains(edit connection: Connection, place: Place, progress: Progress) {
   var remains = copy connection.buffered()
   while remains.size < max_remains_size {
     :ok(count) = Net.read_some(connection.socket, edit remains, batch_size) else break
@@ -113,7 +117,8 @@ fn read_remains(edit connection: Connection, place: Place) {
 
   (whole_lines, after) = remains.cut_last('\n')
   if after is none { return }
-  for ended in whole_lines.split('\n') {
+  for index, ended in whole_lines.split('\n') {
+    if index == 0 and progress.is_skipping { continue }
     if lack_of_room(place) is not none { return }
     line = ended.strip_suffix("\r") else ended
     _ = place.change(session => session.hear(place.side, line, line.size < ended.size))
@@ -121,6 +126,7 @@ fn read_remains(edit connection: Connection, place: Place) {
 }
 
 fn relay(edit connection: Connection, place: Place, edit progress: Progress) {
+  connection.send("ok\n")
   loop {
     connection.mark_idle()
     match place.read(session => next_work(session, place.side, progress)) {
@@ -141,7 +147,7 @@ fn relay(edit connection: Connection, place: Place, edit progress: Progress) {
       some(:end_of_session) => return
       none if progress.is_reading => {
         input = read_input(edit connection, place, progress) else continue
-        progress.is_reading = handle_input(edit connection, place, progress, input)
+        progress.is_reading = handle_input(edit connection, place, edit progress, input)
         if not progress.is_reading { place.change(session => session.hang_up(place.side)) }
       }
       none => wait_for_work(edit connection, place, progress)
@@ -174,7 +180,7 @@ fn read_input(edit connection: Connection, place: Place, progress: Progress) -> 
 fn handle_input(
   edit connection: Connection,
   place: Place,
-  progress: Progress,
+  edit progress: Progress,
   input: Input,
 ) -> Bool {
   if input is :line(line) | :too_long(line) and lack_of_room(place) is some(reason) {
@@ -189,8 +195,10 @@ fn handle_input(
       true
     }
     :too_long(line) => {
+      progress.is_skipping = true
       refuse(edit connection, place, progress, line, "{BadLine.too_long}")
       connection.skip_line() catch :closed { return false }
+      progress.is_skipping = false
       true
     }
     :unfinished(line) => {

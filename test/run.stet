@@ -66,6 +66,27 @@ fn client_that_exits_at_once(port: net.Port) {
   server.hear_end()
 }
 
+// The client sends `first`, and just afterward sends `rest` and resets. For some length of that
+// gap, the relay's answer to `first` is the write that fails, and has to lose or add no message.
+fn client_that_resets_before_an_answer(
+  port: net.Port,
+  room: Str,
+  first: Str,
+  rest: Str,
+  gap: Duration,
+) {
+  var server = dial(port, "server {room}")
+  client = net.connect("127.0.0.1", port)
+  Net.reset_on_close(client)
+  client.add("client {room}\n{first}".bytes)
+  until = Clock.monotonic() + gap
+  while Clock.monotonic() < until {}
+  client.add("{rest}1 whole\n".bytes)
+  Net.close(client)
+  server.hear("1 whole")
+  server.hear_end()
+}
+
 // The client sends `count` messages, which fill the quota, while the first is held. That one is
 // dropped, so all the others are renumbered, and each is tested against 100 breakpoints.
 fn full_conversation(port: net.Port, room: Str, count: Int, body: Str) {
@@ -117,14 +138,20 @@ fn main() {
   var output = listener.wrap_outgoing(Exec.stream(relay, :output) else panic("no output"), 120s)
   _ = output.read_line(1000)
 
-  room_count = 100
+  (room_count, race_count) = (100, 1500)
   _ = tasks.all(
-    () => for _ in 0..room_count + 3 {
+    () => for _ in 0..room_count + 2 * race_count + 3 {
       while output.read_line(1 << 20) != "== end of report" {}
     },
     () => {
       _ = tasks.map_index(room_count, i => half_closed_client(port, "room-{i}"))
       client_that_exits_at_once(port)
+      for i in 0..race_count {
+        gap = 1us * (i % 300)
+        client_that_resets_before_an_answer(port, "greeting-{i}", "", "", gap)
+        client_that_resets_before_an_answer(port, "long-{i}", "x".repeat(20_000), "1 tail\n", gap)
+      }
+
       full_conversation(port, "many", 250_000, "tick")
       full_conversation(port, "large", 4095, "x".repeat(16 << 10))
     },
