@@ -1,31 +1,63 @@
-// Compares a session with a plain model of the spec, which has no numbers at all. Each message has
-// a name, and a program's number for it is just its place among those that the program has seen.
-import random
-import ./helpers { begun, inbox, order }
-import ./session { Session }
+// A plain model of a room, written from SPEC.md and NOTES.md. It has no numbers at all. Each
+// message has a name, and a program's number for it is just its place among those that the program
+// has seen.
+import random { Rng }
+import ./pattern_model { Check, Comparison, Content, Kind, Name, Shape, Value }
 import ./side { Both, Side }
 
+pub type Link = answering | after | before
+
+pub data Rule { shape: Shape, clauses: List<(Link, Shape)> }
+
 // `answers` picks one of the messages that can be answered, counting back from the latest.
-type Step =
-  | send(from: Side, is_marked: Bool, answers: u8?)
-  | insert(to: Side, answers: u8?)
+pub type Step =
+  | send(from: Side, content: Content, answers: u8?, has_crlf: Bool)
+  | insert(to: Side, content: Content, answers: u8?)
   | pause
   | step
   | resume
   | drop
-  | rewrite
+  | rewrite(Content)
+  | set(Name, Value)
+  | unset(Name)
+  | add_breakpoint(Rule)
+  | clear(u8)
+  | leave      // She leaves, and comes back.
+  | hand_over  // Another takes over, and then she leaves.
 
-data Note { from: Side, name: Int, kind: Text, answers: Int? }
+// What to do to the real relay for a step, and whether the relay should accept it.
+pub type Act =
+  | say(from: Side, line: Text, has_crlf: Bool, is_accepted: Bool)
+  | order(line: Text, is_accepted: Bool)
+  | leave
+  | hand_over
 
-type Model {
-  written: Both<List<Int>> = Both { client: [], server: [] },
+data Note {
+  from: Side,
+  name: Int,
+  content: Content,
+  answers: Int?,
+  has_crlf: Bool = false,
+  is_edited: Bool = false,
+}
+
+// What each conversation begins afresh.
+type Talk {
+  sent: List<Note> = [],  // from both sides, as they were written
   seen: Both<List<Note>> = Both { client: [], server: [] },
-  invented: List<Int> = [],
   queue: List<Note> = [],
   is_paused: Bool = false,
-  // whether she has been stopped at the first of the queue, or has edited it
-  may_pass: Bool = false,
+  stopped_by: Int? = none,  // the breakpoint at which the first of the queue was held
 }
+
+pub type Model {
+  talk: Talk = Talk {},
+  rules: List<(Int, Rule)> = [],
+  rule_count: Int = 0,
+  name_count: Int = 0,
+}
+
+pub fn Model.new() -> Model { Model {} }
 
 fn opposite(side: Side) -> Side {
   if side == :client { :server } else { :client }
@@ -39,123 +71,263 @@ fn reference(number: Int?) -> Text {
   if number is some(n) { "re={n} " } else { "" }
 }
 
-fn Model.remove_first(edit self) -> Note {
-  @may_pass = false
+fn Rule.text(self) -> Text {
+  @shape.text() + @clauses.map(((link, shape)) => " {link} {shape.text()}").join("")
+}
+
+fn Talk.sent_by(self, side: Side) -> List<Note> { @sent.filter(note => note.from == side) }
+
+// Returns none for a message that isn't among these.
+fn place_of(name: Int?, notes: [Note]) -> Int? {
+  1 + try notes.find_where(note => note.name == name)
+}
+
+fn Talk.answers_insert(self, note: Note) -> Bool {
+  note.answers is not none and place_of(note.answers, @sent) is none
+}
+
+fn Talk.fits(self, shape: Shape, note: Note) -> Bool {
+  number = place_of(note.name, @sent_by(note.from)) else panic("it was never sent")
+  shape.fits(note.from, number, note.content)
+}
+
+fn Talk.meets(self, rule: Rule, note: Note) -> Bool {
+  @fits(rule.shape, note) and rule.clauses.all(((link, shape)) => match link {
+    :answering => @sent.any(each => each.name == note.answers and @fits(shape, each))
+    :after => @sent.any(each => each.name < note.name and @fits(shape, each))
+    :before => not @sent.any(each => each.name < note.name and @fits(shape, each))
+  })
+}
+
+fn Talk.has_held(self) -> Bool { @is_paused and not @queue.is_empty() }
+
+fn Talk.remove_first(edit self) -> Note {
+  @stopped_by = none
   @queue.remove(0)
 }
 
-fn Model.pass_first(edit self) {
+fn Talk.pass_first(edit self) {
   note = @remove_first()
   @seen.of(opposite(note.from)).push(note)
 }
 
-fn Model.flow(edit self) {
-  while not @is_paused and not @queue.is_empty() {
-    if @queue[0].kind == "marked" and not @may_pass {
-      @is_paused = true
-      @may_pass = true
-    } else {
-      @pass_first()
-    }
-  }
+fn Talk.resume(edit self) {
+  if @has_held() and (@stopped_by is not none or @queue[0].is_edited) { @pass_first() }
+  @is_paused = false
 }
 
-fn Model.inbox(self, side: Side) -> List<Text> {
-  var lines = List<Text>()
-  for index, note in @seen.of(side) {
-    number = note.answers.map(name => 1 + (@written.of(side).find(name) else panic("not its own")))
-    lines.push("{index + 1} {reference(number)}{note.kind} name={note.name}")
-  }
-
-  lines
-}
-
-fn take_step(edit model: Model, edit session: Session, step: Step, name: Int) {
-  has_held = model.is_paused and not model.queue.is_empty()
-  match step {
-    :send(from, is_marked, choice) => {
-      kind = if is_marked { "marked" } else { "plain" }
-      number = pick(choice, model.seen.of(from).size)
-      answers = number.map(n => model.seen.of(from)[n - 1].name)
-      model.written.of(from).push(name)
-      if not (answers is some(answered) and model.invented.has(answered)) {
-        model.queue.push(Note { from, name, kind, answers })
-      }
-
-      line = "{model.written.of(from).size} {reference(number)}{kind} name={name}"
-      expect session.hear(from, line, false) is none
-    }
-    :insert(to, choice) => {
-      number = pick(choice, model.written.of(to).size)
-      answers = number.map(n => model.written.of(to)[n - 1])
-      model.invented.push(name)
-      model.seen.of(to).push(Note { from: opposite(to), name, kind: "marked", answers })
-      order(edit session, "insert {to} {reference(number)}marked name={name}")
-    }
-    :pause => {
-      expect obeys(edit session, "pause") == not model.is_paused
-      model.is_paused = true
-    }
-    :resume => {
-      expect obeys(edit session, "continue") == model.is_paused
-      model.is_paused = false
-    }
-    :step => {
-      expect obeys(edit session, "step") == has_held
-      if has_held { model.pass_first() }
-    }
-    :drop => {
-      expect obeys(edit session, "drop") == has_held
-      if has_held { _ = model.remove_first() }
-    }
-    :rewrite => {
-      expect obeys(edit session, "edit changed name={model.queue.first()?.name else 0}") == has_held
-      if has_held {
-        model.queue[0].kind = "changed"
-        model.may_pass = true
-      }
-    }
-  }
-
-  model.flow()
-  while session.has_backlog() { session.advance() }
-}
-
-fn obeys(edit session: Session, line: Str) -> Bool {
-  order(edit session, line) catch _ { return false }
+// Returns false if nothing is held.
+fn Talk.edit_held(edit self, change: fn(edit Content)) -> Bool {
+  if not @has_held() { return false }
+  change(edit @queue[0].content)
+  @queue[0].is_edited = true
   true
 }
 
-fn compare(steps: [Step]) {
-  var model = Model {}, session = begun()
-  order(edit session, "break any marked")
-  for name, step in steps {
-    take_step(edit model, edit session, step, name)
-    for side in Side.all { expect inbox(session, side) == model.inbox(side) }
+fn Model.flow(edit self) {
+  while not @talk.is_paused and not @talk.queue.is_empty() {
+    if @rules.first_where(((_, rule)) => @talk.meets(rule, @talk.queue[0])) is some((number, _)) {
+      @talk.stopped_by = number
+      @talk.is_paused = true
+    } else {
+      @talk.pass_first()
+    }
   }
-
-  // When she leaves, all that was waiting arrives.
-  session.lose_instructor()
-  while session.has_backlog() { session.advance() }
-  while not model.queue.is_empty() { model.pass_first() }
-  for side in Side.all { expect inbox(session, side) == model.inbox(side) }
 }
 
-test "a session agrees with the model" (steps: List<Step>) { compare(steps) }
+fn Model.next_name(edit self) -> Int {
+  @name_count += 1
+  @name_count
+}
 
-// Generated lists are short and have few messages, so references seldom get far apart in them.
-test "a long, talkative session agrees with the model" (seed: u64) {
-  var rng = random.new(seed), steps = List<Step>()
-  commands: List<Step> = [:pause, :step, :resume, :resume, :drop, :rewrite]
-  for _ in 0..150 {
-    side = Side.all[rng.below(2)]
-    answers: u8? = if rng.below(3) == 0 { none } else { u8(rng.below(5)) }
-    steps.push(match rng.below(10) {
-      0..=4 => :send(side, rng.below(4) == 0, answers)
-      5 => :insert(side, answers)
-      else => commands[rng.below(commands.size)]
-    })
+// The name follows the kind, so that it stays where it is when a field is set.
+fn Note.body(self) -> Text {
+  text = @content.text()
+  at = text.find_or_end(' ')
+  "{text[..at]} name={@name}{text[at..]}"
+}
+
+fn Talk.line_sent(self, note: Note) -> Text {
+  number = place_of(note.name, @sent_by(note.from)) else panic("it was never sent")
+  "{number} {reference(place_of(note.answers, @seen.of(note.from)))}{note.body()}"
+}
+
+fn Talk.line_seen(self, side: Side, index: Int) -> Text {
+  note = @seen.of(side)[index]
+  "{index + 1} {reference(place_of(note.answers, @sent_by(side)))}{note.body()}"
+}
+
+fn Model.send(edit self, from: Side, content: Content, choice: u8?, has_crlf: Bool) -> Act {
+  seen = @talk.seen.of(from)
+  answers = pick(choice, seen.size).map(number => seen[number - 1].name)
+  note = Note { from, name: @next_name(), content, answers, has_crlf }
+  @talk.sent.push(note)
+  if not @talk.answers_insert(note) { @talk.queue.push(note) }
+  :say(from, @talk.line_sent(note), has_crlf, true)
+}
+
+fn Model.insert(edit self, to: Side, content: Content, choice: u8?) -> Act {
+  own = @talk.sent_by(to)
+  number = pick(choice, own.size)
+  answers = number.map(n => own[n - 1].name)
+  note = Note { from: opposite(to), name: @next_name(), content, answers }
+  @talk.seen.of(to).push(note)
+  :order("insert {to} {reference(number)}{note.body()}", true)
+}
+
+fn Model.add_breakpoint(edit self, rule: Rule) -> Act {
+  is_valid = rule.shape.is_valid() and rule.clauses.all(((_, shape)) => shape.is_valid())
+  is_accepted = is_valid and @rules.size < 100
+  if is_accepted {
+    @rule_count += 1
+    @rules.push((@rule_count, rule))
   }
 
-  compare(steps)
+  :order("break {rule.text()}", is_accepted)
+}
+
+fn set_field(edit content: Content, name: Name, value: Value) {
+  for edit field in content.fields {
+    if field.0 == name { field.1 = value }
+  }
+
+  if not content.fields.has((name, value)) { content.fields.push((name, value)) }
+}
+
+fn Model.act(edit self, step: Step) -> Act {
+  (has_held, was_paused) = (@talk.has_held(), @talk.is_paused)
+  match step {
+    :send(from, content, choice, has_crlf) => @send(from, content, choice, has_crlf)
+    :insert(to, content, choice) => @insert(to, content, choice)
+    :pause => {
+      @talk.is_paused = true
+      :order("pause", not was_paused)
+    }
+    :resume => {
+      @talk.resume()
+      :order("continue", was_paused)
+    }
+    :step => {
+      if has_held { @talk.pass_first() }
+      :order("step", has_held)
+    }
+    :drop => {
+      if has_held { _ = @talk.remove_first() }
+      :order("drop", has_held)
+    }
+    :rewrite(content) => {
+      if not @talk.edit_held((edit held) => held = content) { return :order("edit ok", false) }
+      :order("edit {@talk.queue[0].body()}", true)
+    }
+    :set(name, value) => {
+      is_set = @talk.edit_held((edit held) => set_field(edit held, name, value))
+      :order("set {name}={value.written}", is_set)
+    }
+    :unset(name) => {
+      is_unset = has_held
+        and @talk.queue[0].content.fields.any(field => field.0 == name)
+        and @talk.edit_held((edit held) => held.fields.retain(field => field.0 != name))
+      :order("unset {name}", is_unset)
+    }
+    :add_breakpoint(rule) => @add_breakpoint(rule)
+    :clear(choice) => {
+      number = pick(choice, @rule_count) else 1
+      is_known = @rules.any(each => each.0 == number)
+      @rules.retain(each => each.0 != number)
+      :order("clear {number}", is_known)
+    }
+    :leave => {
+      @rules.clear()
+      @rule_count = 0
+      @talk.resume()
+      :leave
+    }
+    :hand_over => :hand_over
+  }
+}
+
+pub fn Model.take_step(edit self, step: Step) -> Act {
+  act = @act(step)
+  @flow()
+  act
+}
+
+// All that a program has been given in this conversation, with the line endings.
+pub fn Model.stream(self, side: Side) -> Text {
+  var stream = ""
+  for index, note in @talk.seen.of(side) {
+    stream.add(@talk.line_seen(side, index) + if note.has_crlf { "\r\n" } else { "\n" })
+  }
+
+  stream
+}
+
+pub fn Model.is_paused(self) -> Bool { @talk.is_paused }
+
+// The held message's sender, its number and the breakpoint that it met.
+pub fn Model.held(self) -> (Side, Int, Int?)? {
+  if not @talk.has_held() { return none }
+  note = @talk.queue[0]
+  (note.from, try place_of(note.name, @talk.sent_by(note.from)), @talk.stopped_by)
+}
+
+// Generated lists are short and have few messages, so references seldom get far apart in them, and
+// conditions are seldom met. These steps make a long, talkative lesson.
+pub fn lesson(seed: u64, size: Int) -> List<Step> {
+  var rng = random.new(seed)
+  List.filled_by(size, _ => random_step(edit rng))
+}
+
+fn one_of<T: Copy>(edit rng: Rng, choices: [T]) -> T { choices[rng.below(choices.size)] }
+
+fn random_content(edit rng: Rng) -> Content {
+  Content {
+    kind: one_of(edit rng, Kind.all),
+    fields: List.filled_by(
+      rng.below(3),
+      _ => (one_of(edit rng, Name.all), one_of(edit rng, Value.all)),
+    ),
+  }
+}
+
+fn random_shape(edit rng: Rng) -> Shape {
+  Shape {
+    from: one_of<Side?>(edit rng, [none, :client, :server]),
+    kind: one_of<Kind?>(edit rng, [none, none, :pay, :ok]),
+    checks: List.filled_by(rng.below(2), _ => Check {
+      name: one_of<Name?>(edit rng, [none, :a, :ab]),
+      comparison: one_of(edit rng, Comparison.all),
+      value: one_of(edit rng, Value.all),
+    }),
+  }
+}
+
+fn random_rule(edit rng: Rng) -> Rule {
+  Rule {
+    shape: random_shape(edit rng),
+    clauses: List.filled_by(
+      rng.below(3),
+      _ => (one_of(edit rng, Link.all), random_shape(edit rng)),
+    ),
+  }
+}
+
+fn random_step(edit rng: Rng) -> Step {
+  (side, name) = (one_of(edit rng, Side.all), one_of(edit rng, Name.all))
+  content = random_content(edit rng)
+  answers: u8? = if rng.below(3) == 0 { none } else { u8(rng.below(5)) }
+  match rng.below(100) {
+    0..=39 => :send(side, content, answers, rng.below(4) == 0)
+    40..=46 => :insert(side, content, answers)
+    47..=52 => :add_breakpoint(random_rule(edit rng))
+    53..=55 => :clear(u8(rng.below(3)))
+    56..=64 => one_of<Step>(edit rng, [
+      :rewrite(content),
+      :set(name, one_of(edit rng, Value.all)),
+      :unset(name),
+    ])
+    65 => :leave
+    66 => :hand_over
+    else => one_of<Step>(edit rng, [:pause, :step, :drop, :resume, :resume, :resume])
+  }
 }

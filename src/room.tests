@@ -1,3 +1,7 @@
+import ./helpers { order }
+import ./model { Act, Model, Rule, Step, lesson }
+import ./pattern_model { Shape }
+
 test "a session is kept until its programs and the instructor are done with it" {
   var room = Room()
   id = room.attach()
@@ -16,3 +20,64 @@ test "a session is kept until its programs and the instructor are done with it" 
   room.leave(2, :client)
   expect room.is_empty()
 }
+
+// Does to a room what the connections do.
+type Driver { room: Room, instructor: InstructorId }
+
+fn Driver.new() -> Driver {
+  var room = Room()
+  instructor = room.attach()
+  for side in Side.all { _ = room.join(side) }
+  Driver { room, instructor }
+}
+
+fn Driver.session(self) -> read Session { @room.session(@room.current) }
+
+fn Driver.change<R, E>(edit self, change: fn(edit Session) -> R fails E) -> R fails E {
+  @room.change_session(@room.current, change)
+}
+
+fn Driver.obeys(edit self, line: Str) -> Bool {
+  _ = @change(session => order(edit session, line)) catch _ { return false }
+  true
+}
+
+fn Driver.perform(edit self, act: Act) {
+  match act {
+    :say(from, line, has_crlf, is_accepted) => {
+      expect (@change(session => session.hear(from, line, has_crlf)) is none) == is_accepted
+    }
+    :order(line, is_accepted) => expect @obeys(line) == is_accepted
+    :leave => {
+      @room.detach(@instructor)
+      @instructor = @room.attach()
+    }
+    :hand_over => @room.detach(replace(edit @instructor, @room.attach()))
+  }
+
+  while @session().has_backlog() { @change(session => session.advance()) }
+}
+
+fn stream(session: Session, side: Side) -> Text {
+  count = session.conversation.received_count(side)
+  List.filled_by(count, i => session.conversation.received(side, i + 1).message.line()).join("")
+}
+
+// At the end she leaves, and all that was waiting arrives.
+fn compare(steps: [Step]) {
+  var model = Model(), driver = Driver()
+  for step in steps + [Step.leave] {
+    driver.perform(model.take_step(step))
+    session = driver.session()
+    for side in Side.all { expect stream(session, side) == model.stream(side) }
+    expect session.is_paused == model.is_paused()
+    expect session.held.map(held => (held.from, held.number, held.breakpoint)) == model.held()
+  }
+}
+
+test "a room agrees with the model" (steps: List<Step>) {
+  at_each_pay = Rule { shape: Shape { from: none, kind: :pay, checks: [] }, clauses: [] }
+  compare([Step.add_breakpoint(at_each_pay)] + steps)
+}
+
+test "a room agrees with the model through a long lesson" (seed: u64) { compare(lesson(seed, 150)) }
