@@ -9,9 +9,17 @@ pub type Link = answering | after | before
 
 pub data Rule { shape: Shape, clauses: List<(Link, Shape)> }
 
+pub type Flaw = repeated | skipping | unknown_reference | hidden_reference | no_kind | no_number
+
 // `answers` picks one of the messages that can be answered, counting back from the latest.
 pub type Step =
   | send(from: Side, content: Content, answers: u8?, has_crlf: Bool)
+  | garble(from: Side, flaw: Flaw)
+  | dial(Side)
+  | hang_up(Side)
+  | cut_off(Side)
+  | time_out
+  | end
   | insert(to: Side, content: Content, answers: u8?)
   | pause
   | step
@@ -29,6 +37,11 @@ pub type Step =
 pub type Act =
   | say(from: Side, line: Text, has_crlf: Bool, is_accepted: Bool)
   | order(line: Text, is_accepted: Bool)
+  | dial(side: Side, is_accepted: Bool)
+  | hang_up(Side)
+  | cut_off(Side)
+  | time_out
+  | nothing  // The program can't take that step now.
   | leave
   | hand_over
 
@@ -41,8 +54,12 @@ data Note {
   is_edited: Bool = false,
 }
 
+type Seat = empty | talking | hung_up | gone
+
 // What each conversation begins afresh.
 type Talk {
+  seats: Both<Seat> = Both { client: :empty, server: :empty },
+  told_of_hang_up: Set<Side> = Set(),
   sent: List<Note> = [],  // from both sides, as they were written
   seen: Both<List<Note>> = Both { client: [], server: [] },
   queue: List<Note> = [],
@@ -52,6 +69,7 @@ type Talk {
 
 pub type Model {
   talk: Talk = Talk {},
+  earlier: List<Talk> = [],
   rules: List<(Int, Rule)> = [],
   rule_count: Int = 0,
   name_count: Int = 0,
@@ -99,7 +117,13 @@ fn Talk.meets(self, rule: Rule, note: Note) -> Bool {
   })
 }
 
-fn Talk.has_held(self) -> Bool { @is_paused and not @queue.is_empty() }
+fn Talk.is_here(self, side: Side) -> Bool { @seats.of(side) is :talking | :hung_up }
+
+fn Talk.has_left(self, side: Side) -> Bool { @seats.of(side) is :hung_up | :gone }
+
+fn Talk.has_both(self) -> Bool { @seats.client != :empty and @seats.server != :empty }
+
+fn Talk.has_held(self) -> Bool { @has_both() and @is_paused and not @queue.is_empty() }
 
 fn Talk.remove_first(edit self) -> Note {
   @stopped_by = none
@@ -124,7 +148,14 @@ fn Talk.edit_held(edit self, change: fn(edit Content)) -> Bool {
   true
 }
 
+fn Model.end(edit self) { @earlier.push(replace(edit @talk, Talk {})) }
+
 fn Model.flow(edit self) {
+  if Side.all.any(side => @talk.has_left(side)) and not Side.all.any(side => @talk.is_here(side)) {
+    @end()
+  }
+
+  if not @talk.has_both() { return }
   while not @talk.is_paused and not @talk.queue.is_empty() {
     if @rules.first_where(((_, rule)) => @talk.meets(rule, @talk.queue[0])) is some((number, _)) {
       @talk.stopped_by = number
@@ -133,6 +164,13 @@ fn Model.flow(edit self) {
       @talk.pass_first()
     }
   }
+
+  if @talk.is_paused { return }
+  for side in Side.all {
+    if @talk.has_left(side) { @talk.told_of_hang_up.add(opposite(side)) }
+  }
+
+  if @talk.told_of_hang_up.size == 2 { @end() }
 }
 
 fn Model.next_name(edit self) -> Int {
@@ -158,6 +196,7 @@ fn Talk.line_seen(self, side: Side, index: Int) -> Text {
 }
 
 fn Model.send(edit self, from: Side, content: Content, choice: u8?, has_crlf: Bool) -> Act {
+  if @talk.seats.of(from) != :talking { return :nothing }
   seen = @talk.seen.of(from)
   answers = pick(choice, seen.size).map(number => seen[number - 1].name)
   note = Note { from, name: @next_name(), content, answers, has_crlf }
@@ -166,7 +205,37 @@ fn Model.send(edit self, from: Side, content: Content, choice: u8?, has_crlf: Bo
   :say(from, @talk.line_sent(note), has_crlf, true)
 }
 
+fn Model.garble(edit self, from: Side, flaw: Flaw) -> Act {
+  if @talk.seats.of(from) != :talking { return :nothing }
+  next = @talk.sent_by(from).size + 1
+  line = match flaw {
+    :repeated => "{next - 1} pay"
+    :skipping => "{next + 1} pay"
+    :unknown_reference => "{next} re={@talk.seen.of(from).size + 1} pay"
+    :hidden_reference => "{next} pay re=1"
+    :no_kind => "{next}"
+    :no_number => "pay"
+  }
+
+  :say(from, line, false, false)
+}
+
+fn Model.dial(edit self, side: Side) -> Act {
+  if @talk.seats.of(side) == :talking { return :dial(side, false) }
+  if @talk.has_left(side) {
+    if @talk.is_paused { return :dial(side, false) }
+    @end()
+  }
+
+  @talk.seats.of(side) = :talking
+  :dial(side, true)
+}
+
 fn Model.insert(edit self, to: Side, content: Content, choice: u8?) -> Act {
+  if not @talk.is_here(to) or @talk.told_of_hang_up.has(to) {
+    return :order("insert {to} pay", false)
+  }
+
   own = @talk.sent_by(to)
   number = pick(choice, own.size)
   answers = number.map(n => own[n - 1].name)
@@ -198,6 +267,27 @@ fn Model.act(edit self, step: Step) -> Act {
   (has_held, was_paused) = (@talk.has_held(), @talk.is_paused)
   match step {
     :send(from, content, choice, has_crlf) => @send(from, content, choice, has_crlf)
+    :garble(from, flaw) => @garble(from, flaw)
+    :dial(side) => @dial(side)
+    :hang_up(side) => {
+      if @talk.seats.of(side) != :talking { return :nothing }
+      @talk.seats.of(side) = :hung_up
+      :hang_up(side)
+    }
+    :cut_off(side) => {
+      if not @talk.is_here(side) { return :nothing }
+      @talk.seats.of(side) = :gone
+      :cut_off(side)
+    }
+    :time_out => {
+      if not Side.all.any(side => @talk.seats.of(side) == :hung_up) { return :nothing }
+      if not was_paused { @end() }
+      :time_out
+    }
+    :end => {
+      @end()
+      :order("end", true)
+    }
     :insert(to, content, choice) => @insert(to, content, choice)
     :pause => {
       @talk.is_paused = true
@@ -252,14 +342,24 @@ pub fn Model.take_step(edit self, step: Step) -> Act {
   act
 }
 
-// All that a program has been given in this conversation, with the line endings.
-pub fn Model.stream(self, side: Side) -> Text {
+// The number of the conversation that's going on.
+pub fn Model.current(self) -> Int { @earlier.size + 1 }
+
+fn Model.conversation(self, number: Int) -> read Talk { @earlier.get(number - 1) else @talk }
+
+// All that a program has been given in a conversation, with the line endings.
+pub fn Model.stream(self, number: Int, side: Side) -> Text {
+  talk = @conversation(number)
   var stream = ""
-  for index, note in @talk.seen.of(side) {
-    stream.add(@talk.line_seen(side, index) + if note.has_crlf { "\r\n" } else { "\n" })
+  for index, note in talk.seen.of(side) {
+    stream.add(talk.line_seen(side, index) + if note.has_crlf { "\r\n" } else { "\n" })
   }
 
   stream
+}
+
+pub fn Model.is_closed(self, number: Int, side: Side) -> Bool {
+  number < @current() or @talk.told_of_hang_up.has(side)
 }
 
 pub fn Model.is_paused(self) -> Bool { @talk.is_paused }
@@ -275,7 +375,19 @@ pub fn Model.held(self) -> (Side, Int, Int?)? {
 // conditions are seldom met. These steps make a long, talkative lesson.
 pub fn lesson(seed: u64, size: Int) -> List<Step> {
   var rng = random.new(seed)
-  List.filled_by(size, _ => random_step(edit rng))
+  partings_per_100 = one_of(edit rng, [0, 2, 10])
+  var steps: List<Step> = [:dial(:client), :dial(:server)]
+  while steps.size < size {
+    steps.push(
+      if rng.below(100) < partings_per_100 {
+        random_parting(edit rng)
+      } else {
+        random_step(edit rng)
+      }
+    )
+  }
+
+  steps
 }
 
 fn one_of<T: Copy>(edit rng: Rng, choices: [T]) -> T { choices[rng.below(choices.size)] }
@@ -312,6 +424,11 @@ fn random_rule(edit rng: Rng) -> Rule {
   }
 }
 
+fn random_parting(edit rng: Rng) -> Step {
+  side = one_of(edit rng, Side.all)
+  one_of<Step>(edit rng, [:hang_up(side), :hang_up(side), :cut_off(side), :time_out, :end])
+}
+
 fn random_step(edit rng: Rng) -> Step {
   (side, name) = (one_of(edit rng, Side.all), one_of(edit rng, Name.all))
   content = random_content(edit rng)
@@ -328,6 +445,8 @@ fn random_step(edit rng: Rng) -> Step {
     ])
     65 => :leave
     66 => :hand_over
+    67..=69 => :garble(side, one_of(edit rng, Flaw.all))
+    70..=77 => :dial(side)
     else => one_of<Step>(edit rng, [:pause, :step, :drop, :resume, :resume, :resume])
   }
 }

@@ -27,7 +27,6 @@ type Driver { room: Room, instructor: InstructorId }
 fn Driver.new() -> Driver {
   var room = Room()
   instructor = room.attach()
-  for side in Side.all { _ = room.join(side) }
   Driver { room, instructor }
 }
 
@@ -48,6 +47,15 @@ fn Driver.perform(edit self, act: Act) {
       expect (@change(session => session.hear(from, line, has_crlf)) is none) == is_accepted
     }
     :order(line, is_accepted) => expect @obeys(line) == is_accepted
+    :dial(side, is_accepted) => expect (@room.join(side) is not none) == is_accepted
+    :hang_up(side) => @change(session => session.hang_up(side))
+    :cut_off(side) => {
+      number = @room.current
+      @change(session => session.disconnect(side))
+      @room.leave(number, side)
+    }
+    :time_out => @change(session => session.time_out())
+    :nothing => {}
     :leave => {
       @room.detach(@instructor)
       @instructor = @room.attach()
@@ -63,21 +71,50 @@ fn stream(session: Session, side: Side) -> Text {
   List.filled_by(count, i => session.conversation.received(side, i + 1).message.line()).join("")
 }
 
+// The programs of a session that's over are disconnected.
+fn Driver.clear_out(edit self, number: Int) {
+  for side in Side.all {
+    if @room.occupants.has((number, side)) {
+      @room.change_session(number, session => session.disconnect(side))
+      @room.leave(number, side)
+    }
+  }
+
+  if @room.followed_by(@instructor) == number { @room.follow_next(@instructor) }
+}
+
+fn compare_session(session: Session, model: Model, number: Int) {
+  expect session.is_over == (number < model.current())
+  for side in Side.all {
+    expect stream(session, side) == model.stream(number, side)
+    expect session.seats.of(side).is_closed == model.is_closed(number, side)
+  }
+}
+
 // At the end she leaves, and all that was waiting arrives.
 fn compare(steps: [Step]) {
   var model = Model(), driver = Driver()
   for step in steps + [Step.leave] {
+    began_in = driver.room.current
     driver.perform(model.take_step(step))
+    expect driver.room.current == model.current()
+    if began_in < model.current() {
+      compare_session(driver.room.session(began_in), model, began_in)
+      driver.clear_out(began_in)
+    }
+
     session = driver.session()
-    for side in Side.all { expect stream(session, side) == model.stream(side) }
+    compare_session(session, model, model.current())
     expect session.is_paused == model.is_paused()
     expect session.held.map(held => (held.from, held.number, held.breakpoint)) == model.held()
+    expect driver.room.sessions.size() == 1
   }
 }
 
 test "a room agrees with the model" (steps: List<Step>) {
   at_each_pay = Rule { shape: Shape { from: none, kind: :pay, checks: [] }, clauses: [] }
-  compare([Step.add_breakpoint(at_each_pay)] + steps)
+  compare([Step.dial(:client), :dial(:server), :add_breakpoint(at_each_pay)] + steps)
+  compare(steps)
 }
 
-test "a room agrees with the model through a long lesson" (seed: u64) { compare(lesson(seed, 150)) }
+test "a room agrees with the model through a long lesson" (seed: u64) { compare(lesson(seed, 200)) }
