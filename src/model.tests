@@ -56,6 +56,9 @@ data Note {
 
 type Seat = empty | talking | hung_up | gone
 
+// A line of a program's version of events.
+type Row = sent(Note) | got(index: Int, is_missed: Bool) | refused(Text) | hung_up | cut_off
+
 // What each conversation begins afresh.
 type Talk {
   seats: Both<Seat> = Both { client: :empty, server: :empty },
@@ -63,6 +66,7 @@ type Talk {
   sent: List<Note> = [],  // from both sides, as they were written
   seen: Both<List<Note>> = Both { client: [], server: [] },
   queue: List<Note> = [],
+  rows: Both<List<Row>> = Both { client: [], server: [] },
   is_paused: Bool = false,
   stopped_by: Int? = none,  // the breakpoint at which the first of the queue was held
 }
@@ -100,13 +104,16 @@ fn place_of(name: Int?, notes: [Note]) -> Int? {
   1 + try notes.find_where(note => note.name == name)
 }
 
+fn Talk.number_of(self, note: Note) -> Int {
+  place_of(note.name, @sent_by(note.from)) else panic("it was never sent")
+}
+
 fn Talk.answers_insert(self, note: Note) -> Bool {
   note.answers is not none and place_of(note.answers, @sent) is none
 }
 
 fn Talk.fits(self, shape: Shape, note: Note) -> Bool {
-  number = place_of(note.name, @sent_by(note.from)) else panic("it was never sent")
-  shape.fits(note.from, number, note.content)
+  shape.fits(note.from, @number_of(note), note.content)
 }
 
 fn Talk.meets(self, rule: Rule, note: Note) -> Bool {
@@ -130,10 +137,13 @@ fn Talk.remove_first(edit self) -> Note {
   @queue.remove(0)
 }
 
-fn Talk.pass_first(edit self) {
-  note = @remove_first()
-  @seen.of(opposite(note.from)).push(note)
+fn Talk.give(edit self, note: Note) {
+  to = opposite(note.from)
+  @rows.of(to).push(:got(@seen.of(to).size, @seats.of(to) == :gone))
+  @seen.of(to).push(note)
 }
+
+fn Talk.pass_first(edit self) { @give(@remove_first()) }
 
 fn Talk.resume(edit self) {
   if @has_held() and (@stopped_by is not none or @queue[0].is_edited) { @pass_first() }
@@ -186,8 +196,7 @@ fn Note.body(self) -> Text {
 }
 
 fn Talk.line_sent(self, note: Note) -> Text {
-  number = place_of(note.name, @sent_by(note.from)) else panic("it was never sent")
-  "{number} {reference(place_of(note.answers, @seen.of(note.from)))}{note.body()}"
+  "{@number_of(note)} {reference(place_of(note.answers, @seen.of(note.from)))}{note.body()}"
 }
 
 fn Talk.line_seen(self, side: Side, index: Int) -> Text {
@@ -201,6 +210,7 @@ fn Model.send(edit self, from: Side, content: Content, choice: u8?, has_crlf: Bo
   answers = pick(choice, seen.size).map(number => seen[number - 1].name)
   note = Note { from, name: @next_name(), content, answers, has_crlf }
   @talk.sent.push(note)
+  @talk.rows.of(from).push(:sent(note))
   if not @talk.answers_insert(note) { @talk.queue.push(note) }
   :say(from, @talk.line_sent(note), has_crlf, true)
 }
@@ -217,6 +227,7 @@ fn Model.garble(edit self, from: Side, flaw: Flaw) -> Act {
     :no_number => "pay"
   }
 
+  @talk.rows.of(from).push(:refused(line))
   :say(from, line, false, false)
 }
 
@@ -240,7 +251,7 @@ fn Model.insert(edit self, to: Side, content: Content, choice: u8?) -> Act {
   number = pick(choice, own.size)
   answers = number.map(n => own[n - 1].name)
   note = Note { from: opposite(to), name: @next_name(), content, answers }
-  @talk.seen.of(to).push(note)
+  @talk.give(note)
   :order("insert {to} {reference(number)}{note.body()}", true)
 }
 
@@ -272,11 +283,13 @@ fn Model.act(edit self, step: Step) -> Act {
     :hang_up(side) => {
       if @talk.seats.of(side) != :talking { return :nothing }
       @talk.seats.of(side) = :hung_up
+      @talk.rows.of(side).push(:hung_up)
       :hang_up(side)
     }
     :cut_off(side) => {
       if not @talk.is_here(side) { return :nothing }
       @talk.seats.of(side) = :gone
+      @talk.rows.of(side).push(:cut_off)
       :cut_off(side)
     }
     :time_out => {
@@ -358,6 +371,58 @@ pub fn Model.stream(self, number: Int, side: Side) -> Text {
   stream
 }
 
+fn crossing_remarks(note: Note, here: Int, there: Int) -> List<Text> {
+  var remarks = List<Text>()
+  if note.is_edited { remarks.push("edited") }
+  if here != there { remarks.push("their {there}") }
+  remarks
+}
+
+fn Talk.remarks_on_sent(self, note: Note) -> List<Text> {
+  arrived = @seen.of(opposite(note.from))
+  if place_of(note.name, arrived) is some(there) {
+    return crossing_remarks(arrived[there - 1], @number_of(note), there)
+  }
+
+  if @answers_insert(note) { return ["to the instructor"] }
+  if place_of(note.name, @queue) is none { ["dropped"] } else { ["not delivered"] }
+}
+
+fn Talk.remarks_on_got(self, note: Note, here: Int) -> List<Text> {
+  there = place_of(note.name, @sent_by(note.from)) else return ["inserted"]
+  crossing_remarks(note, here, there)
+}
+
+fn labeled(verb: Str, remarks: [Text], line: Str) -> Text {
+  label = if remarks.is_empty() { "{verb}" } else { "{verb} ({remarks.join(", ")})" }
+  "{label.pad_end(25)} {line}"
+}
+
+fn Talk.row_text(self, side: Side, row: Row) -> Text {
+  match row {
+    :sent(note) => labeled("sent", @remarks_on_sent(note), @line_sent(note))
+    :got(index, is_missed) => labeled(
+      if is_missed { "missed" } else { "got" },
+      @remarks_on_got(@seen.of(side)[index], index + 1),
+      @line_seen(side, index),
+    )
+    :refused(line) => labeled("refused", [], line)
+    :hung_up => "hung up"
+    :cut_off => "was disconnected"
+  }
+}
+
+pub fn Model.report(self, room: Str, number: Int) -> Text {
+  talk = @conversation(number)
+  var report = ""
+  for side in Side.all {
+    report.add("== {room}, conversation {number}: the {side}'s version\n")
+    for row in talk.rows.of(side) { report.add("{talk.row_text(side, row)}\n") }
+  }
+
+  report + "== end of report\n"
+}
+
 pub fn Model.is_closed(self, number: Int, side: Side) -> Bool {
   number < @current() or @talk.told_of_hang_up.has(side)
 }
@@ -368,7 +433,7 @@ pub fn Model.is_paused(self) -> Bool { @talk.is_paused }
 pub fn Model.held(self) -> (Side, Int, Int?)? {
   if not @talk.has_held() { return none }
   note = @talk.queue[0]
-  (note.from, try place_of(note.name, @talk.sent_by(note.from)), @talk.stopped_by)
+  (note.from, @talk.number_of(note), @talk.stopped_by)
 }
 
 // Generated lists are short and have few messages, so references seldom get far apart in them, and

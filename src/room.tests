@@ -1,6 +1,7 @@
 import ./helpers { order }
 import ./model { Act, Model, Rule, Step, lesson }
 import ./pattern_model { Shape }
+import ./report { Report }
 
 test "a session is kept until its programs and the instructor are done with it" {
   var room = Room()
@@ -83,12 +84,23 @@ fn Driver.clear_out(edit self, number: Int) {
   if @room.followed_by(@instructor) == number { @room.follow_next(@instructor) }
 }
 
+fn whole_report(session: Session, number: Int) -> Text {
+  var report = Report("bank", number, session), whole = ""
+  loop {
+    (lines, rest) = report.next_page(session) else return whole
+    whole.add(lines)
+    report = rest
+  }
+}
+
 fn compare_session(session: Session, model: Model, number: Int) {
   expect session.is_over == (number < model.current())
   for side in Side.all {
     expect stream(session, side) == model.stream(number, side)
     expect session.seats.of(side).is_closed == model.is_closed(number, side)
   }
+
+  expect whole_report(session, number) == model.report("bank", number)
 }
 
 // At the end she leaves, and all that was waiting arrives.
