@@ -33,9 +33,11 @@ pub type Step =
   | leave      // She leaves, and comes back.
   | hand_over  // Another takes over, and then she leaves.
 
+pub type Outcome = queued | shown_to_her | refused
+
 // What to do to the real relay for a step, and whether the relay should accept it.
 pub type Act =
-  | say(from: Side, line: Text, has_crlf: Bool, is_accepted: Bool)
+  | say(from: Side, line: Text, has_crlf: Bool, outcome: Outcome)
   | order(line: Text, is_accepted: Bool)
   | dial(side: Side, is_accepted: Bool)
   | hang_up(Side)
@@ -211,8 +213,9 @@ fn Model.send(edit self, from: Side, content: Content, choice: u8?, has_crlf: Bo
   note = Note { from, name: @next_name(), content, answers, has_crlf }
   @talk.sent.push(note)
   @talk.rows.of(from).push(:sent(note))
-  if not @talk.answers_insert(note) { @talk.queue.push(note) }
-  :say(from, @talk.line_sent(note), has_crlf, true)
+  outcome: Outcome = if @talk.answers_insert(note) { :shown_to_her } else { :queued }
+  if outcome == :queued { @talk.queue.push(note) }
+  :say(from, @talk.line_sent(note), has_crlf, outcome)
 }
 
 fn Model.garble(edit self, from: Side, flaw: Flaw) -> Act {
@@ -228,7 +231,7 @@ fn Model.garble(edit self, from: Side, flaw: Flaw) -> Act {
   }
 
   @talk.rows.of(from).push(:refused(line))
-  :say(from, line, false, false)
+  :say(from, line, false, :refused)
 }
 
 fn Model.dial(edit self, side: Side) -> Act {

@@ -44,8 +44,9 @@ fn Driver.obeys(edit self, line: Str) -> Bool {
 
 fn Driver.perform(edit self, act: Act) {
   match act {
-    :say(from, line, has_crlf, is_accepted) => {
-      expect (@change(session => session.hear(from, line, has_crlf)) is none) == is_accepted
+    :say(from, line, has_crlf, outcome) => {
+      refusal = @change(session => session.hear(from, line, has_crlf))
+      expect (refusal is not none) == (outcome == :refused)
     }
     :order(line, is_accepted) => expect @obeys(line) == is_accepted
     :dial(side, is_accepted) => expect (@room.join(side) is not none) == is_accepted
