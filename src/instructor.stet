@@ -94,7 +94,7 @@ fn read_or_wake(edit connection: Connection, desk: Desk, position: Int) {
   connection.send(answer)
 }
 
-// A command that was meant for one conversation is never applied to the next.
+// A command applies only to the conversation that she's being shown.
 fn obey(desk: Desk, command: Command) -> Text {
   rooms.change(desk.room, room => {
     if room.followed_by(desk.id) != room.current { fail TooLate {} }

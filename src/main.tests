@@ -103,6 +103,17 @@ test "programs that talk at once each hear all of the other, in order" with scen
   })
 }
 
+test "the largest messages get through whole, even in a burst" with scenarios {
+  with_relay(() => {
+    dial_in()
+    _ = send("server", "1 ask\n")
+    expect receive("client") == "1 ask\n"
+    lines = List.filled_by(5, i => "{i + 1} re=1 {"é".repeat(8192)}\r\n").join("")
+    expect send("client", lines) == ""
+    expect receive("server") == lines
+  })
+}
+
 test "a bad line is refused, and the conversation goes on" with scenarios {
   with_relay(() => {
     dial_in()
@@ -269,6 +280,22 @@ test "the instructor pauses and steps, and a pause outlasts a hang-up" with scen
     expect receive("server") == "1 a\n"
     _ = send("instructor", "continue\n")
     expect receive_last("server") == "2 b\n"
+  })
+}
+
+test "a program that has hung up waits for 10 minutes that aren't paused" with scenarios {
+  with_relay(() => {
+    dial_in()
+    attach()
+    _ = send("instructor", "pause\n")
+    close("client")
+    wait(19m)
+    _ = send("instructor", "continue\n")
+    wait(9m)
+    expect receive("instructor") == ""
+    wait(2m)
+    expect receive("instructor")
+      .starts_with("ended: a program hung up, and the other stayed silent")
   })
 }
 

@@ -1,5 +1,29 @@
+import ./helpers { begun, order, say }
+
 test printable {
   "plain é"       => "plain é"
   "a\u{1b}[2Jb\r" => `a\u{1b}[2Jb\u{0d}`
   "\u{202e}"      => `\u{202e}`
+}
+
+test "she's told what became of each message, with a program's control characters escaped" {
+  var session = begun()
+  order(edit session, "break client *")
+  for line in ["1 a\u{7}", "2 b"] { say(edit session, :client, line) }
+  expect status(session).ends_with("held from client at breakpoint 1: 1 a\\u\{07}\n")
+
+  for line in ["drop", "edit c", "continue", "insert client re=1 d"] { order(edit session, line) }
+  session.disconnect(:server)
+  expect live_page(session, 2).lines == """
+    client sent: 1 a\\u\{07}
+    held from client at breakpoint 1: 1 a\\u\{07}
+    client sent: 2 b
+    dropped from client: 1 a\\u\{07}
+    held from client: 2 b
+    running
+    server got (edited): 1 c
+    client got (inserted): 1 re=1 d
+    server was disconnected
+
+    """
 }

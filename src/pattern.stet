@@ -23,7 +23,7 @@ data Test { name: Text, operator: Operator, value: Text }
 // A none matches anything.
 pub type Pattern { from: Side?, kind: Text?, tests: List<Test> }
 
-pub type BadPattern = no_side_and_kind | bad_test | not_a_number
+pub type BadPattern = no_side_and_kind | bad_test | not_a_number | long_exponent
 
 BadPattern is Shown {
   fn text(self) -> Text {
@@ -31,6 +31,7 @@ BadPattern is Shown {
       :no_side_and_kind => "a pattern begins with client, server or any, and then a kind or *"
       :bad_test => "a test is a name, one of = != < <= > >= ~, and a value, with no spaces"
       :not_a_number => "only numbers can be compared with < <= > >="
+      :long_exponent => "a number's exponent has at most {max_exponent_digits} digits"
     }
   }
 }
@@ -62,13 +63,39 @@ fn parse_test(name: Str, rest: Str) -> Test fails BadPattern {
   if name.is_empty() or name == "re" or written.find_in(operator_bytes) == 0 { fail :bad_test }
   value = unquoted(written)
   if operator.needs_number and json.Number.of(value) is none { fail :not_a_number }
+  if operator != :contains
+      and json.Number.of(value) is not none
+      and cut_exponent(value).1.size > max_exponent_digits {
+    fail :long_exponent
+  }
+
   Test { name, operator, value }
 }
 
-// Compares exactly, however many digits there are. Returns none unless both are numbers.
-fn compare_numbers(a: Str, b: Str) -> Int? {
-  (try json.Number.of(a)).compare(try json.Number.of(b))
+// The limit for a test's number. The library can compare exponents that have one digit more.
+const max_exponent_digits = 14
+
+// Returns all that comes before the exponent's digits, and those without their leading zeros.
+fn cut_exponent(number: Str) -> (Str, Str) {
+  mark = number.find_in(ascii_set("eE")) else return (number, "")
+  start = number.skip(mark + 1, ascii_set("+-"))
+  (number[..start], number[number.skip(start, "0")..])
 }
+
+// An exponent that's too long to compare is replaced by one that's still far beyond any test's.
+fn comparable(text: Str) -> json.Number? {
+  number = try json.Number.of(text)
+  (front, digits) = cut_exponent(text)
+  if text.size - front.size <= max_exponent_digits { return number }
+  if digits.size <= max_exponent_digits + 1 {
+    return json.Number.of(front + digits.pad_start(1, '0'))
+  }
+
+  json.Number.of(front + "9".repeat(max_exponent_digits + 1))
+}
+
+// Compares exactly, however many digits there are. Returns none unless both are numbers.
+fn compare_numbers(a: Str, b: Str) -> Int? { (try comparable(a)).compare(try comparable(b)) }
 
 fn Test.is_met_by(self, actual: Str) -> Bool {
   order = compare_numbers(actual, @value)

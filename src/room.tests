@@ -1,4 +1,4 @@
-import ./helpers { order }
+import ./helpers { inbox, order, say }
 import ./model { Act, Model, Rule, Step, lesson }
 import ./pattern_model { Shape }
 import ./report { Report }
@@ -20,6 +20,20 @@ test "a session is kept until its programs and the instructor are done with it" 
   expect not room.is_empty()
   room.leave(2, :client)
   expect room.is_empty()
+}
+
+test "a program can't dial in again while its messages are still being passed on" {
+  var room = Room()
+  _ = room.join(:client)
+  room.change_session(1, session => {
+    for number in 1..=100 { say(edit session, :client, "{number} tick") }
+    session.hang_up(:client)
+  })
+
+  _ = room.join(:server)
+  expect room.join(:client) is none
+  while room.session(1).has_backlog() { room.change_session(1, session => session.advance()) }
+  expect room.join(:client) == 2 and inbox(room.session(1), :server).size == 100
 }
 
 // Does to a room what the connections do.

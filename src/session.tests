@@ -75,3 +75,14 @@ test "refused lines count toward the quota too" {
 
   expect session.is_full()
 }
+
+test "nothing that crosses with the end of a session is added to it" {
+  var session = begun()
+  session.end(:stopped)
+  size = session.journal.size
+  expect session.hear(:client, each("1 late", "garbled"), false) is none
+  session.refuse(:server, "late", "too long")
+  session.hang_up(:client)
+  session.time_out()
+  expect session.journal.size == size and session.conversation.sent_count(:client) == 0
+}

@@ -58,11 +58,18 @@ fn half_closed_client(port: net.Port, room: Str) {
 fn client_that_exits_at_once(port: net.Port) {
   count = 3000
   var server = dial(port, "server exit")
-  client = dial(port, "client exit")
-  client.say("bad\n" + List.filled_by(count, i => "{i + 1} hi").join("\n"))
+  var client = dial(port, "client exit")
+  client.say("x".repeat(20_000))
+  client.hear("error a message's body is at most 16384 bytes")
+  lines = List.filled_by(count, i => "{i + 1} hi" + if i % 2 == 0 { "" } else { "\r" })
+  client.say("bad\n" + lines.join("\n"))
   Net.reset_on_close(client.socket)
   Net.close(client.socket)
-  for number in 1..=count { server.hear("{number} hi") }
+  for number in 1..=count {
+    server.hear("{number} hi")
+    if server.connection.had_crlf != (number % 2 == 0) { panic("a line's ending was changed") }
+  }
+
   server.hear_end()
 }
 
