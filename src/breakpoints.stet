@@ -121,14 +121,8 @@ fn Condition.is_met(
 
   Candidate { from, number, .. } = candidate
   if not @pattern.matches(from, conversation.sent(from, number)) { return false }
-  for at in 0..@clauses.size {
-    invariant @is_sound(conversation, journal.items) and @is_like(old self)
-    invariant every later in at..@clauses.size { identical(@clauses[later], (old @clauses)[later]) }
-    invariant every done in 0..at {
-      (old @clauses)[done].is_true_of(candidate, conversation, journal.items)
-    }
-
-    if not @clauses[at].holds(candidate, conversation, journal, edit budget) { return false }
+  for edit clause in @clauses {
+    if not clause.holds(candidate, conversation, journal, edit budget) { return false }
   }
 
   true
@@ -198,8 +192,6 @@ pub fn Breakpoints.first_met(
   claim if old @is_empty() { succeeds }
 
   for at in 0..@list.size {
-    invariant @is_sound(conversation, journal.items) and @is_like(old self)
-    invariant every later in at..@list.size { identical(@list[later], (old @list)[later]) }
     invariant every done in 0..at {
       not (old @list)[done].condition.is_true_of(candidate, conversation, journal.items)
     }
