@@ -180,6 +180,15 @@ pub fn Session.hear(edit self, from: Side, line: [u8], has_crlf: Bool) -> Text? 
     identical(@conversation, old @conversation)
   }
 
+  // A well-formed line is accepted if it has the next number, and answers nothing unknown.
+  claim if parse_message(line, has_crlf) returns message {
+    if message.number == next
+        and (message.reply_to is none
+          or (message.reply_to is some(n) and 1 <= n <= old @conversation.received_count(from))) {
+      result is none
+    }
+  }
+
   if @is_over { return none }
   @conversation.accept(from, parse_message(line, has_crlf)) catch e {
     @refuse(from, line, "{e}")
@@ -231,6 +240,9 @@ pub fn Session.clear_breakpoint(edit self, number: Int) { @breakpoints.remove(nu
 
 // Stops both directions.
 pub fn Session.pause(edit self) fails Refusal {
+  claim succeeds == not old @is_paused
+  claim @is_paused or @is_over
+
   if @is_paused { fail :already_paused }
   @is_paused = true
   @journal.push_back(:paused)
