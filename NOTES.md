@@ -34,7 +34,8 @@ Conditions
 - They see messages as their senders wrote and numbered them. A dropped message counts as an earlier
   one, as does one from before the breakpoint was set. An inserted one doesn't.
 - Numbers are written as in JSON and compared by exact value, so `a=1` matches `a=1.0`. A
-  breakpoint is refused if a number in it has an exponent of over 14 digits. A message's may be longer.
+  breakpoint is refused if a number in it has an exponent of over 14 digits. A message's may be
+  longer.
 - A test on a repeated field passes if any of its values does, and on a missing field it fails.
   `!=` is always the opposite of `=`.
 
