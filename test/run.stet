@@ -94,6 +94,24 @@ fn client_that_resets_before_an_answer(
   server.hear_end()
 }
 
+// The server answers each request before it reads the next, and more are waiting for it than its
+// connection can hold. So it's stuck unless the relay reads while it writes.
+fn echo_behind_a_long_queue(port: net.Port) {
+  (count, body) = (1900, "x".repeat(16_000))
+  var client = dial(port, "client echo")
+  for number in 1..=count { client.say("{number} {body}") }
+  _ = tasks.all(
+    () => for number in 1..=count { client.hear("{number} re={number} {body}") },
+    () => {
+      var server = dial(port, "server echo")
+      for number in 1..=count {
+        server.hear("{number} {body}")
+        server.say("{number} re={number} {body}")
+      }
+    },
+  )
+}
+
 // The client sends `count` messages, which fill the quota, while the first is held. That one is
 // dropped, so all the others are renumbered, and each is tested against 100 breakpoints.
 fn full_conversation(port: net.Port, room: Str, count: Int, body: Str) {
@@ -147,12 +165,13 @@ fn main() {
 
   (room_count, race_count) = (100, 1500)
   _ = tasks.all(
-    () => for _ in 0..room_count + 2 * race_count + 3 {
+    () => for _ in 0..room_count + 2 * race_count + 4 {
       while output.read_line(1 << 20) != "== end of report" {}
     },
     () => {
       _ = tasks.map_index(room_count, i => half_closed_client(port, "room-{i}"))
       client_that_exits_at_once(port)
+      echo_behind_a_long_queue(port)
       for i in 0..race_count {
         gap = 1us * (i % 300)
         client_that_resets_before_an_answer(port, "greeting-{i}", "", "", gap)
