@@ -1,4 +1,5 @@
 // These tests run the real main on a simulated network and clock.
+import random
 import tasks
 import server/scenarios { checkpoint, close, send_sigterm, wait, write_bytes }
 import ./model { Act, Model, Step, lesson }
@@ -424,6 +425,26 @@ test "a long queue is passed on in full, before the hang-up behind it" with scen
     reply = write_bytes("server", "server bank\n", 1s)
     expect reply.bytes() == "ok\n{lines}" and reply.is_closed()
   })
+}
+
+// Each program sends all that it has before it reads, which is often more than a connection holds.
+test "whatever is waiting for a program, it may send any amount before it reads" (seed: u64)
+    with scenarios {
+  with_relay(() => {
+    var rng = random.new(seed)
+    (requests, replies) = (random_burst(edit rng), random_burst(edit rng))
+    bad_lines = "\n".repeat(rng.below(2000))
+    expect send("client", "client bank\n{requests}") == "ok\n"
+
+    heard = send("server", "server bank\n{bad_lines}{replies}").lines()
+    expect heard.filter(line => not line.starts_with("error ")) == "ok\n{requests}".lines()
+    expect heard.count(line => line.starts_with("error ")) == bad_lines.size
+    expect receive("client") == replies
+  })
+}
+
+fn random_burst(edit rng: random.Rng) -> Text {
+  List.filled_by(rng.below(40), i => "{i + 1} {"x".repeat(1 + rng.below(16_384))}\n").join("")
 }
 
 test "an instructor who stops reading holds up nobody, and misses nothing" with scenarios {

@@ -96,6 +96,9 @@ fn next_work(session: Session, side: Side, progress: Progress) -> Work? {
 }
 
 pub fn serve(edit connection: Connection, name: RoomName, side: Side) {
+  // A program may be waiting to write before it reads, so no write to it may stop the reading.
+  claim Connection.send never called
+
   number = rooms.change(name, room => room.join(side))
     else return connection.send("error that seat is taken\n")
   occupant = Occupant { place: Place { room: name, session: number, side } }
