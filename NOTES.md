@@ -64,6 +64,8 @@ Limits
 - A body has at most 16,384 bytes, and no word of it may begin with `re=`.
 - A conversation takes 250,000 lines or 64 MiB from its programs. A further line is refused and
   counts as a hang-up, as does any line while the relay is short of memory.
+- A program may send any amount before it reads. While its own connection is full, what it sends is
+  kept, and is passed on once it has read some more.
 - A room has at most 100 breakpoints.
 - A caller is disconnected if it takes 60 seconds over its greeting, goes silent for that long in
   the middle of a line, or leaves a full connection unread for that long.

@@ -8,11 +8,14 @@ import ./message { BadLine, max_line_size }
 import ./report { Report }
 import ./room { RoomName }
 import ./rooms
-import ./session { Session }
+import ./session { Session, max_bytes }
 import ./side { Side }
 
 const batch_size = 32 << 10
-const max_remains_size = 8 << 20  // more than a socket's buffer holds
+
+// How much of a program's input is kept while it isn't reading. That's all that a conversation
+// takes, with room for the line endings and for the line that's refused.
+const max_unheard_size = max_bytes + (1 << 20)
 
 // How long a program that has hung up waits to hear more. TCP doesn't say if it's still there.
 const patience_after_hang_up = 10m
@@ -97,10 +100,10 @@ fn next_work(session: Session, side: Side, progress: Progress) -> Work? {
 
 pub fn serve(edit connection: Connection, name: RoomName, side: Side) {
   // A program may be waiting to write before it reads, so no write to it may stop the reading.
-  claim Connection.send never called
+  claim never uses Connection.send except [Connection.send_while_reading]
 
   number = rooms.change(name, room => room.join(side))
-    else return connection.send("error that seat is taken\n")
+    else return send(edit connection, "error that seat is taken\n")
   occupant = Occupant { place: Place { room: name, session: number, side } }
   var progress = Progress {}
   relay(edit connection, occupant.place, edit progress) catch :aborted {
@@ -113,7 +116,7 @@ pub fn serve(edit connection: Connection, name: RoomName, side: Side) {
 // been read. The Connection reads no more after that, but the socket still has what arrived.
 fn read_remains(edit connection: Connection, place: Place, progress: Progress) {
   var remains = copy connection.buffered()
-  while remains.size < max_remains_size {
+  while remains.size < max_unheard_size {
     :ok(count) = Net.read_some(connection.socket, edit remains, batch_size) else break
     if count == 0 { break }
   }
@@ -129,21 +132,27 @@ fn read_remains(edit connection: Connection, place: Place, progress: Progress) {
 }
 
 fn relay(edit connection: Connection, place: Place, edit progress: Progress) {
-  connection.send("ok\n")
+  send(edit connection, "ok\n")
   loop {
     connection.mark_idle()
-    match place.read(session => next_work(session, place.side, progress)) {
+
+    // Lines that arrived during a write come first, or they'd wait for a whole queue to be written.
+    work = if progress.is_reading and connection.buffered().has('\n') {
+      none
+    } else {
+      place.read(session => next_work(session, place.side, progress))
+    }
+
+    match work {
       some(:messages(lines, count)) => {
-        connection.send(lines)
+        send(edit connection, lines)
         progress.written += count
       }
       some(:backlog) => {
         place.change(session => session.advance())
-        connection.flush()
         if not tasks.yield_now() { fail listener.EndReason.draining }
       }
       some(:end_of_stream) => {
-        connection.flush()
         Net.shutdown(connection.socket)
         progress.is_writing = false
       }
@@ -158,7 +167,11 @@ fn relay(edit connection: Connection, place: Place, edit progress: Progress) {
   }
 }
 
-// A flawed line comes with as much of it as has arrived.
+fn send(edit connection: Connection, lines: Str) {
+  connection.send_while_reading(lines, max_unheard_size)
+}
+
+// A flawed line comes with its start.
 type Input = line(List<u8>) | too_long(List<u8>) | unfinished(List<u8>) | end_of_stream
 
 // Returns none if there's other work before a line arrives.
@@ -169,7 +182,7 @@ fn read_input(edit connection: Connection, place: Place, progress: Progress) -> 
     () => place.read(session => has_work(session, place.side, progress)),
   ) catch e {
     match e {
-      :too_long => return :too_long(copy connection.buffered())
+      :too_long => return :too_long(copy connection.buffered().first_items(max_line_size))
       :closed if connection.buffered_size() > 0 => return :unfinished(copy connection.buffered())
       :closed => return :end_of_stream
       :full | :idle | :draining | :stopped(_) | :aborted => fail e
@@ -223,7 +236,7 @@ fn refuse(edit connection: Connection, place: Place, progress: Progress, line: [
 }
 
 fn send_error(edit connection: Connection, progress: Progress, reason: Str) {
-  if progress.is_writing { connection.send("error {reason}\n") }
+  if progress.is_writing { send(edit connection, "error {reason}\n") }
 }
 
 // A shutdown doesn't interrupt `wait_for`, so this waits a little at a time.

@@ -11,7 +11,7 @@ import ./side { Both, Side, other }
 
 // A session remembers all that its programs send, so there's a quota on that.
 const max_lines = 250_000
-const max_bytes = 64 << 20
+pub const max_bytes = 64 << 20
 
 // About how many times one call of `advance` may match a message against a pattern. All rooms share
 // one core, so a long queue or a long search is worked through a slice at a time.
