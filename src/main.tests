@@ -473,6 +473,17 @@ test "an unfinished line times out, and the other side hears just a hang-up" wit
   })
 }
 
+test "`end` disconnects a program that forgets to end its lines" with scenarios {
+  with_relay(() => {
+    dial_in()
+    attach()
+    expect send("client", "1 hello".repeat(3000))
+      == "error a message's body is at most 16384 bytes\n"
+    _ = send("instructor", "end\n")
+    expect write_bytes("client", "1 hello", 1s).is_closed()
+  })
+}
+
 // Plays a model's steps over connections, and keeps what each program has read.
 type Classroom {
   model: Model = Model(),
