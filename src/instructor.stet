@@ -2,7 +2,7 @@
 // for her to read.
 import server/listener { Connection }
 import ./command { Command, parse_command }
-import ./message { max_line_size }
+import ./input { Reader }
 import ./narration
 import ./report { Report }
 import ./room { InstructorId, Room, RoomName }
@@ -45,7 +45,7 @@ fn has_news(room: Room, id: InstructorId, position: Int) -> Bool {
 }
 
 fn follow(edit connection: Connection, desk: Desk, start: Int) {
-  var position = start
+  var reader = Reader(), position = start
   loop {
     connection.mark_idle()
     (page, is_over) =
@@ -58,7 +58,7 @@ fn follow(edit connection: Connection, desk: Desk, start: Int) {
       rooms.change(desk.room, room => room.follow_next(desk.id))
       position = 0
     } else {
-      read_or_wake(edit connection, desk, position)
+      read_or_wake(edit connection, edit reader, desk, position)
     }
   }
 }
@@ -73,25 +73,29 @@ fn send_report(edit connection: Connection, desk: Desk) {
 }
 
 // Answers her next command, or returns early if there's something to tell her.
-fn read_or_wake(edit connection: Connection, desk: Desk, position: Int) {
-  line = connection.read_line_or(
-    max_line_size,
+fn read_or_wake(edit connection: Connection, edit reader: Reader, desk: Desk, position: Int) {
+  next = reader.read(
+    edit connection,
     rooms.changes_to(desk.room),
     () => rooms.read(desk.room, room => has_news(room, desk.id, position)),
-  ) catch :too_long {
-    connection.skip_line()
-    return connection.send("error the line is too long\n")
-  }
+  ) else return
 
-  typed = line else return
+  match next {
+    :line(typed) => answer(edit connection, desk, typed)
+    :too_long(_) => connection.send("error the line is too long\n")
+    :unfinished(_) | :end_of_stream => fail listener.EndReason.closed
+  }
+}
+
+fn answer(edit connection: Connection, desk: Desk, typed: [u8]) {
   if typed.trim().is_empty() { return }
   if typed.trim() == "report" {
     send_report(edit connection, desk)
     return connection.send("ok\n")
   }
 
-  answer = "{obey(desk, parse_command(typed))}ok\n" catch e { "error {e}\n" }
-  connection.send(answer)
+  reply = "{obey(desk, parse_command(typed))}ok\n" catch e { "error {e}\n" }
+  connection.send(reply)
 }
 
 // A command applies only to the conversation that she's being shown.

@@ -4,7 +4,8 @@ import net
 import tasks
 import server/config
 import server/listener { Connection }
-import ./message { BadLine, max_line_size }
+import ./input { Input, Reader, has_input }
+import ./message { BadLine }
 import ./report { Report }
 import ./room { RoomName }
 import ./rooms
@@ -52,12 +53,7 @@ fn print_report(place: Place) {
 }
 
 // How far this connection has got.
-data Progress {
-  written: Int = 0,
-  is_reading: Bool = true,
-  is_writing: Bool = true,
-  is_skipping: Bool = false,  // whether the next input is the rest of a line that was refused
-}
+data Progress { written: Int = 0, is_reading: Bool = true, is_writing: Bool = true }
 
 type Work = messages(lines: Text, count: Int) | backlog | end_of_stream | end_of_session
 
@@ -105,16 +101,16 @@ pub fn serve(edit connection: Connection, name: RoomName, side: Side) {
   number = rooms.change(name, room => room.join(side))
     else return send(edit connection, "error that seat is taken\n")
   occupant = Occupant { place: Place { room: name, session: number, side } }
-  var progress = Progress {}
-  relay(edit connection, occupant.place, edit progress) catch :aborted {
-    if progress.is_reading { read_remains(edit connection, occupant.place, progress) }
+  var reader = Reader(), progress = Progress {}
+  relay(edit connection, edit reader, occupant.place, edit progress) catch :aborted {
+    if progress.is_reading { read_remains(edit connection, reader, occupant.place) }
     fail listener.EndReason.aborted
   }
 }
 
 // A program may send its last messages and exit, and then a write to it fails before they've all
 // been read. The Connection reads no more after that, but the socket still has what arrived.
-fn read_remains(edit connection: Connection, place: Place, progress: Progress) {
+fn read_remains(edit connection: Connection, reader: Reader, place: Place) {
   var remains = copy connection.buffered()
   while remains.size < max_unheard_size {
     :ok(count) = Net.read_some(connection.socket, edit remains, batch_size) else break
@@ -124,20 +120,20 @@ fn read_remains(edit connection: Connection, place: Place, progress: Progress) {
   (whole_lines, after) = remains.cut_last('\n')
   if after is none { return }
   for index, ended in whole_lines.split('\n') {
-    if index == 0 and progress.is_skipping { continue }
+    if index == 0 and reader.is_skipping { continue }
     if lack_of_room(place) is not none { return }
     line = ended.strip_suffix("\r") else ended
     _ = place.change(session => session.hear(place.side, line, line.size < ended.size))
   }
 }
 
-fn relay(edit connection: Connection, place: Place, edit progress: Progress) {
+fn relay(edit connection: Connection, edit reader: Reader, place: Place, edit progress: Progress) {
   send(edit connection, "ok\n")
   loop {
     connection.mark_idle()
 
     // Lines that arrived during a write come first, or they'd wait for a whole queue to be written.
-    work = if progress.is_reading and connection.buffered().has('\n') {
+    work = if progress.is_reading and has_input(connection) {
       none
     } else {
       place.read(session => next_work(session, place.side, progress))
@@ -158,8 +154,12 @@ fn relay(edit connection: Connection, place: Place, edit progress: Progress) {
       }
       some(:end_of_session) => return
       none if progress.is_reading => {
-        input = read_input(edit connection, place, progress) else continue
-        progress.is_reading = handle_input(edit connection, place, edit progress, input)
+        next = reader.read(
+          edit connection,
+          rooms.changes_to(place.room),
+          () => place.read(session => has_work(session, place.side, progress)),
+        ) else continue
+        progress.is_reading = handle_input(edit connection, place, progress, next)
         if not progress.is_reading { place.change(session => session.hang_up(place.side)) }
       }
       none => wait_for_work(edit connection, place, progress)
@@ -171,50 +171,26 @@ fn send(edit connection: Connection, lines: Str) {
   connection.send_while_reading(lines, max_unheard_size)
 }
 
-// A flawed line comes with its start.
-type Input = line(List<u8>) | too_long(List<u8>) | unfinished(List<u8>) | end_of_stream
-
-// Returns none if there's other work before a line arrives.
-fn read_input(edit connection: Connection, place: Place, progress: Progress) -> Input? {
-  line = connection.read_line_or(
-    max_line_size,
-    rooms.changes_to(place.room),
-    () => place.read(session => has_work(session, place.side, progress)),
-  ) catch e {
-    match e {
-      :too_long => return :too_long(copy connection.buffered().first_items(max_line_size))
-      :closed if connection.buffered_size() > 0 => return :unfinished(copy connection.buffered())
-      :closed => return :end_of_stream
-      :full | :idle | :draining | :stopped(_) | :aborted => fail e
-    }
-  }
-
-  :line(try line)
-}
-
 // Returns false once nothing more is to be read from the program.
 fn handle_input(
   edit connection: Connection,
   place: Place,
-  edit progress: Progress,
-  input: Input,
+  progress: Progress,
+  next: Input,
 ) -> Bool {
-  if input is :line(line) | :too_long(line) and lack_of_room(place) is some(reason) {
+  if next is :line(line) | :too_long(line) and lack_of_room(place) is some(reason) {
     refuse(edit connection, place, progress, line, reason)
     return false
   }
 
-  match input {
+  match next {
     :line(line) => {
       refusal = place.change(session => session.hear(place.side, line, connection.had_crlf))
       if refusal is some(reason) { send_error(edit connection, progress, reason) }
       true
     }
     :too_long(line) => {
-      progress.is_skipping = true
       refuse(edit connection, place, progress, line, "{BadLine.too_long}")
-      connection.skip_line() catch :closed { return false }
-      progress.is_skipping = false
       true
     }
     :unfinished(line) => {

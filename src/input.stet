@@ -1,0 +1,43 @@
+// Reads a caller's lines. However long a line is, waiting for its end holds up no other work.
+import tasks
+import server/listener { Connection }
+import ./message { max_line_size }
+
+// A flawed line comes with its start.
+pub type Input = line(List<u8>) | too_long(List<u8>) | unfinished(List<u8>) | end_of_stream
+
+// `is_skipping` says that what comes next is the rest of an overlong line.
+pub type Reader { pub readonly is_skipping: Bool = false }
+
+pub fn Reader.new() -> Reader { Reader {} }
+
+// Whether `read` has no need to wait.
+pub fn has_input(connection: Connection) -> Bool {
+  connection.buffered().first_items(max_line_size + 2).has('\n')
+    or connection.buffered_size() >= max_line_size + 2
+}
+
+// Returns none if there's other work before a line arrives, or after skipping part of one.
+pub fn Reader.read(
+  edit self,
+  edit connection: Connection,
+  changes: tasks.Notify,
+  has_other_work: concurrent nonblocking fn() -> Bool,
+) -> Input? {
+  line = connection.read_line_or(max_line_size, changes, has_other_work) catch e {
+    match e {
+      :too_long => {
+        // This leaves some of the line unread, so silence in the rest of it still times out.
+        start = copy connection.buffered()[..max_line_size]
+        connection.skip(max_line_size)
+        return if replace(edit @is_skipping, true) { none } else { :too_long(start) }
+      }
+      :closed if connection.buffered_size() == 0 or @is_skipping => return :end_of_stream
+      :closed => return :unfinished(copy connection.buffered())
+      :full | :idle | :draining | :stopped(_) | :aborted => fail e
+    }
+  }
+
+  whole = try line
+  if replace(edit @is_skipping, false) { none } else { :line(whole) }
+}
