@@ -463,6 +463,24 @@ test "an instructor who stops reading holds up nobody, and misses nothing" with 
   })
 }
 
+// The client sends far more than her connection holds, while she reads none of it.
+fn leave_her_behind() {
+  for number in 1..=20 {
+    _ = write_bytes("client", "{number} {"x".repeat(10_000)}\n", 10ms)
+    _ = receive("server")
+  }
+}
+
+test "her `pause` doesn't wait until she has caught up" with scenarios {
+  with_relay(() => {
+    dial_in()
+    attach()
+    leave_her_behind()
+    news = send("instructor", "pause\n")
+    expect news.find_bytes("\nok\n") is some(at) and at < news.size / 2
+  })
+}
+
 test "an unfinished line times out, and the other side hears just a hang-up" with scenarios {
   with_relay(() => {
     dial_in()
