@@ -481,6 +481,43 @@ test "her `pause` doesn't wait until she has caught up" with scenarios {
   })
 }
 
+// Sends a command, and returns how many bytes of news came before its answer, and the answer.
+fn answer_among_news(command: Str) -> (Int, Text) {
+  lines = send("instructor", "{command}\n").lines()
+  at = lines.find_where(line => line == "ok" or line.starts_with("error ")) else panic("no answer")
+  (lines[..at].sum(line => line.size), lines[at])
+}
+
+// That's a connection's load, and the page of news that was being written.
+const most_news_ahead = 128 << 10
+
+test "however far behind she is, any command is answered next" with scenarios {
+  with_relay(() => {
+    dial_in()
+    attach()
+    leave_her_behind()
+    command = each("break any *", "insert server hi", "status", "end", "drop", "nonsense")
+    (news_size, answer) = answer_among_news(command)
+    expect news_size < most_news_ahead
+    expect (answer == "ok") == (command is not "drop" | "nonsense")
+  })
+}
+
+test "while she's being shown one conversation, no command acts on the next" with scenarios {
+  with_relay(() => {
+    dial_in()
+    attach()
+    leave_her_behind()
+    for side in Side.all { close("{side}") }
+    wait(1s)
+    dial_in()
+    (_, answer) = answer_among_news(each("end", "pause", "insert server hi"))
+    expect answer == "error the conversation ended or changed hands before that arrived"
+    _ = send("client", "1 again\n")
+    expect receive("server") == "1 again\n"
+  })
+}
+
 test "an unfinished line times out, and the other side hears just a hang-up" with scenarios {
   with_relay(() => {
     dial_in()
