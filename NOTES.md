@@ -43,6 +43,9 @@ Instructors
 - A room has one instructor. A new one takes over, with the breakpoints and any pause.
 - Breakpoints last from one conversation to the next. When she leaves they're cleared, and a held
   message goes on, with any edits.
+- A command takes effect even if she's behind with the live view. It's refused if the conversation
+  that's being written to her has ended, unless only the report is left and no program has dialed in
+  since. To skip to the present, she can attach again.
 - Control characters in a program's text are shown to her as escapes, such as `\u{1b}`.
 
 Beginnings and endings

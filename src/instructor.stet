@@ -2,12 +2,12 @@
 // for her to read.
 import server/listener { Connection }
 import ./command { Command, parse_command }
-import ./input { Reader }
 import ./narration
 import ./report { Report }
 import ./room { InstructorId, Room, RoomName }
 import ./rooms
 import ./session { Session }
+import ./wire { Reader, has_input, send }
 
 data Desk { room: RoomName, id: InstructorId }
 
@@ -26,6 +26,9 @@ unique type Attached { desk: Desk } cleanup detach(desk)
 fn detach(desk: Desk) { rooms.change(desk.room, room => room.detach(desk.id)) }
 
 pub fn serve(edit connection: Connection, name: RoomName) {
+  // Her commands have to arrive even while she's slow to read.
+  claim never uses Connection.send except [Connection.send_while_reading]
+
   (id, position, status) = rooms.change(name, room => {
     session = room.session(room.current)
     (position, status) = (session.journal.size, narration.status(session))
@@ -33,9 +36,9 @@ pub fn serve(edit connection: Connection, name: RoomName) {
   })
 
   attached = Attached { desk: Desk { room: name, id } }
-  connection.send("{status}ok\n")
+  send(edit connection, "{status}ok\n")
   follow(edit connection, attached.desk, position) catch Replaced(_) {
-    connection.send("error another instructor has taken over this room\n")
+    send(edit connection, "error another instructor has taken over this room\n")
   }
 }
 
@@ -47,17 +50,24 @@ fn has_news(room: Room, id: InstructorId, position: Int) -> Bool {
 fn follow(edit connection: Connection, desk: Desk, start: Int) {
   var reader = Reader(), position = start
   loop {
+    page = desk.read(session => narration.live_page(session, position))
+    if page.next > position { send(edit connection, page.lines) }
+    position = page.next
     connection.mark_idle()
-    (page, is_over) =
-      desk.read(session => (narration.live_page(session, position), session.is_over))
-    if page.next > position {
-      connection.send(page.lines)
-      position = page.next
-    } else if is_over {
+
+    // She may never catch up with two busy programs, so a command doesn't wait for that.
+    (is_behind, is_over) = desk.read(session => (position < session.journal.size, session.is_over))
+    if is_over and not is_behind {
       send_report(edit connection, desk)
+
+      // What she has typed so far is refused, if it would act on programs that she has yet to see.
+      while has_input(connection) and rooms.read(desk.room, room => room.is_in_use()) {
+        read_or_wake(edit connection, edit reader, desk, position)
+      }
+
       rooms.change(desk.room, room => room.follow_next(desk.id))
       position = 0
-    } else {
+    } else if not is_behind or has_input(connection) {
       read_or_wake(edit connection, edit reader, desk, position)
     }
   }
@@ -67,7 +77,7 @@ fn send_report(edit connection: Connection, desk: Desk) {
   number = rooms.read(desk.room, room => room.followed_by(desk.id)) else fail Replaced {}
   var report = desk.read(session => Report(desk.room, number, session))
   while desk.read(session => report.next_page(session)) is some((lines, rest)) {
-    connection.send(lines)
+    send(edit connection, lines)
     report = rest
   }
 }
@@ -82,7 +92,7 @@ fn read_or_wake(edit connection: Connection, edit reader: Reader, desk: Desk, po
 
   match next {
     :line(typed) => answer(edit connection, desk, typed)
-    :too_long(_) => connection.send("error the line is too long\n")
+    :too_long(_) => send(edit connection, "error the line is too long\n")
     :unfinished(_) | :end_of_stream => fail listener.EndReason.closed
   }
 }
@@ -91,11 +101,11 @@ fn answer(edit connection: Connection, desk: Desk, typed: [u8]) {
   if typed.trim().is_empty() { return }
   if typed.trim() == "report" {
     send_report(edit connection, desk)
-    return connection.send("ok\n")
+    return send(edit connection, "ok\n")
   }
 
   reply = "{obey(desk, parse_command(typed))}ok\n" catch e { "error {e}\n" }
-  connection.send(reply)
+  send(edit connection, reply)
 }
 
 // A command applies only to the conversation that she's being shown.

@@ -471,25 +471,32 @@ fn leave_her_behind() {
   }
 }
 
+// Returns all that she's told. After one read, she waits for the command to reach the relay.
+fn order_while_behind(command: Str) -> Text {
+  early = scenarios.write_bytes_until("instructor", "{command}\n", 0s, _ => true).bytes()
+  wait(1s)
+  early.utf8_lossy() + receive("instructor")
+}
+
 test "her `pause` doesn't wait until she has caught up" with scenarios {
   with_relay(() => {
     dial_in()
     attach()
     leave_her_behind()
-    news = send("instructor", "pause\n")
+    news = order_while_behind("pause")
     expect news.find_bytes("\nok\n") is some(at) and at < news.size / 2
   })
 }
 
 // Sends a command, and returns how many bytes of news came before its answer, and the answer.
 fn answer_among_news(command: Str) -> (Int, Text) {
-  lines = send("instructor", "{command}\n").lines()
+  lines = order_while_behind(command).lines()
   at = lines.find_where(line => line == "ok" or line.starts_with("error ")) else panic("no answer")
   (lines[..at].sum(line => line.size), lines[at])
 }
 
-// That's a connection's load, and the page of news that was being written.
-const most_news_ahead = 128 << 10
+// The 64 KB that she reads as she sends, the 64 KB that refill her connection, and a page of news.
+const most_news_ahead = 192 << 10
 
 test "however far behind she is, any command is answered next" with scenarios {
   with_relay(() => {
@@ -508,6 +515,13 @@ test "while she's being shown one conversation, no command acts on the next" wit
     dial_in()
     attach()
     leave_her_behind()
+
+    // Attaching again skips the live view, so then it's the report that she's behind with.
+    if each(false, true) {
+      close("instructor")
+      attach()
+    }
+
     for side in Side.all { close("{side}") }
     wait(1s)
     dial_in()

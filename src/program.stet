@@ -4,19 +4,15 @@ import net
 import tasks
 import server/config
 import server/listener { Connection }
-import ./input { Input, Reader, has_input }
 import ./message { BadLine }
 import ./report { Report }
 import ./room { RoomName }
 import ./rooms
-import ./session { Session, max_bytes }
+import ./session { Session }
 import ./side { Side }
+import ./wire { Input, Reader, has_input, max_unheard_size, send }
 
 const batch_size = 32 << 10
-
-// How much of a program's input is kept while it isn't reading. That's all that a conversation
-// takes, with room for the line endings and for the line that's refused.
-const max_unheard_size = max_bytes + (1 << 20)
 
 // How long a program that has hung up waits to hear more. TCP doesn't say if it's still there.
 const patience_after_hang_up = 10m
@@ -165,10 +161,6 @@ fn relay(edit connection: Connection, edit reader: Reader, place: Place, edit pr
       none => wait_for_work(edit connection, place, progress)
     }
   }
-}
-
-fn send(edit connection: Connection, lines: Str) {
-  connection.send_while_reading(lines, max_unheard_size)
 }
 
 // Returns false once nothing more is to be read from the program.

@@ -118,4 +118,7 @@ fn Room.forget_old_sessions(edit self) {
   }
 }
 
+// Whether a program is connected to the current session.
+pub fn Room.is_in_use(self) -> Bool { @session(@current).has_programs() }
+
 pub fn Room.is_empty(self) -> Bool { @attached.is_empty() and @occupants.is_empty() }

@@ -1,7 +1,16 @@
-// Reads a caller's lines. However long a line is, waiting for its end holds up no other work.
+// Reads and writes a caller's lines, so that neither direction can block the other for good.
 import tasks
 import server/listener { Connection }
 import ./message { max_line_size }
+import ./session { max_bytes }
+
+// How much of a caller's input is kept while it isn't reading. That's all that a conversation
+// takes, with room for the line endings and for the line that's refused.
+pub const max_unheard_size = max_bytes + (1 << 20)
+
+pub fn send(edit connection: Connection, lines: Str) {
+  connection.send_while_reading(lines, max_unheard_size)
+}
 
 // A flawed line comes with its start.
 pub type Input = line(List<u8>) | too_long(List<u8>) | unfinished(List<u8>) | end_of_stream
@@ -11,7 +20,7 @@ pub type Reader { pub readonly is_skipping: Bool = false }
 
 pub fn Reader.new() -> Reader { Reader {} }
 
-// Whether `read` has no need to wait.
+// Whether `Reader.read` has no need to wait.
 pub fn has_input(connection: Connection) -> Bool {
   connection.buffered().first_items(max_line_size + 2).has('\n')
     or connection.buffered_size() >= max_line_size + 2
