@@ -417,6 +417,18 @@ test "a shutdown prints the conversations that it cuts short" with scenarios {
   })
 }
 
+test "a shutdown doesn't let a held message go" with scenarios {
+  with_relay(() => {
+    attach()
+    dial_in()
+    _ = send("instructor", "break client withdraw\n")
+    _ = send("client", "1 withdraw\n")
+    since = checkpoint()
+    send_sigterm()
+    expect since.output().contains("sent (not delivered)      1 withdraw\n")
+  })
+}
+
 test "a long queue is passed on in full, before the hang-up behind it" with scenarios {
   with_relay(() => {
     lines = List.filled_by(500, i => "{i + 1} tick\n").join("")
