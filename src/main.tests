@@ -429,6 +429,32 @@ test "a shutdown doesn't let a held message go" with scenarios {
   })
 }
 
+// The order of arrival decides which connection a shutdown ends first.
+test "a shutdown settles no message, and she's sent the report that's printed" with scenarios {
+  with_relay(() => {
+    her_turn = each(0..3)
+    for turn, side in Side.all {
+      if turn == her_turn { attach() }
+      expect send("{side}", "{side} bank\n") == "ok\n"
+    }
+
+    if her_turn == 2 { attach() }
+    _ = send("instructor", each("status\n", "pause\n", "break any *\n"))
+    _ = send("client", "1 ask\n2 more\n")
+    _ = send("instructor", each("status\n", "edit changed\n"))
+    _ = receive("server")
+    report = send("instructor", "report\n").trim_suffix("ok\n")
+
+    since = checkpoint()
+    send_sigterm()
+    expect since.exit_codes() == [0]
+    expect since.output().replace("was disconnected\n", "") == report
+    expect receive_last("server") == ""
+    expect receive_last("instructor").ends_with(since.output())
+    expect checkpoint().at - since.at < 1000
+  })
+}
+
 test "a long queue is passed on in full, before the hang-up behind it" with scenarios {
   with_relay(() => {
     lines = List.filled_by(500, i => "{i + 1} tick\n").join("")
