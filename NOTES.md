@@ -56,6 +56,7 @@ Beginnings and endings
   a shutdown. It also ends when a program that has hung up hears nothing for 10 unpaused minutes.
 - A program that dials in to a seat whose holder has left ends the old conversation and starts a new
   one. It's refused while the old one is paused or still working through its queue.
+- At a shutdown a held message stays undelivered, and she has about 3 seconds to read the report.
 - Messages that are waiting at the end are the exception to rules 4 and 5. The report marks them
   `not delivered`.
 - In a report, `got` means that the relay had the message ready for that connection, since it can't

@@ -23,7 +23,19 @@ fn Desk.read<R: Owned>(self, look: pure fn(Session) -> R) -> R fails Replaced {
 // However the connection ends, this is dropped.
 unique type Attached { desk: Desk } cleanup detach(desk)
 
-fn detach(desk: Desk) { rooms.change(desk.room, room => room.detach(desk.id)) }
+fn detach(desk: Desk) {
+  if listener.is_draining() { end_for_shutdown(desk) }
+  rooms.change(desk.room, room => room.detach(desk.id))
+}
+
+// A shutdown mustn't pass for her leaving, which would let the held message go.
+fn end_for_shutdown(desk: Desk) {
+  rooms.change(desk.room, room => {
+    if room.is_in_use() {
+      room.change_session(room.current, session => session.end(:shut_down))
+    }
+  })
+}
 
 pub fn serve(edit connection: Connection, name: RoomName) {
   // Her commands have to arrive even while she's slow to read.
@@ -37,9 +49,33 @@ pub fn serve(edit connection: Connection, name: RoomName) {
 
   attached = Attached { desk: Desk { room: name, id } }
   send(edit connection, "{status}ok\n")
-  follow(edit connection, attached.desk, position) catch Replaced(_) {
+  attend(edit connection, attached.desk, position) catch Replaced(_) {
     send(edit connection, "error another instructor has taken over this room\n")
   }
+}
+
+fn attend(edit connection: Connection, desk: Desk, start: Int) {
+  var position = start
+  follow(edit connection, desk, edit position) catch listener.EndReason.draining {
+    end_for_shutdown(desk)
+    as_cleanup(() => send_last_news(edit connection, desk, edit position))
+  }
+}
+
+// Tells her the rest of a conversation that a shutdown has ended.
+fn send_last_news(edit connection: Connection, desk: Desk, edit position: Int) {
+  if not desk.read(session => session.is_over) { return }
+  while send_news(edit connection, desk, edit position) {}
+  send_report(edit connection, desk)
+  connection.mark_idle()
+}
+
+// Sends a page of the live view, and returns whether she's still behind.
+fn send_news(edit connection: Connection, desk: Desk, edit position: Int) -> Bool {
+  page = desk.read(session => narration.live_page(session, position))
+  if page.next > position { send(edit connection, page.lines) }
+  position = page.next
+  desk.read(session => position < session.journal.size)
 }
 
 fn has_news(room: Room, id: InstructorId, position: Int) -> Bool {
@@ -47,17 +83,12 @@ fn has_news(room: Room, id: InstructorId, position: Int) -> Bool {
   position < session.journal.size or session.is_over
 }
 
-fn follow(edit connection: Connection, desk: Desk, start: Int) {
-  var reader = Reader(), position = start
+fn follow(edit connection: Connection, desk: Desk, edit position: Int) {
+  var reader = Reader()
   loop {
-    page = desk.read(session => narration.live_page(session, position))
-    if page.next > position { send(edit connection, page.lines) }
-    position = page.next
+    is_behind = send_news(edit connection, desk, edit position)
     connection.mark_idle()
-
-    // She may never catch up with two busy programs, so a command doesn't wait for that.
-    (is_behind, is_over) = desk.read(session => (position < session.journal.size, session.is_over))
-    if is_over and not is_behind {
+    if not is_behind and desk.read(session => session.is_over) {
       send_report(edit connection, desk)
 
       // What she has typed so far is refused, if it would act on programs that she has yet to see.
@@ -68,6 +99,7 @@ fn follow(edit connection: Connection, desk: Desk, start: Int) {
       rooms.change(desk.room, room => room.follow_next(desk.id))
       position = 0
     } else if not is_behind or has_input(connection) {
+      // She may never catch up with two busy programs, so a command doesn't wait for that.
       read_or_wake(edit connection, edit reader, desk, position)
     }
   }

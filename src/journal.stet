@@ -20,4 +20,5 @@ pub table Ending | reason: Str {
   timed_out      | "a program hung up, and the other stayed silent"
   restarted      | "a program that had left dialed in again"
   stopped        | "the instructor ended it"
+  shut_down      | "the relay is shutting down"
 }
