@@ -7,13 +7,15 @@ import ./side { Both, Side }
 
 const token = "sixteen-bytes-or-more"
 
-fn with_relay(scenario: fn()) {
+fn with_token(secret: Str, scenario: fn()) {
   scenarios.run(
     main,
-    settings: ["--listen", "127.0.0.1:8090", "INSTRUCTOR_TOKEN={token}"],
+    settings: ["--listen", "127.0.0.1:8090", "INSTRUCTOR_TOKEN={secret}"],
     scenario,
   )
 }
+
+fn with_relay(scenario: fn()) { with_token(token, scenario) }
 
 // Sends text on the named connection, which stays open, and returns what arrives within a second.
 fn send(connection: Str, text: Str) -> Text {
@@ -200,6 +202,12 @@ test "a wrong token shows nothing, and doesn't unseat the instructor" with scena
     expect reply.bytes() == "error wrong token\n" and reply.is_closed()
     dial_in()
     expect receive("instructor") == "client joined\nserver joined\n"
+  })
+}
+
+test "a passphrase works as the token" with scenarios {
+  with_token("correct horse battery staple", () => {
+    expect send("instructor", "instructor bank correct horse battery staple\n").ends_with("ok\n")
   })
 }
 
