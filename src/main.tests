@@ -211,6 +211,22 @@ test "a passphrase works as the token" with scenarios {
   })
 }
 
+// The relay starts with any token of up to 16,384 bytes that has no space at either end.
+test "any token that the relay starts with lets her in, and no other does" (seed: u64)
+    with scenarios {
+  var rng = random.new(seed)
+  pieces = ["a", "Z", " ", "  ", "\"", "\\", "=", ",", "é"]
+  middle = List.filled_by(rng.below(40), _ => pieces[rng.below(pieces.size)]).join("")
+  secret = "x".repeat(if rng.below(2) == 0 { 16 } else { 16_383 - middle.size }) + middle + "y"
+  with_token(secret, () => {
+    greeting = "instructor {"r".repeat(64)}"
+    expect send("right", "{greeting} {secret}\r\n").ends_with("ok\n")
+    for index, wrong in ["x{secret}", "{secret} y", secret.replace("y", "")] {
+      expect send("wrong {index}", "{greeting} {wrong}\n") == "error wrong token\n"
+    }
+  })
+}
+
 // All that callers without the token are told when they try her greeting and her commands.
 fn outsider_transcript(name: Str) -> List<Text> {
   commands = "status\nreport\ncontinue\n"
