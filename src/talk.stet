@@ -9,7 +9,7 @@ import ./room { RoomName }
 import ./rooms { Rooms }
 import ./side { Side }
 
-const max_greeting_size = 1024
+const max_greeting_size = 17 << 10  // A token may have 16 KiB.
 
 pub const options: listener.Options = listener.Options {
   shutdown_timeout: 4s,
@@ -23,8 +23,13 @@ const greeting_help = "begin with `client ROOM`, `server ROOM` or `instructor RO
 type Greeting = program(Side, RoomName) | instructor(RoomName, token: Text)
 
 fn parse_greeting(line: [u8]) -> Greeting? {
-  match (try line.utf8()).words().list() {
-    ["instructor", room, token] => :instructor(try RoomName.of(room), token)
+  text = try line.utf8()
+  match text.words().list() {
+    ["instructor", room, _, ..] => {
+      // The token is the rest of the line, since it may have spaces.
+      token = text.trim().trim_prefix("instructor").trim_start().trim_prefix(room).trim_start()
+      :instructor(try RoomName.of(room), token)
+    }
     [side, room] => :program(try Side.from_name(side), try RoomName.of(room))
     else => none
   }
