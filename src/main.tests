@@ -63,6 +63,21 @@ test "a bad greeting closes the connection" with scenarios {
   })
 }
 
+test "a greeting has 60 seconds in all, however it trickles in" with scenarios {
+  with_relay(() => {
+    for piece in ["cli", "ent", " ba"] {
+      expect send("slow", piece) == "" and send("in time", piece) == ""
+      wait(17s)
+    }
+
+    expect send("in time", "nk\n") == "ok\n"
+    wait(5s)
+    expect receive_last("slow") == "error timed out waiting for the end of a line\n"
+    wait(2m)
+    expect send("server", "server bank\n1 hi\n") == "ok\n" and receive("in time") == "1 hi\n"
+  })
+}
+
 test "of clients that dial in at once, just one gets the seat" with scenarios {
   with_relay(() => {
     replies = simulate(only: [], () => tasks.map_index(3, i => send("c{i}", "client bank\n")))
