@@ -1,5 +1,6 @@
 // Reads a connection's greeting, which says who is calling and for which room.
 import net
+import tasks
 import server/auth_throttle
 import server/config
 import server/listener { Connection }
@@ -10,6 +11,7 @@ import ./rooms { Rooms }
 import ./side { Side }
 
 const max_greeting_size = 17 << 10  // A token may have 16 KiB.
+const greeting_timeout = 60s
 
 pub const options: listener.Options = listener.Options {
   shutdown_timeout: 4s,
@@ -46,8 +48,8 @@ pub fn handle_connection(edit connection: Connection, tokens: config.Tokens) {
   connection.mark_idle()
 
   // A bad greeting closes the connection, since the caller may be speaking some other protocol.
-  greeting = parse_greeting(connection.read_line(max_greeting_size))
-    else return connection.send("error {greeting_help}\n")
+  line = tasks.limit_waits(greeting_timeout, () => connection.read_line(max_greeting_size))
+  greeting = parse_greeting(line) else return connection.send("error {greeting_help}\n")
 
   // A pause lasts as long as the lesson needs. TCP keepalive drops a caller that has died.
   connection.idle_timeout = forever
