@@ -9,6 +9,15 @@
   and passes on nothing of it.
 - **Who may be an instructor?** The spec doesn't say. She needs the relay's token, since she can read
   and forge anything. A program needs only the name of its room.
+- **Should a printed report wait for a slow reader?** It doesn't. If standard output is slow, such
+  as a pager, all rooms stand still for up to 5 seconds, and then printed reports are cut short or
+  lost. Waiting would keep finished conversations in memory, which could fill it.
+- **Should a breakpoint see through a student's slips?** `amount>100` doesn't stop `amount=+500` or
+  `amount=0500`, which aren't JSON numbers, nor `size=12" amount=500`, where the stray quote makes
+  one word of the rest. The alternatives are to guess, or to refuse such lines.
+- **Do rooms need protecting from one another?** They share one core and all the memory. A student
+  who sets out to can hold up the other rooms for seconds: with 64 MiB of control characters to be
+  printed, or by repeating a field that a breakpoint tests 4,000 times in each message.
 
 ## Rules that must always hold
 1. My program receives messages numbered 1, 2, 3 and so on, whatever was added or removed.
@@ -33,6 +42,8 @@ Pausing
 Conditions
 - They see messages as their senders wrote and numbered them. A dropped message counts as an earlier
   one, as does one from before the breakpoint was set. An inserted one doesn't.
+- Words are split at spaces, except after a double quote that hasn't been closed. Within quotes,
+  `\"` doesn't close them, and escapes are compared as they're written.
 - Numbers are written as in JSON and compared by exact value, so `a=1` matches `a=1.0`. A
   breakpoint is refused if a number in it has an exponent of over 14 digits. A message's may be
   longer.
@@ -61,7 +72,8 @@ Beginnings and endings
   `not delivered`.
 - In a report, `got` means that the relay had the message ready for that connection, since it can't
   know what a program has read. After the connection has broken, it says `missed`.
-- If standard output isn't being read, a printed report may be cut short. The instructor's isn't.
+- If standard output is read slowly or not at all, a printed report may be cut short or lost. The
+  instructor's isn't.
 
 Limits
 - A message keeps its line ending, LF or CR LF. The relay's own lines and inserts end with LF.
