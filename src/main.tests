@@ -417,6 +417,63 @@ test "a breakpoint is set before the programs dial in, and goes with its instruc
   })
 }
 
+// Connects both programs and the instructor, who sets these breakpoints.
+fn begin_lesson(conditions: [Str]) {
+  dial_in()
+  attach()
+  for index, condition in conditions {
+    expect send("instructor", "break {condition}\n") == "breakpoint {index + 1}\nok\n"
+  }
+}
+
+// The client sends a line, and she continues if it's held. Either way it has to arrive unchanged.
+fn is_held(line: Str) -> Bool {
+  expect send("client", "{line}\n") == ""
+  was_held = receive("instructor").contains("held from client")
+  if was_held {
+    expect receive("server") == ""
+    expect send("instructor", "continue\n").starts_with("ok\n")
+  }
+
+  expect receive("server") == "{line}\n"
+  was_held
+}
+
+test "a breakpoint sees a number with a leading zero" with scenarios {
+  with_relay(() => {
+    begin_lesson(["client * hour<12"])
+    expect is_held("1 book hour=09")
+    expect not is_held("2 book hour=012")
+  })
+}
+
+test "a breakpoint sees everyday numbers in a message, and takes nothing else for one"
+    with scenarios {
+  with_relay(() => {
+    begin_lesson(["client * amount>100"])
+    large = ["+500", "0500", "500.", `"0500"`, "+.5e3"]
+    others = ["0100", "-0500", ".5", "1,500", "$500", "0x500", "+-500", "+", "."]
+    for index, amount in large { expect is_held("{index + 1} pay amount={amount}") }
+    for index, amount in others {
+      expect not is_held("{large.size + index + 1} pay amount={amount}")
+    }
+  })
+}
+
+test "her own numbers may be everyday ones, and `~` still compares text" with scenarios {
+  with_relay(() => {
+    begin_lesson(["client a n=+07", "client b n!=+07", "client c n~07", "client d n<09"])
+    for index, seven in ["7", "007", "7.", ".7e1"] {
+      expect is_held("{2 * index + 1} a n={seven}")
+      expect not is_held("{2 * index + 2} b n={seven}")
+    }
+
+    expect is_held("9 b n=70")
+    expect is_held("10 c n=007") and not is_held("11 c n=7")
+    expect is_held("12 d n=8") and not is_held("13 d n=9")
+  })
+}
+
 const report_of_one_exchange = """
   == bank, conversation 1: the client's version
   sent                      1 ask
