@@ -15,7 +15,10 @@ pub table Value | written: Str | meant: Str | tenths: Int? {
   ten           | "10"         | "10"       | 100
   exponent      | "1e1"        | "1e1"      | 100
   negative      | "-0.5"       | "-0.5"     | -5
-  padded        | "01"         | "01"       | none
+  padded        | "01"         | "01"       | 10
+  signed        | "+2."        | "+2."      | 20
+  fraction      | "-.5"        | "-.5"      | -5
+  grouped       | "1,0"        | "1,0"      | none
   empty         | ""           | ""         | none
   word          | "ann"        | "ann"      | none
   like_a_field  | `"ann a=1"`  | "ann a=1"  | none
