@@ -12,9 +12,9 @@
 - **Should a printed report wait for a slow reader?** It doesn't. If standard output is slow, such
   as a pager, all rooms stand still for up to 5 seconds, and then printed reports are cut short or
   lost. Waiting would keep finished conversations in memory, which could fill it.
-- **Should a breakpoint see through a student's slips?** `amount>100` doesn't stop `amount=+500` or
-  `amount=0500`, which aren't JSON numbers, nor `size=12" amount=500`, where the stray quote makes
-  one word of the rest. The alternatives are to guess, or to refuse such lines.
+- **Should a breakpoint see through a student's slips?** `amount>100` doesn't stop
+  `size=12" amount=500`, where the stray quote makes one word of the rest. The alternatives are to
+  guess, or to refuse such lines.
 - **Do rooms need protecting from one another?** They share one core and all the memory. A student
   who sets out to can hold up the other rooms for seconds: with 64 MiB of control characters to be
   printed, or by repeating a field that a breakpoint tests 4,000 times in each message.
@@ -27,6 +27,8 @@
 5. No message is repeated or overtaken, and none is skipped unless she drops it or rule 3 applies.
 6. A message that meets a breakpoint waits for her, and nothing is left paused once she has gone.
 7. Nobody can watch or change a conversation without the instructor's token.
+8. However a number is spelled, a test gives the same answer for the same value, `~` aside.
+9. How a message is read for a breakpoint never changes a byte of what's delivered.
 
 ## Other rules
 Pausing
@@ -44,9 +46,8 @@ Conditions
   one, as does one from before the breakpoint was set. An inserted one doesn't.
 - Words are split at spaces, except after a double quote that hasn't been closed. Within quotes,
   `\"` doesn't close them, and escapes are compared as they're written.
-- Numbers are written as in JSON and compared by exact value, so `a=1` matches `a=1.0`. A
-  breakpoint is refused if a number in it has an exponent of over 14 digits. A message's may be
-  longer.
+- A breakpoint is refused if a number in it has an exponent of over 14 digits, not counting leading
+  zeros. A message's may be longer.
 - A test on a repeated field passes if any of its values does, and on a missing field it fails.
   `!=` is always the opposite of `=`.
 

@@ -62,14 +62,35 @@ fn parse_test(name: Str, rest: Str) -> Test fails BadPattern {
   // `a==1` is far likelier a slip than a test for the value "=1", which can be quoted.
   if name.is_empty() or name == "re" or written.find_in(operator_bytes) == 0 { fail :bad_test }
   value = unquoted(written)
-  if operator.needs_number and json.Number.of(value) is none { fail :not_a_number }
+  if operator.needs_number and read_number(value) is none { fail :not_a_number }
   if operator != :contains
-      and json.Number.of(value) is not none
+      and read_number(value) is not none
       and cut_exponent(value).1.size > max_exponent_digits {
     fail :long_exponent
   }
 
   Test { name, operator, value }
+}
+
+const decimal_digits = ascii_set("0123456789")
+
+// Reads JSON's numbers, and also those with a plus sign, leading zeros or a point at either end.
+// The library compares only JSON's, so the others are respelled, and it checks the exponent.
+fn read_number(text: Str) -> json.Number? {
+  if json.Number.of(text) is some(number) { return number }
+  (sign, unsigned) = if text.starts_with("-") {
+    ("-", text[1..])
+  } else {
+    ("", text.trim_prefix("+"))
+  }
+
+  whole = unsigned[..unsigned.skip(0, decimal_digits)]
+  rest = unsigned[whole.size..].trim_prefix(".")
+  fraction = rest[..rest.skip(0, decimal_digits)]
+  if whole.is_empty() and fraction.is_empty() { return none }
+
+  unpadded = whole[whole.skip(0, "0")..].pad_start(1, '0')
+  json.Number.of("{sign}{unpadded}.{fraction}0{rest[fraction.size..]}")
 }
 
 // The limit for a test's number. The library can compare exponents that have one digit more.
@@ -84,9 +105,9 @@ fn cut_exponent(number: Str) -> (Str, Str) {
 
 // An exponent that's too long to compare is replaced by one that's still far beyond any test's.
 fn comparable(text: Str) -> json.Number? {
-  number = try json.Number.of(text)
-  (front, digits) = cut_exponent(text)
-  if text.size - front.size <= max_exponent_digits { return number }
+  number = try read_number(text)
+  (front, digits) = cut_exponent(number.source)
+  if number.source.size - front.size <= max_exponent_digits { return number }
   if digits.size <= max_exponent_digits + 1 {
     return json.Number.of(front + digits.pad_start(1, '0'))
   }
