@@ -474,6 +474,41 @@ test "her own numbers may be everyday ones, and `~` still compares text" with sc
   })
 }
 
+test "one stray quote hides nothing from a breakpoint, though two pair up" with scenarios {
+  with_relay(() => {
+    begin_lesson(["client * amount>100"])
+    expect is_held(`1 cut size=12" amount=500`)
+    expect not is_held(`2 say text="a amount=500 b"`)
+    expect not is_held(`3 cut w=12" amount=500 h=3"`)
+  })
+}
+
+test "she can set and unset a field that follows a stray quote" with scenarios {
+  with_relay(() => {
+    begin_lesson([])
+    _ = send("instructor", "pause\n")
+    _ = send("client", "1 cut size=5\" n=2\n2 cut size=5\" n=2\n")
+    _ = receive("instructor")
+    expect send("instructor", "set memo=\"a b\"\n").starts_with("error ")
+    expect send("instructor", "set n=3\n") == "edited to: cut size=5\" n=3\nok\n"
+    _ = send("instructor", "step\n")
+    expect receive("server") == "1 cut size=5\" n=3\n"
+
+    _ = send("instructor", "unset n\nstep\n")
+    expect receive("server") == "2 cut size=5\"\n"
+  })
+}
+
+test "a reference can't hide behind a stray quote" with scenarios {
+  with_relay(() => {
+    begin_lesson([])
+    expect send("client", "1 cut size=5\" re=1\n").starts_with("error ")
+    expect send("client", "01 cut\n").starts_with("error ")
+    expect receive("server") == ""
+    expect not is_held(`1 say t="a re=1"`)
+  })
+}
+
 const report_of_one_exchange = """
   == bank, conversation 1: the client's version
   sent                      1 ask
