@@ -1,9 +1,17 @@
+import ./helpers { all_texts, plain_words }
+
 test "words end at spaces outside quotes" {
   expect split_words("a  b=1 ").join("|") == "a|b=1"
   expect split_words(`a b="x y" c`).join("|") == `a|b="x y"|c`
   expect split_words(`a b="x \" y" c\ d`).join("|") == `a|b="x \" y"|c\|d`
-  expect split_words(`a "é unfinished`).join("|") == `a|"é unfinished`
+  expect split_words(`a "é unfinished`).join("|") == `a|"é|unfinished`
   expect split_words("").is_empty()
+}
+
+test "every short text is split as the model says" {
+  for text in all_texts(["é", " ", `"`, `\`], 7) {
+    expect split_words(text).map(word => "{word}") == plain_words(text)
+  }
 }
 
 test "a body has a kind, and no reference of its own" {

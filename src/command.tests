@@ -1,5 +1,5 @@
 import ./conversation { Misnumbered }
-import ./helpers { begun, inbox, order, say }
+import ./helpers { all_texts, begun, inbox, order, plain_words, say }
 import ./session { Refusal }
 
 fn holding(line: Str) -> Session {
@@ -19,6 +19,57 @@ test "edits add up, and take effect when the message is passed on" {
 
   order(edit session, each("step", "continue"))
   expect inbox(session, :server) == [`1 pay amount=-1 memo="a b"`]
+}
+
+// Returns the body that the server gets after the command, or none if that was refused.
+fn body_after(body: Str, command: Str) -> Text? {
+  var session = holding("1 {body}")
+  order(edit session, command) catch _ {
+    expect session.held is some(held) and held.edited is none
+    return none
+  }
+
+  order(edit session, "step")
+  inbox(session, :server)[0].trim_prefix("1 ")
+}
+
+fn bodies_with_quotes() -> List<Text> {
+  all_texts([" a=1", ` a=5"`, ` b=5"`, `  b="x a=2"`, ` b=\"`, ` a="x y"`], 3)
+    .map(fields => "cut{fields}")
+}
+
+test "whatever the quotes, `set` changes just its field, and is refused only if it can't" {
+  for body in bodies_with_quotes() {
+    for field in ["a=3", `a=3"`, `a="p q"`, `a="p\"`, `a=\"`] {
+      words = plain_words(body)
+      var wanted = words.map(word => if word.starts_with("a=") { "{field}" } else { word })
+      wanted.push_unique("{field}")
+      if body_after(body, "set {field}") is some(given) {
+        expect plain_words(given) == wanted
+      } else {
+        expect plain_words(wanted.join(" ")) != wanted
+      }
+    }
+  }
+}
+
+test "whatever the quotes, `unset` removes just its field" {
+  for body in bodies_with_quotes() {
+    words = plain_words(body)
+    kept = words.filter(word => not word.starts_with("a="))
+    expect body_after(body, "unset a") == if kept == words { none } else { kept.join(" ") }
+  }
+}
+
+test "a stray quote in a command is an ordinary character" {
+  expect body_after("cut", `edit cut size=5" n=2`) == `cut size=5" n=2`
+  expect body_after("cut", each(`set memo="a b`, `edit cut size=5" re=1`)) is none
+
+  var session = begun()
+  expect order(edit session, `insert server cut size=5" re=1`) fails BadLine.bad_body
+  order(edit session, `break client cut size=5" after client pay`)
+  for line in [`1 cut size=5"`, "2 pay", `3 cut size=5"`] { say(edit session, :client, line) }
+  expect session.held?.number == 3
 }
 
 test "an edit can't forge a reference" {

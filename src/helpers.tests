@@ -23,3 +23,29 @@ pub fn inbox(session: Session, side: Side) -> List<Text> {
     i => session.conversation.received(side, i + 1).message.written(),
   )
 }
+
+// A plain model of `split_words`, for text with no `_`, which stands in for a quoted space.
+pub fn plain_words(text: Str) -> List<Text> {
+  var settled = "", open = ""
+  for char in text.chars {
+    is_escaped = open.replace(`\\`, "").ends_with(`\`)
+    open.push_char(char)
+    if not open.starts_with(`"`) or (char == '"' and open.size > 1 and not is_escaped) {
+      settled.add(if open == " " { open } else { open.replace(" ", "_") })
+      open.clear()
+    }
+  }
+
+  (settled + open).words().map(word => word.replace("_", " "))
+}
+
+// Every text that's made of at most `count` pieces.
+pub fn all_texts(pieces: [Str], count: Int) -> List<Text> {
+  if count == 0 { return [""] }
+  var texts: List<Text> = [""]
+  for start in all_texts(pieces, count - 1) {
+    for piece in pieces { texts.push(start + piece) }
+  }
+
+  texts
+}

@@ -1,5 +1,6 @@
 import random { Rng }
 import ./body { split_words }
+import ./helpers { all_texts }
 import ./message { parse_message }
 
 fn client_matches(pattern: Str, line: Str) -> Bool {
@@ -40,6 +41,11 @@ test client_matches {
   `any * a~"n l"`, `1 pay a="ann lee"`                   => true
   "any * a~", "1 pay b=1"                                => false
   "any * a=1", `1 pay note="x a=1"`                      => false
+  `any * w=5" a>1`, `1 cut a=2 w=5"`                     => true
+  "any * a=5", `1 pay a="5`                              => false
+  `any * a=x\`, `1 pay a="x\"`                           => false
+  `any * a~"`, `1 pay a="x\"`                            => true
+  `any * a=x"`, `1 pay a="x""`                           => false
 }
 
 test "a pattern that's probably a slip is refused" {
@@ -110,19 +116,14 @@ fn is_number(text: Str) -> Bool {
 }
 
 test "of all short texts, just the numbers can be compared, in a test or in a message" {
-  var texts: List<Text> = [""]
-  for _ in 0..=5 {
-    for text in texts {
-      line = "1 pay a={text}"
-      expect (client_matches("any * a<0", line) or client_matches("any * a>=0", line))
-        == is_number(text)
-      if is_number(text) {
-        expect client_matches("any * a<={text}", line)
-      } else {
-        expect client_matches("any * a<={text}", line) fails BadPattern.not_a_number
-      }
+  for text in all_texts(["+", "-", ".", "0", "5", "e", ","], 5) {
+    line = "1 pay a={text}"
+    expect (client_matches("any * a<0", line) or client_matches("any * a>=0", line))
+      == is_number(text)
+    if is_number(text) {
+      expect client_matches("any * a<={text}", line)
+    } else {
+      expect client_matches("any * a<={text}", line) fails BadPattern.not_a_number
     }
-
-    texts = texts.flat_map(text => "+-.05e,".char_list().map(char => "{text}{char}"))
   }
 }
