@@ -12,9 +12,6 @@
 - **Should a printed report wait for a slow reader?** It doesn't. If standard output is slow, such
   as a pager, all rooms stand still for up to 5 seconds, and then printed reports are cut short or
   lost. Waiting would keep finished conversations in memory, which could fill it.
-- **Should a breakpoint see through a student's slips?** `amount>100` doesn't stop
-  `size=12" amount=500`, where the stray quote makes one word of the rest. The alternatives are to
-  guess, or to refuse such lines.
 - **Do rooms need protecting from one another?** They share one core and all the memory. A student
   who sets out to can hold up the other rooms for seconds: with 64 MiB of control characters to be
   printed, or by repeating a field that a breakpoint tests 4,000 times in each message.
@@ -29,6 +26,7 @@
 7. Nobody can watch or change a conversation without the instructor's token.
 8. However a number is spelled, a test gives the same answer for the same value, `~` aside.
 9. How a message is read for a breakpoint never changes a byte of what's delivered.
+10. When `set` answers `ok`, that field has the value she gave, and every other word is as it was.
 
 ## Other rules
 Pausing
@@ -40,12 +38,14 @@ Pausing
 - `continue` never runs past a breakpoint unannounced. So if a message that was only held for the
   pause meets one, it's held again, unless she has edited it.
 - `set` and `unset` leave one space between the body's words.
+- A `set` is also refused if it takes away a stray quote, and two `\"` after that would then join
+  words. An `unset` is never refused for its quotes.
 
 Conditions
 - They see messages as their senders wrote and numbered them. A dropped message counts as an earlier
   one, as does one from before the breakpoint was set. An inserted one doesn't.
-- Words are split at spaces, except after a double quote that hasn't been closed. Within quotes,
-  `\"` doesn't close them, and escapes are compared as they're written.
+- Within quotes, `\"` doesn't close them, and escapes are compared as they're written.
+- The quotes around a value aren't compared, unless it has a stray one, as `"a\"` and `"5""` do.
 - A breakpoint is refused if a number in it has an exponent of over 14 digits, not counting leading
   zeros. A message's may be longer.
 - A test on a repeated field passes if any of its values does, and on a missing field it fails.

@@ -18,31 +18,51 @@ pub fn parse_body(text: Str) -> Body fails BadBody {
   Body.of(text) else fail :malformed
 }
 
-// Splits at spaces, except those in double quotes. In quotes, a backslash escapes the next byte.
+// Returns where the quote at `open` is closed. In quotes, a backslash escapes the next byte.
+fn find_closing_quote(text: Str, open: Size) -> Size? {
+  var at = open + 1
+  while at < text.size {
+    if text[at] == '"' { return at }
+    at += if text[at] == '\\' { 2 } else { 1 }
+  }
+
+  none
+}
+
+// Splits at spaces, except those between a pair of double quotes. A stray quote, which is one
+// that's never closed, is an ordinary character, and so is all that follows it.
 pub fn split_words(text: Str) -> List<Str> {
   // So no body begins with what would be read as a reference.
   claim if text.starts_with("re=") { result.size > 0 and result[0].starts_with("re=") }
 
-  var words = List<Str>(), start = 0, is_quoted = false, is_escaped = false
-  for at, byte in text.bytes {
+  var words = List<Str>(), start = 0, at = 0, is_after_stray = false
+  while at < text.size {
     invariant if text.starts_with("re=") {
       if words.is_empty() { start == 0 } else { words[0].starts_with("re=") }
     }
 
-    if is_escaped {
-      is_escaped = false
-    } else if byte == '\\' {
-      is_escaped = is_quoted
-    } else if byte == '"' {
-      is_quoted = not is_quoted
-    } else if byte == ' ' and not is_quoted {
+    if text[at] == ' ' {
       if start < at { words.push(text[start..at]) }
       start = at + 1
+    } else if text[at] == '"' and not is_after_stray {
+      if find_closing_quote(text, at) is some(close) { at = close } else { is_after_stray = true }
     }
+
+    at += 1
   }
 
   if start < text.size { words.push(text[start..]) }
   words
+}
+
+fn has_stray_quote(text: Str) -> Bool {
+  var rest = text
+  while rest.find('"') is some(open) {
+    close = find_closing_quote(rest, open) else return true
+    rest = rest[close + 1..]
+  }
+
+  false
 }
 
 // A word after the kind that has the form NAME=VALUE.
@@ -56,8 +76,9 @@ pub fn parse_field(word: Str) -> Field? {
 
 fn value_if_named(word: Str, name: Str) -> Str? { word.strip_prefix(name)?.strip_prefix("=") }
 
-// Replaces the value of a field, or adds the field at the end.
-pub fn with_field(body: Body, field: Field) -> Text {
+// Replaces the value of a field, or adds the field at the end. Returns none if the quotes would
+// then pair up so as to make different words.
+pub fn with_field(body: Body, field: Field) -> Text? {
   written = "{field.name}={field.value}"
   var words = List<Str>(), is_present = false
   for index, word in split_words(body) {
@@ -67,7 +88,9 @@ pub fn with_field(body: Body, field: Field) -> Text {
   }
 
   if not is_present { words.push(written) }
-  words.join(" ")
+  text = words.join(" ")
+  if split_words(text) != words { return none }
+  text
 }
 
 // Returns none if there's no such field.
@@ -81,7 +104,10 @@ pub fn without_field(body: Body, name: Str) -> Text? {
 pub fn kind_of(body: Body) -> Str { body[..body.find_or_end(' ')] }
 
 // Removes the quotes around a value. Any escapes inside stay as they're written.
-pub fn unquoted(value: Str) -> Str { value.strip_prefix("\"")?.strip_suffix("\"") else value }
+pub fn unquoted(value: Str) -> Str {
+  inside = value.strip_prefix("\"")?.strip_suffix("\"") else return value
+  if has_stray_quote(value) { value } else { inside }
+}
 
 pub fn any_value(body: Body, name: Str, passes: fn(Str) -> Bool) -> Bool {
   split_words(body)[1..]

@@ -40,13 +40,14 @@ pub type Command =
   | end
   | help
 
-pub type BadCommand = unknown | no_such_field
+pub type BadCommand = unknown | no_such_field | quotes_would_pair
 
 BadCommand is Shown {
   fn text(self) -> Text {
     match self {
       :unknown => "that isn't a command, so try `help`"
       :no_such_field => "the held message has no such field"
+      :quotes_would_pair => "a stray quote would pair up and join words together, so use `edit`"
     }
   }
 }
@@ -101,7 +102,10 @@ pub fn Command.apply(self, edit session: Session) -> Text {
     :step => session.step()
     :resume => session.resume()
     :rewrite(body) => return rewrite(edit session, body)
-    :set(field) => return rewrite(edit session, read_body(with_field(session.held_body(), field)))
+    :set(field) => {
+      changed = with_field(session.held_body(), field) else fail BadCommand.quotes_would_pair
+      return rewrite(edit session, read_body(changed))
+    }
     :unset(name) => {
       rest = without_field(session.held_body(), name) else fail BadCommand.no_such_field
       return rewrite(edit session, read_body(rest))
