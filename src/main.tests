@@ -226,6 +226,24 @@ test "a passphrase works as the token" with scenarios {
   })
 }
 
+// The relay has to exit as it does for a bad setting, without listening or showing the token.
+fn expect_too_short(secret: Str) {
+  scenarios.run(main, autostart: false, settings: ["INSTRUCTOR_TOKEN={secret}"], () => {
+    since = checkpoint()
+    scenarios.start(["--listen", "127.0.0.1:8090"])
+    expect since.exit_codes() == [2] and since.output() == ""
+    expect since.log_lines() == ["error: INSTRUCTOR_TOKEN: it needs at least 16 bytes"]
+  })
+}
+
+test "a token of 15 bytes is a bad setting" with scenarios { expect_too_short("123456789012345") }
+
+test "a token of 16 bytes lets her in" with scenarios {
+  with_token("1234567890123456", () => {
+    expect send("instructor", "instructor bank 1234567890123456\n").ends_with("ok\n")
+  })
+}
+
 // The relay starts with any token of up to 16,384 bytes that has no space at either end.
 test "any token that the relay starts with lets her in, and no other does" (seed: u64)
     with scenarios {
