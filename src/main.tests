@@ -227,16 +227,16 @@ test "a passphrase works as the token" with scenarios {
 }
 
 // The relay has to exit as it does for a bad setting, without listening or showing the token.
-fn expect_too_short(secret: Str) {
+fn expect_bad_token(secret: Str, reason: Str = "it needs at least 16 bytes") {
   scenarios.run(main, autostart: false, settings: ["INSTRUCTOR_TOKEN={secret}"], () => {
     since = checkpoint()
     scenarios.start(["--listen", "127.0.0.1:8090"])
     expect since.exit_codes() == [2] and since.output() == ""
-    expect since.log_lines() == ["error: INSTRUCTOR_TOKEN: it needs at least 16 bytes"]
+    expect since.log_lines() == ["error: INSTRUCTOR_TOKEN: {reason}"]
   })
 }
 
-test "a token of 15 bytes is a bad setting" with scenarios { expect_too_short("123456789012345") }
+test "a token of 15 bytes is a bad setting" with scenarios { expect_bad_token("123456789012345") }
 
 test "a token of 16 bytes lets her in" with scenarios {
   with_token("1234567890123456", () => {
@@ -244,7 +244,19 @@ test "a token of 16 bytes lets her in" with scenarios {
   })
 }
 
-// The relay starts with any token of up to 16,384 bytes that has no space at either end.
+test "it's the number of bytes that makes a token long enough, whatever they are" with scenarios {
+  secret = each("x", "é", "語").repeat(each(1..=17))
+  if secret.size < 16 { return expect_bad_token(secret) }
+  with_token(secret, () => {
+    expect send("instructor", "instructor bank {secret}\n").ends_with("ok\n")
+  })
+}
+
+test "an empty token is told how long to be" with scenarios {
+  expect_bad_token("", "it isn't set, and needs at least 16 bytes")
+}
+
+// The relay starts with any token of 16 to 16,384 bytes that has no space at either end.
 test "any token that the relay starts with lets her in, and no other does" (seed: u64)
     with scenarios {
   var rng = random.new(seed)
