@@ -4,6 +4,7 @@
 
 import cli
 import net
+import settings
 import tasks
 import server/config
 import server/listener
@@ -42,10 +43,26 @@ data Options is cli.Cli {
   listen: net.Address,  // where programs and instructors connect
 }
 
+// Anyone in a classroom can try thousands of tokens a second.
+const min_token_size = 16
+
+// The library would only warn about a short token.
+fn read_token() -> config.Tokens {
+  secret = settings.secret("INSTRUCTOR_TOKEN") else fail config.invalid(
+    "INSTRUCTOR_TOKEN",
+    "it isn't set, and needs at least {min_token_size} bytes",
+  )
+  if secret.expose().size < min_token_size {
+    fail config.invalid("INSTRUCTOR_TOKEN", "it needs at least {min_token_size} bytes")
+  }
+
+  config.token_from_env("INSTRUCTOR_TOKEN", "instructor")
+}
+
 // The exit code is 2 for a bad setting, and 1 for any other failure.
 fn main() {
   Options { listen: address } = cli.read<Options>("relay")
-  tokens = config.token_from_env("INSTRUCTOR_TOKEN", "instructor")
+  tokens = read_token()
   with Rooms = rooms.new() {
     has_listened = listener.serve(
       address.host,
