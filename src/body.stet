@@ -56,10 +56,10 @@ pub fn split_words(text: Str) -> List<Str> {
 }
 
 fn has_stray_quote(text: Str) -> Bool {
-  var rest = text
-  while rest.find('"') is some(open) {
-    close = find_closing_quote(rest, open) else return true
-    rest = rest[close + 1..]
+  var at = 0
+  while at < text.size {
+    if text[at] == '"' { at = find_closing_quote(text, at) else return true }
+    at += 1
   }
 
   false
