@@ -20,6 +20,8 @@ pub fn parse_body(text: Str) -> Body fails BadBody {
 
 // Returns where the quote at `open` is closed. In quotes, a backslash escapes the next byte.
 fn find_closing_quote(text: Str, open: Size) -> Size? {
+  claim if result is some(close) { open < close < text.size and text[close] == '"' }
+
   var at = open + 1
   while at < text.size {
     if text[at] == '"' { return at }
@@ -37,6 +39,7 @@ pub fn split_words(text: Str) -> List<Str> {
 
   var words = List<Str>(), start = 0, at = 0, is_after_stray = false
   while at < text.size {
+    invariant words.size <= start <= at <= text.size
     invariant if text.starts_with("re=") {
       if words.is_empty() { start == 0 } else { words[0].starts_with("re=") }
     }
