@@ -82,9 +82,19 @@ fn value_if_named(word: Str, name: Str) -> Str? { word.strip_prefix(name)?.strip
 // Replaces the value of a field, or adds the field at the end. Returns none if the quotes would
 // then pair up so as to make different words.
 pub fn with_field(body: Body, field: Field) -> Text? {
+  // Rule 10.
+  claim if result is some(text) { has_set(split_words(body), split_words(text), field) }
+
   written = "{field.name}={field.value}"
+  before = split_words(body)
   var words = List<Str>(), is_present = false
-  for index, word in split_words(body) {
+  for index, word in before {
+    invariant words.size == index
+    invariant is_present == any at in 0..index { is_field(before, at, field.name) }
+    invariant every at in 0..index {
+      words[at] == if is_field(before, at, field.name) { written } else { before[at] }
+    }
+
     is_replaced = index > 0 and value_if_named(word, field.name) is not none
     words.push(if is_replaced { written } else { word })
     is_present = is_present or is_replaced
@@ -94,6 +104,22 @@ pub fn with_field(body: Body, field: Field) -> Text? {
   text = words.join(" ")
   if split_words(text) != words { return none }
   text
+}
+
+// The field has just the new value, and is added only if it was missing. No other word has changed.
+pub spec fn has_set(before: [Str], after: [Str], field: Field) -> Bool {
+  was_present = any at in 0..before.size { is_field(before, at, field.name) }
+  after.size == before.size + Int(not was_present) and every at, word in after {
+    if at == before.size or is_field(before, at, field.name) {
+      word == field.name + "=" + field.value
+    } else {
+      word == before[at]
+    }
+  }
+}
+
+spec fn is_field(words: [Str], at: Int, name: Str) -> Bool {
+  0 < at < words.size and words[at].starts_with(name + "=")
 }
 
 // Returns none if there's no such field.

@@ -1,5 +1,5 @@
 // The instructor's commands: how they're written, and what each does to a session.
-import ./body { Body, Field, parse_field, split_words, with_field, without_field }
+import ./body { Body, Field, has_set, parse_field, split_words, with_field, without_field }
 import ./breakpoints { Condition, parse_condition }
 import ./message { BadLine, parse_content, parse_number, read_body }
 import ./narration
@@ -86,6 +86,15 @@ pub fn Command.apply(self, edit session: Session) -> Text {
   }
 
   claim if succeeds and self is :rewrite(body) { session.held?.edited == body }
+  claim if self is :set(field) {
+    if succeeds {
+      session.held?.edited is some(body)
+        and has_set(split_words((old session).held_body()), split_words(body), field)
+    } else {
+      identical(session, old session)
+    }
+  }
+
   claim if succeeds and self is :insert(to, reply_to, body) {
     session.conversation.has_inserted(old session.conversation, to, reply_to, body)
   }
