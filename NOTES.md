@@ -1,20 +1,7 @@
 # Notes
 
 ## Open questions about the spec
-- **What is an acknowledgement?** The spec speaks of acknowledged messages and of reply references.
-  They're taken to be one thing: a message acknowledges another by naming it, as in `4 re=3 ack`.
-  There's no separate, cumulative acknowledgement, and the relay never acknowledges for a program.
-- **What if a program breaks the numbering itself?** Then "unbroken numbering" and "exactly what the
-  other sent" can't both hold. The relay refuses that line, tells its sender and the instructor why,
-  and passes on nothing of it.
-- **Who may be an instructor?** The spec doesn't say. She needs the relay's token, since she can read
-  and forge anything. A program needs only the name of its room.
-- **Should a printed report wait for a slow reader?** It doesn't. If standard output is slow, such
-  as a pager, all rooms stand still for up to 5 seconds, and then printed reports are cut short or
-  lost. Waiting would keep finished conversations in memory, which could fill it.
-- **Do rooms need protecting from one another?** They share one core and all the memory. A student
-  who sets out to can hold up the other rooms for seconds: with 64 MiB of control characters to be
-  printed, or by repeating a field that a breakpoint tests 4,000 times in each message.
+None.
 
 ## Rules that must always hold
 1. My program receives messages numbered 1, 2, 3 and so on, whatever was added or removed.
@@ -29,6 +16,12 @@
 10. When `set` answers `ok`, that field has the value she gave, and every other word is as it was.
 
 ## Other rules
+Messages
+- An acknowledgement is a reply with `re=`. There's no cumulative one, and the relay never
+  acknowledges for a program.
+- A line that breaks the numbering is refused, so rule 4 doesn't apply to it. Its sender and the
+  instructor are told why, and nothing of it is passed on.
+
 Pausing
 - A pause stops both directions, and messages keep the order in which they reached the relay.
 - An insert goes ahead of the held message. To put one after it, `step` first.
@@ -73,7 +66,8 @@ Beginnings and endings
   `not delivered`.
 - In a report, `got` means that the relay had the message ready for that connection, since it can't
   know what a program has read. After the connection has broken, it says `missed`.
-- If standard output is read slowly or not at all, a printed report may be cut short or lost. The
+- A printed report doesn't wait for a slow reader. If standard output is read slowly or not at all,
+  all rooms stand still for up to 5 seconds, and then printed reports are cut short or lost. The
   instructor's isn't.
 
 Limits
@@ -84,5 +78,7 @@ Limits
 - A program may send any amount before it reads. While its own connection is full, what it sends is
   kept, and is passed on once it has read some more.
 - A room has at most 100 breakpoints.
+- Rooms share one core and all the memory, so a student who sets out to can hold up the other rooms
+  for seconds. They need no more protection than these limits.
 - A caller is disconnected if it takes 60 seconds over its greeting, goes silent for that long in
   the middle of a line, or leaves a full connection unread for that long.
