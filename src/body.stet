@@ -89,7 +89,6 @@ pub fn with_field(body: Body, field: Field) -> Text? {
   before = split_words(body)
   var words = List<Str>(), is_present = false
   for index, word in before {
-    invariant words.size == index
     invariant is_present == any at in 0..index { is_field(before, at, field.name) }
     invariant every at in 0..index {
       words[at] == if is_field(before, at, field.name) { written } else { before[at] }
