@@ -4,23 +4,38 @@
 None.
 
 ## Rules that must always hold
-1. My program receives messages numbered 1, 2, 3 and so on, whatever was added or removed.
+1. My program's new messages are numbered 1, 2, 3 and so on, whatever was added or removed, and a
+   number that it's given again always comes with the very same line.
 2. A reply that my program receives names the message of mine that it answers, by my own number.
 3. A reply to a message that the instructor inserted goes to her, and never to the other program.
-4. If she changes nothing, each program receives exactly what the other sent.
-5. No message is repeated or overtaken, and none is skipped unless she drops it or rule 3 applies.
+4. If she changes nothing, each program receives exactly what the other sent, resends included.
+5. No copy of a message is overtaken by one that was sent later, and none is skipped unless she
+   drops it or rule 3 applies.
 6. A message that meets a breakpoint waits for her, and nothing is left paused once she has gone.
 7. Nobody can watch or change a conversation without the instructor's token.
 8. However a number is spelled, a test gives the same answer for the same value, `~` aside.
 9. How a message is read for a breakpoint never changes a byte of what's delivered.
 10. When `set` answers `ok`, that field has the value she gave, and every other word is as it was.
+11. My program is given a repeat only for a resend or for her `repeat`, and at most one for each.
 
 ## Other rules
 Messages
 - An acknowledgement is a reply with `re=`. There's no cumulative one, and the relay never
   acknowledges for a program.
-- A line that breaks the numbering is refused, so rule 4 doesn't apply to it. Its sender and the
-  instructor are told why, and nothing of it is passed on.
+- A line that breaks the numbering, and isn't a resend, is refused, so rule 4 doesn't apply to it.
+  Its sender and the instructor are told why, and nothing of it is passed on.
+
+Resends and repeats
+- Each resend joins the queue, even if an earlier copy is still waiting. Whether it's a repeat is
+  settled when its turn comes.
+- If every earlier copy was dropped, a resend is treated as any message is, even though later ones
+  have passed it. Edits to a dropped copy are forgotten, and replies name it by its sender's number.
+- A resent reply to an insert goes to her again, and is shown as the first was.
+- Dropping a repeat loses only that copy. She's told `dropped from`, as for any message.
+- Her `repeat` goes ahead of the held message, and counts as a change. It's refused if an insert
+  couldn't reach that side. A reply goes wherever a reply to the first copy would.
+- The live view's `got again` has no remark. In a report each copy has its own row and remarks, and
+  a repeat of an edited message is marked `edited` on both sides.
 
 Pausing
 - A pause stops both directions, and messages keep the order in which they reached the relay.
@@ -37,6 +52,8 @@ Pausing
 Conditions
 - They see messages as their senders wrote and numbered them. A dropped message counts as an earlier
   one, as does one from before the breakpoint was set. An inserted one doesn't.
+- A resend comes after all that reached the relay before it, including its own earlier copies.
+- `again` is a kind where a pattern needs one, so `break client again` is an ordinary breakpoint.
 - Within quotes, `\"` doesn't close them, and escapes are compared as they're written.
 - The quotes around a value aren't compared, unless it has a stray one, as `"a\"` and `"5""` do.
 - A breakpoint is refused if a number in it has an exponent of over 14 digits, not counting leading
@@ -73,8 +90,8 @@ Beginnings and endings
 Limits
 - A message keeps its line ending, LF or CR LF. The relay's own lines and inserts end with LF.
 - A body has at most 16,384 bytes, and no word of it may begin with `re=`.
-- A conversation takes 250,000 lines or 64 MiB from its programs. A further line is refused and
-  counts as a hang-up, as does any line while the relay is short of memory.
+- A conversation takes 250,000 lines or 64 MiB from its programs, resends included. A further line
+  is refused and counts as a hang-up, as does any line while the relay is short of memory.
 - A program may send any amount before it reads. While its own connection is full, what it sends is
   kept, and is passed on once it has read some more.
 - A room has at most 100 breakpoints.
