@@ -17,6 +17,7 @@ const help = """
   unset NAME                remove one of its fields
   drop                      remove it, and stay paused
   insert SIDE [re=N] BODY   send a message of your own to the client or the server
+  repeat SIDE N             give that side the line that it received as number N once more
   status                    show who is here, the breakpoints and what is held
   report                    show each side's version of events so far
   end                       end the conversation, and disconnect both programs
@@ -36,6 +37,7 @@ pub type Command =
   | unset(name: Text)
   | drop
   | insert(to: Side, reply_to: Int?, body: Body)
+  | repeat(to: Side, number: Int)
   | status
   | end
   | help
@@ -69,6 +71,10 @@ pub fn parse_command(line: [u8]) -> Command {
       (reply_to, body) = parse_content(after_first_word(after_first_word(text)))
       :insert(to, reply_to, body)
     }
+    ["repeat", side, number] => {
+      to = Side.from_name(side) else fail BadCommand.unknown
+      :repeat(to, parse_number(number) else fail BadCommand.unknown)
+    }
     ["status"] => :status
     ["end"] => :end
     ["help"] => :help
@@ -80,7 +86,7 @@ fn after_first_word(text: Str) -> Str { text[text.find_or_end(' ')..].trim_start
 
 // Returns any lines that answer the command. What it causes is told through the journal.
 pub fn Command.apply(self, edit session: Session) -> Text {
-  claim if self is not :rewrite(_) | :set(_) | :unset(_) | :drop | :insert(_, _, _)
+  claim if self is not :rewrite(_) | :set(_) | :unset(_) | :drop | :insert(_, _, _) | :repeat(_, _)
       and not (old session).has_edit() {
     session.has_changed_nothing(old session)
   }
@@ -97,6 +103,10 @@ pub fn Command.apply(self, edit session: Session) -> Text {
 
   claim if succeeds and self is :insert(to, reply_to, body) {
     session.conversation.has_inserted(old session.conversation, to, reply_to, body)
+  }
+
+  claim if succeeds and self is :repeat(to, number) {
+    session.conversation.has_repeated(old session.conversation, to, number)
   }
 
   claim if self is :step and old session.held is some(held) { session.has_passed(held) }
@@ -121,6 +131,7 @@ pub fn Command.apply(self, edit session: Session) -> Text {
     }
     :drop => session.drop_held()
     :insert(to, reply_to, body) => session.insert(to, reply_to, body)
+    :repeat(to, number) => session.repeat(to, number)
     :status => return narration.status(session)
     :end => session.end(:stopped)
     :help => return help

@@ -101,3 +101,37 @@ test "nothing can be inserted after a hang-up has been passed on" {
   order(edit session, "insert client hi")
   expect inbox(session, :client) == ["1 hi"]
 }
+
+test "`repeat` gives the very same line, ahead of what's held, and uses up no number" {
+  var session = holding("1 lost")
+  expect session.hear(:client, "2 pay n=5", true) is none
+  say(edit session, :client, "3 bye")
+  for line in ["drop", "set n=9", "step", "repeat server 1", "step"] { order(edit session, line) }
+  expect inbox(session, :server) == ["1 pay n=9", "1 pay n=9", "2 bye"]
+  expect session.conversation.received(:server, 2).message.line() == "1 pay n=9\r\n"
+}
+
+test "a repeat can't be named by a number that its receiver never saw" {
+  var session = begun()
+  say(edit session, :client, "1 pay")
+  order(edit session, "repeat server 1")
+  expect session.conversation.changes == 1
+  expect order(edit session, "repeat server 2") fails Misnumbered.nothing_to_repeat(2)
+  expect session.hear(:server, "1 re=2 ack", false) is not none
+  expect order(
+    edit session,
+    each("repeat", "repeat server", "repeat any 1", "repeat server 01", "repeat server 1 1"),
+  ) fails BadCommand.unknown
+}
+
+test "`repeat` is refused where an insert would be" {
+  var session = begun()
+  say(edit session, :client, "1 pay")
+  say(edit session, :server, "1 re=1 ack")
+  session.hang_up(:client)
+  expect order(edit session, "repeat server 1") fails Refusal.unreachable(:server)
+  order(edit session, "repeat client 1")
+  session.disconnect(:client)
+  expect order(edit session, "repeat client 1") fails Refusal.unreachable(:client)
+  expect inbox(session, :client) == ["1 re=1 ack", "1 re=1 ack"]
+}

@@ -1,29 +1,36 @@
 // The numbering of a conversation. Each program has its own count of what it sent and of what it
 // received, and this module translates between the two programs' counts.
+//
+// A message can cross a connection more than once, under the same number. So each copy also has a
+// *serial*, which is its place among all that crossed in that direction, and is never on the wire.
 import shared_state { Visitor }
 import ./body { Body }
 import ./message { Message, wire_form }
 import ./numbered { Numbered }
 import ./side { Both, Side, other }
 
-// What became of a message that a program sent. The number is the one that its receiver saw.
-pub type Fate = delivered(number: Int) | dropped | to_instructor
+// What became of a message that a program sent. The serial is that of its receiver's copy.
+pub type Fate = delivered(serial: Int) | dropped | to_instructor
 
 // Where a message that a program received came from. The number is the one that its sender used.
+// A copy that comes from her `repeat` counts as inserted.
 pub type Origin = relayed(number: Int, is_edited: Bool) | inserted
 
-pub data Delivery { message: Message, origin: Origin }
+// A repeat shares its message with the first copy, since an edit can make it far longer than the
+// resend that counted toward the quota.
+pub data Delivery { message: Frozen<Message>, origin: Origin, is_repeat: Bool }
 
 // One program's messages. They're settled in order, so those that have no fate yet are waiting.
 type History {
   sent: Numbered<Message> = Numbered(),
   fates: Numbered<Fate> = Numbered(),
   received: Numbered<Delivery> = Numbered(),
+  first_received: Numbered<Int> = Numbered(),  // for each number, the serial of its first copy
 }
 
 pub type Conversation {
   sides: Both<History> = Both { client: History {}, server: History {} },
-  pub readonly changes: Int = 0,  // how many messages were edited, dropped or inserted
+  pub readonly changes: Int = 0,  // how many edits, drops, inserts and `repeat`s took effect
 }
   // Rules 1 to 5 of NOTES.md, for both programs.
   claim every side: Side { is_numbered(@sides.of(side)) }
@@ -46,23 +53,52 @@ spec fn only_grows(was: History, now: History) -> Bool {
   was.sent.count <= now.sent.count
     and was.fates.count <= now.fates.count
     and was.received.count <= now.received.count
+    and was.first_received.count <= now.first_received.count
+    and (every n in 1..=was.first_received.count {
+      now.first_received.get(n) == was.first_received.get(n)
+    })
     and (every i in 1..=was.sent.count { now.sent.get(i) == was.sent.get(i) })
     and (every i in 1..=was.fates.count { now.fates.get(i) == was.fates.get(i) })
     and every i in 1..=was.received.count { now.received.get(i) == was.received.get(i) }
 }
 
-// Both of a program's lists are numbered 1, 2, 3 and so on.
+// A program's new messages are numbered 1, 2, 3 and so on, in both directions. A number that it's
+// given again comes with the very same message.
 spec fn is_numbered(own: History) -> Bool {
   (every i in 1..=own.sent.count { own.sent.get(i) is some(sent) and sent.number == i })
+    and is_increasing(own.first_received)
+    and (every n in 1..=own.first_received.count {
+      own.got_as(n) is some(got) and got.message.number == n
+    })
     and every i in 1..=own.received.count {
-      own.received.get(i) is some(got) and got.message.number == i
+      own.received.get(i) is some(got)
+        and own.first_received.get(got.message.number) is some(first)
+        and first <= i
+        and got.is_repeat == (first < i)
+        and own.received.get(first) is some(original)
+        and got.message.value == original.message.value
     }
+}
+
+spec fn is_increasing(serials: Numbered<Int>) -> Bool {
+  every n in 1..=serials.count {
+    every m in 1..n {
+      serials.get(m) is some(earlier) and serials.get(n) is some(later) and earlier < later
+    }
+  }
+}
+
+// The first copy that the program received with this number.
+spec fn History.got_as(self, number: Int) -> Delivery? {
+  @received.get(try @first_received.get(number))
 }
 
 // No reply, even an inserted one, names a message that the program doesn't know of.
 spec fn refers_to_known_messages(own: History) -> Bool {
   (every i in 1..=own.sent.count {
-    if own.sent.get(i) is some(sent) and sent.reply_to is some(n) { 1 <= n <= own.received.count }
+    if own.sent.get(i) is some(sent) and sent.reply_to is some(n) {
+      1 <= n <= own.first_received.count
+    }
   })
     and every i in 1..=own.received.count {
       if own.received.get(i) is some(got) and got.message.reply_to is some(n) {
@@ -90,7 +126,7 @@ spec fn is_faithful(own: History, peer: History) -> Bool {
 spec fn answers_the_same(written: Int?, repaired: Int?, sender: History) -> Bool {
   match written {
     none => repaired is none
-    some(n) => sender.received.get(n) is some(answered)
+    some(n) => sender.got_as(n) is some(answered)
       and answered.origin is :relayed(original, _)
       and repaired == original
   }
@@ -118,7 +154,7 @@ spec fn is_accounted_for(own: History, peer: History) -> Bool {
         peer.received.get(n) is some(got) and got.origin is :relayed(number, _) and number == i
       some(:to_instructor) => own.sent.get(i) is some(sent)
         and sent.reply_to is some(n)
-        and own.received.get(n) is some(answered)
+        and own.got_as(n) is some(answered)
         and answered.origin is :inserted
       some(:dropped) => true
       none => false
@@ -133,7 +169,7 @@ spec fn is_exact_copy(own: History, peer: History) -> Bool {
       and got.origin is :relayed(n, _)
       and n == i
       and peer.sent.get(i) is some(sent)
-      and got.message == sent
+      and got.message.value == sent
   }
 }
 
@@ -143,6 +179,7 @@ fn History.visit_tables(edit self, edit visitor: Visitor) {
   @sent.visit(edit visitor)
   @fates.visit(edit visitor)
   @received.visit(edit visitor)
+  @first_received.visit(edit visitor)
 }
 
 pub fn Conversation.visit_tables(edit self, edit visitor: Visitor) {
@@ -156,16 +193,27 @@ pub fn Conversation.settled_count(self, side: Side) -> Size { @sides.of(side).fa
 
 pub fn Conversation.received_count(self, side: Side) -> Size { @sides.of(side).received.count }
 
+pub fn Conversation.highest_received(self, side: Side) -> Size {
+  @sides.of(side).first_received.count
+}
+
 pub fn Conversation.sent(self, side: Side, number: Int) -> read Message {
   require 1 <= number <= @sent_count(side)
 
   @sides.of(side).sent.get(number) else panic("the number is in range")
 }
 
-pub fn Conversation.received(self, side: Side, number: Int) -> read Delivery {
-  require 1 <= number <= @received_count(side)
+pub fn Conversation.received(self, side: Side, serial: Int) -> read Delivery {
+  require 1 <= serial <= @received_count(side)
 
-  @sides.of(side).received.get(number) else panic("the number is in range")
+  @sides.of(side).received.get(serial) else panic("the serial is in range")
+}
+
+// The first copy that a program received with this number.
+fn Conversation.received_as(self, side: Side, number: Int) -> read Delivery {
+  require 1 <= number <= @highest_received(side)
+
+  @received(side, @sides.of(side).first_received.get(number) else panic("the number is in range"))
 }
 
 // Returns none for a message that's still waiting.
@@ -178,7 +226,7 @@ pub fn Conversation.answered(self, side: Side, number: Int) -> Origin? {
   require 1 <= number <= @sent_count(side)
   claim result == @subject(side, number)
 
-  @received(side, try @sent(side, number).reply_to).origin
+  @received_as(side, try @sent(side, number).reply_to).origin
 }
 
 // These are `sent` and `answered` for claims, which need an answer for every number.
@@ -187,7 +235,7 @@ pub spec fn Conversation.message(self, side: Side, number: Int) -> Message? {
 }
 
 pub spec fn Conversation.subject(self, side: Side, number: Int) -> Origin? {
-  @sides.of(side).received.get(try (try @message(side, number)).reply_to)?.origin
+  @sides.of(side).got_as(try (try @message(side, number)).reply_to)?.origin
 }
 
 pub spec fn Conversation.is_reply_to_insert(self, side: Side, number: Int) -> Bool {
@@ -218,8 +266,19 @@ pub spec fn Conversation.has_inserted(
     and @received_count(other(to)) == was.received_count(other(to))
     and @sides.of(to).received.get(@received_count(to)) is some(got)
     and got.origin is :inserted
+    and not got.is_repeat
     and got.message.reply_to == reply_to
     and got.message.body == body
+}
+
+// Since `was`, this program has been given just that message again, and the other one nothing.
+pub spec fn Conversation.has_repeated(self, was: Conversation, to: Side, number: Int) -> Bool {
+  @received_count(to) == was.received_count(to) + 1
+    and @received_count(other(to)) == was.received_count(other(to))
+    and @sides.of(to).received.get(@received_count(to)) is some(got)
+    and got.origin is :inserted
+    and got.is_repeat
+    and got.message.number == number
 }
 
 // The other program has been given this message, with the `edited` body or else its own.
@@ -230,16 +289,20 @@ pub spec fn Conversation.has_delivered(self, from: Side, number: Int, edited: Bo
     and got.message.body == (edited else sent.body)
 }
 
-// The lines of the messages that a program was given, from number `first` to `last`.
+// The lines of the messages that a program was given, from serial `first` to `last`.
 pub spec fn Conversation.lines_given(self, to: Side, first: Int, last: Int) -> [u8] {
   decreases last - first + 1
 
   if last < first { return [] }
   got = @sides.of(to).received.get(last) else return []
-  @lines_given(to, first, last - 1) + wire_form(got.message)
+  @lines_given(to, first, last - 1) + wire_form(got.message.value)
 }
 
-pub type Misnumbered = out_of_order(expected: Int) | never_received(Int) | never_sent(Int)
+pub type Misnumbered =
+  | out_of_order(expected: Int)
+  | never_received(Int)
+  | never_sent(Int)
+  | nothing_to_repeat(Int)
 
 Misnumbered is Shown {
   fn text(self) -> Text {
@@ -247,6 +310,7 @@ Misnumbered is Shown {
       :out_of_order(expected) => "the next message has to be number {expected}"
       :never_received(number) => "re={number} names a message that you haven't received"
       :never_sent(number) => "re={number} names a message that the receiver hasn't sent"
+      :nothing_to_repeat(number) => "that side hasn't received a message numbered {number}"
     }
   }
 }
@@ -256,7 +320,7 @@ pub fn Conversation.accept(edit self, from: Side, take message: Message) fails M
   claim succeeds
     == (message.number == old @sent_count(from) + 1
       and (message.reply_to is none
-        or (message.reply_to is some(n) and 1 <= n <= @received_count(from))))
+        or (message.reply_to is some(n) and 1 <= n <= @highest_received(from))))
   claim if succeeds {
     @sent_count(from) == old message.number and @sent(from, @sent_count(from)) == old message
   }
@@ -266,7 +330,7 @@ pub fn Conversation.accept(edit self, from: Side, take message: Message) fails M
 
   expected = @sent_count(from) + 1
   if message.number != expected { fail :out_of_order(expected) }
-  if message.reply_to is some(answered) and not (1 <= answered <= @received_count(from)) {
+  if message.reply_to is some(answered) and not (1 <= answered <= @highest_received(from)) {
     fail :never_received(answered)
   }
 
@@ -299,7 +363,7 @@ pub fn Conversation.pass_next(edit self, from: Side, edited: Body?) {
 
   var message = Message {
     ..@sent(from, number),
-    number: @received_count(other(from)) + 1,
+    number: @highest_received(other(from)) + 1,
     reply_to,
   }
 
@@ -308,9 +372,13 @@ pub fn Conversation.pass_next(edit self, from: Side, edited: Body?) {
     @changes += 1
   }
 
-  @sides.of(from).fates.add(:delivered(message.number))
-  origin = Origin.relayed(number, edited is not none)
-  @sides.of(other(from)).received.add(Delivery { message, origin })
+  @sides.of(other(from)).receive_new(message, :relayed(number, edited is not none))
+  @sides.of(from).fates.add(:delivered(@received_count(other(from))))
+}
+
+fn History.receive_new(edit self, take message: Message, origin: Origin) {
+  @received.add(Delivery { message: Frozen.of(message), origin, is_repeat: false })
+  @first_received.add(@received.count)
 }
 
 // Removes the oldest message that's waiting from a side.
@@ -333,7 +401,19 @@ pub fn Conversation.insert(edit self, to: Side, reply_to: Int?, body: Body) fail
     fail :never_sent(answered)
   }
 
-  message = Message { number: @received_count(to) + 1, reply_to, body }
-  @sides.of(to).received.add(Delivery { message, origin: :inserted })
+  message = Message { number: @highest_received(to) + 1, reply_to, body }
+  @sides.of(to).receive_new(message, :inserted)
+  @changes += 1
+}
+
+// Gives a program the message that it received with this number once more.
+pub fn Conversation.repeat(edit self, to: Side, number: Int) fails Misnumbered {
+  claim succeeds == (1 <= number <= @highest_received(to))
+  claim if succeeds { @has_repeated(old self, to, number) }
+  claim if fails { identical(self, old self) }
+
+  if not (1 <= number <= @highest_received(to)) { fail :nothing_to_repeat(number) }
+  again = Delivery { ..@received_as(to, number), origin: :inserted, is_repeat: true }
+  @sides.of(to).received.add(again)
   @changes += 1
 }

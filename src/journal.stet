@@ -5,7 +5,7 @@ pub type Event =
   | joined(Side)
   | sent(Side, number: Int)
   | refused(Side, line: Text, reason: Text)
-  | received(Side, number: Int)
+  | received(Side, serial: Int)
   | paused
   | held(Side, number: Int, breakpoint: Int?)
   | dropped(Side, number: Int)

@@ -31,6 +31,7 @@ claim never uses Session.resume except [instructor.serve]
 claim never uses Session.edit_held except [instructor.serve]
 claim never uses Session.drop_held except [instructor.serve]
 claim never uses Session.insert except [instructor.serve]
+claim never uses Session.repeat except [instructor.serve]
 claim never uses narration.live_page except [instructor.serve]
 claim never uses narration.status except [instructor.serve]
 claim never uses Report.next_page except [instructor.serve, program.print_report]

@@ -3,7 +3,7 @@ import random
 import tasks
 import server/scenarios { checkpoint, close, send_sigterm, wait, write_bytes }
 import ./model { Act, Model, Step, lesson }
-import ./side { Both, Side }
+import ./side { Both, Side, other }
 
 const token = "sixteen-bytes-or-more"
 
@@ -536,6 +536,48 @@ test "a reference can't hide behind a stray quote" with scenarios {
     expect send("client", "01 cut\n").starts_with("error ")
     expect receive("server") == ""
     expect not is_held(`1 say t="a re=1"`)
+  })
+}
+
+// Returns what she's told from the command on, which has to be accepted.
+fn command(line: Str) -> Text {
+  _ = receive("instructor")
+  news = send("instructor", "{line}\n")
+  expect news.lines().has("ok")
+  news
+}
+
+fn is_refused(line: Str) -> Bool {
+  _ = receive("instructor")
+  answer = send("instructor", "{line}\n")
+  answer.starts_with("error ") and answer.count("\n") == 1
+}
+
+// One program sends a line and gets no error. Returns what the other one receives.
+fn relayed(from: Side, line: Str) -> Text {
+  expect send("{from}", "{line}\n") == ""
+  receive("{other(from)}")
+}
+
+test "she repeats a relayed message and an inserted one, and replies go where they would"
+    with scenarios {
+  with_relay(() => {
+    begin_lesson([])
+    expect relayed(:client, "1 a\n2 b") == "1 a\n2 b\n"
+    expect command("repeat server 1") == "ok\nserver got again: 1 a\n"
+    expect receive("server") == "1 a\n"
+    expect command("report").contains("\ngot again (by the instructor) 1 a\n")
+    expect relayed(:server, "1 re=1 ack") == "1 re=1 ack\n"
+    for line in ["repeat server 3", "repeat server 0", "repeat client 2"] {
+      expect is_refused(line)
+    }
+
+    _ = command("insert server ping")
+    expect command("repeat server 3") == "ok\nserver got again: 3 ping\n"
+    expect receive("server") == "3 ping\n3 ping\n"
+    expect relayed(:server, "2 re=3 pong") == ""
+    expect receive("instructor") == "server replied to you: 2 re=3 pong\n"
+    expect relayed(:client, "3 c") == "4 c\n"
   })
 }
 

@@ -28,9 +28,10 @@ fn describe(session: Session, event: Event) -> Text {
       "{side} {verb}: {conversation.sent(side, number).written()}"
     }
     :refused(side, line, reason) => "{side} was refused ({reason}): {line}"
-    :received(side, number) => {
-      delivery = conversation.received(side, number)
+    :received(side, serial) => {
+      delivery = conversation.received(side, serial)
       remark = match delivery.origin {
+        _ if delivery.is_repeat => " again"
         :relayed(_, is_edited) => if is_edited { " (edited)" } else { "" }
         :inserted => " (inserted)"
       }

@@ -76,12 +76,12 @@ fn next_work(session: Session, side: Side, progress: Progress) -> Work? {
 
   if not has_work(session, side, progress) { return none }
   var lines = "", count = 0
-  for number in progress.written + 1..=session.conversation.received_count(side) {
-    invariant number == progress.written + count + 1
-    invariant lines == session.conversation.lines_given(side, progress.written + 1, number - 1)
+  for serial in progress.written + 1..=session.conversation.received_count(side) {
+    invariant serial == progress.written + count + 1
+    invariant lines == session.conversation.lines_given(side, progress.written + 1, serial - 1)
 
     if lines.size >= batch_size { break }
-    lines.add(session.conversation.received(side, number).message.line())
+    lines.add(session.conversation.received(side, serial).message.line())
     count += 1
   }
 

@@ -1,6 +1,6 @@
 // Each side's version of events: what it sent and received, by its own numbers, with a remark
 // wherever the other side saw something else. A report can be long, so it's made a page at a time.
-import ./conversation { Conversation }
+import ./conversation { Conversation, Delivery }
 import ./journal { Event }
 import ./narration { page_size, printable }
 import ./session { Session }
@@ -55,10 +55,11 @@ fn row(
     :sent(from, number) if from == side => {
       ("sent{fate_remark(conversation, side, number)}", conversation.sent(side, number).written())
     }
-    :received(to, number) if to == side => {
+    :received(to, serial) if to == side => {
+      delivery = conversation.received(side, serial)
       verb = if is_disconnected { "missed" } else { "got" }
-      message = conversation.received(side, number).message
-      ("{verb}{origin_remark(conversation, side, number)}", message.written())
+      again = if delivery.is_repeat { " again" } else { "" }
+      ("{verb}{again}{origin_remark(delivery)}", delivery.message.written())
     }
     :refused(from, line, _) if from == side => ("refused", line)
     :hung_up(who) if who == side => ("hung up", "")
@@ -74,16 +75,16 @@ fn fate_remark(conversation: Conversation, side: Side, number: Int) -> Text {
     some(:dropped) => " (dropped)"
     some(:to_instructor) => panic("only a reply to an insert goes to the instructor")
     some(:delivered(there)) => {
-      is_edited = conversation.received(other(side), there).origin is :relayed(_, true)
-      crossing_remark(number, there, is_edited)
+      arrived = conversation.received(other(side), there)
+      crossing_remark(number, arrived.message.number, arrived.origin is :relayed(_, true))
     }
   }
 }
 
-fn origin_remark(conversation: Conversation, side: Side, number: Int) -> Text {
-  match conversation.received(side, number).origin {
-    :inserted => " (inserted)"
-    :relayed(there, is_edited) => crossing_remark(number, there, is_edited)
+fn origin_remark(delivery: Delivery) -> Text {
+  match delivery.origin {
+    :inserted => if delivery.is_repeat { " (by the instructor)" } else { " (inserted)" }
+    :relayed(there, is_edited) => crossing_remark(delivery.message.number, there, is_edited)
   }
 }
 

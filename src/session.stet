@@ -81,8 +81,8 @@ pub type Session {
     }
   }
   claim every method { @conversation.continues((old self).conversation) }
-  // Only an edit, a drop or an insert counts as a change.
-  claim every method except [edit_held, drop_held, insert] {
+  // Only an edit, a drop, an insert or her `repeat` counts as a change.
+  claim every method except [edit_held, drop_held, insert, repeat] {
     if not (old self).has_edit() { @has_changed_nothing(old self) }
   }
   // A held message keeps her edits, and nothing passes it, until she lets it go or the session
@@ -184,7 +184,7 @@ pub fn Session.hear(edit self, from: Side, line: [u8], has_crlf: Bool) -> Text? 
   claim if parse_message(line, has_crlf) returns message {
     if message.number == next
         and (message.reply_to is none
-          or (message.reply_to is some(n) and 1 <= n <= old @conversation.received_count(from))) {
+          or (message.reply_to is some(n) and 1 <= n <= old @conversation.highest_received(from))) {
       result is none
     }
   }
@@ -306,9 +306,30 @@ pub fn Session.insert(edit self, to: Side, reply_to: Int?, body: Body) {
     identical(self, old self)
   }
 
-  if not @presence(to).is_connected or @seats.of(to).is_closed { fail Refusal.unreachable(to) }
+  if not @can_reach(to) { fail Refusal.unreachable(to) }
   @conversation.insert(to, reply_to, body)
   @journal.push_back(:received(to, @conversation.received_count(to)))
+}
+
+// Like an insert, this goes at once.
+pub fn Session.repeat(edit self, to: Side, number: Int) {
+  claim succeeds
+    == (@presence(to).is_connected
+      and not @seats.of(to).is_closed
+      and 1 <= number <= @conversation.highest_received(to))
+  claim if succeeds {
+    @conversation.has_repeated(old @conversation, to, number)
+  } else {
+    identical(self, old self)
+  }
+
+  if not @can_reach(to) { fail Refusal.unreachable(to) }
+  @conversation.repeat(to, number)
+  @journal.push_back(:received(to, @conversation.received_count(to)))
+}
+
+fn Session.can_reach(self, side: Side) -> Bool {
+  @presence(side).is_connected and not @seats.of(side).is_closed
 }
 
 pub fn Session.resume(edit self) fails Refusal {
