@@ -10,7 +10,7 @@ import ./side { Side, other }
 pub const max_breakpoints = 100
 
 // A message that's about to be passed on, and where its `sent` event is in the journal.
-pub data Candidate { from: Side, number: Int, position: Int }
+pub data Candidate { from: Side, serial: Int, position: Int }
 
 // A search of earlier messages has used up its `budget`. Ask again, and it goes on from there.
 pub data OutOfBudget {}
@@ -34,8 +34,8 @@ fn Search.finds_before(
 
   while @searched < position {
     if budget <= 0 { fail OutOfBudget {} }
-    if journal.get(@searched) is some(:sent(from, number))
-        and @pattern.matches(from, conversation.sent(from, number)) {
+    if journal.get(@searched) is some(:sent(from, serial))
+        and @pattern.matches(from, conversation.sent(from, serial)) {
       return true
     }
 
@@ -97,9 +97,9 @@ fn Clause.holds(
     result == (old self).is_true_of(candidate, conversation, journal.items)
   }
 
-  Candidate { from, number, position } = candidate
+  Candidate { from, serial, position } = candidate
   match edit self {
-    :answering(pattern) => conversation.answered(from, number) is some(:relayed(original, _))
+    :answering(pattern) => conversation.answered(from, serial) is some(:relayed(original, _))
       and pattern.matches(other(from), conversation.sent(other(from), original))
     :after(search) => search.finds_before(position, conversation, journal, edit budget)
     :before(search) => not search.finds_before(position, conversation, journal, edit budget)
@@ -119,8 +119,8 @@ fn Condition.is_met(
     result == (old self).is_true_of(candidate, conversation, journal.items)
   }
 
-  Candidate { from, number, .. } = candidate
-  if not @pattern.matches(from, conversation.sent(from, number)) { return false }
+  Candidate { from, serial, .. } = candidate
+  if not @pattern.matches(from, conversation.sent(from, serial)) { return false }
   for edit clause in @clauses {
     if not clause.holds(candidate, conversation, journal, edit budget) { return false }
   }
@@ -213,8 +213,8 @@ pub fn Breakpoints.rewound(take self) -> Breakpoints {
 
 // The rest defines the terms of the claims above.
 
-spec fn fits(pattern: Pattern, conversation: Conversation, from: Side, number: Int) -> Bool {
-  conversation.message(from, number) is some(message)
+spec fn fits(pattern: Pattern, conversation: Conversation, from: Side, serial: Int) -> Bool {
+  conversation.message(from, serial) is some(message)
     and if pattern.matches(from, message) returns is_match { is_match }
 }
 
@@ -226,7 +226,7 @@ spec fn was_sent(
   count: Int,
 ) -> Bool {
   any at in 0..count {
-    events.get(at) is some(:sent(from, number)) and fits(pattern, conversation, from, number)
+    events.get(at) is some(:sent(from, serial)) and fits(pattern, conversation, from, serial)
   }
 }
 
@@ -243,7 +243,7 @@ spec fn Clause.is_true_of(
 ) -> Bool {
   match self {
     :answering(pattern) => {
-      conversation.subject(next.from, next.number) is some(:relayed(original, _))
+      conversation.subject(next.from, next.serial) is some(:relayed(original, _))
         and fits(pattern, conversation, other(next.from), original)
     }
     :after(search) => was_sent(search.pattern, conversation, events, next.position)
@@ -270,7 +270,7 @@ spec fn Condition.is_true_of(
   conversation: Conversation,
   events: [Event],
 ) -> Bool {
-  fits(@pattern, conversation, next.from, next.number)
+  fits(@pattern, conversation, next.from, next.serial)
     and every clause in @clauses { clause.is_true_of(next, conversation, events) }
 }
 

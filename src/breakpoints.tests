@@ -1,7 +1,10 @@
 import ./helpers { begun, inbox, order, say }
 import ./session { Session }
 
-fn held_number(session: Session) -> Int? { session.held?.number }
+fn held_number(session: Session) -> Int? {
+  held = try session.held
+  session.conversation.sent(held.from, held.serial).number
+}
 
 test "a breakpoint holds the message that meets it, and all that come after" {
   var session = begun()

@@ -69,7 +69,7 @@ test "a stray quote in a command is an ordinary character" {
   expect order(edit session, `insert server cut size=5" re=1`) fails BadLine.bad_body
   order(edit session, `break client cut size=5" after client pay`)
   for line in [`1 cut size=5"`, "2 pay", `3 cut size=5"`] { say(edit session, :client, line) }
-  expect session.held?.number == 3
+  expect session.held?.serial == 3
 }
 
 test "an edit can't forge a reference" {

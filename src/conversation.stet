@@ -12,9 +12,9 @@ import ./side { Both, Side, other }
 // What became of a message that a program sent. The serial is that of its receiver's copy.
 pub type Fate = delivered(serial: Int) | dropped | to_instructor
 
-// Where a message that a program received came from. The number is the one that its sender used.
+// Where a message that a program received came from. The serial is that of its sender's copy.
 // A copy that comes from her `repeat` counts as inserted.
-pub type Origin = relayed(number: Int, is_edited: Bool) | inserted
+pub type Origin = relayed(serial: Int, is_edited: Bool) | inserted
 
 // A repeat shares its message with the first copy, since an edit can make it far longer than the
 // resend that counted toward the quota.
@@ -112,23 +112,29 @@ spec fn is_faithful(own: History, peer: History) -> Bool {
   every i in 1..=own.received.count {
     if own.received.get(i) is some(got) and got.origin is :relayed(n, is_edited) {
       1 <= n <= peer.fates.count
-        and peer.fates.get(n) is some(:delivered(number))
-        and number == i
+        and peer.fates.get(n) is some(:delivered(serial))
+        and serial == i
         and peer.sent.get(n) is some(sent)
         and (is_edited or got.message.body == sent.body)
-        and answers_the_same(sent.reply_to, got.message.reply_to, peer)
+        and answers_the_same(sent.reply_to, got.message.reply_to, peer, own)
     }
   }
 }
 
 // The sender's reference and the receiver's name the same message, which is one that the receiver
 // sent. So a reply to an inserted message can't meet this.
-spec fn answers_the_same(written: Int?, repaired: Int?, sender: History) -> Bool {
+spec fn answers_the_same(
+  written: Int?,
+  repaired: Int?,
+  sender: History,
+  receiver: History,
+) -> Bool {
   match written {
     none => repaired is none
     some(n) => sender.got_as(n) is some(answered)
       and answered.origin is :relayed(original, _)
-      and repaired == original
+      and receiver.sent.get(original) is some(asked)
+      and repaired == asked.number
   }
 }
 
@@ -151,7 +157,7 @@ spec fn is_accounted_for(own: History, peer: History) -> Bool {
   own.fates.count <= own.sent.count and every i in 1..=own.fates.count {
     match own.fates.get(i) {
       some(:delivered(n)) =>
-        peer.received.get(n) is some(got) and got.origin is :relayed(number, _) and number == i
+        peer.received.get(n) is some(got) and got.origin is :relayed(serial, _) and serial == i
       some(:to_instructor) => own.sent.get(i) is some(sent)
         and sent.reply_to is some(n)
         and own.got_as(n) is some(answered)
@@ -197,10 +203,10 @@ pub fn Conversation.highest_received(self, side: Side) -> Size {
   @sides.of(side).first_received.count
 }
 
-pub fn Conversation.sent(self, side: Side, number: Int) -> read Message {
-  require 1 <= number <= @sent_count(side)
+pub fn Conversation.sent(self, side: Side, serial: Int) -> read Message {
+  require 1 <= serial <= @sent_count(side)
 
-  @sides.of(side).sent.get(number) else panic("the number is in range")
+  @sides.of(side).sent.get(serial) else panic("the serial is in range")
 }
 
 pub fn Conversation.received(self, side: Side, serial: Int) -> read Delivery {
@@ -217,35 +223,35 @@ fn Conversation.received_as(self, side: Side, number: Int) -> read Delivery {
 }
 
 // Returns none for a message that's still waiting.
-pub fn Conversation.fate(self, side: Side, number: Int) -> Fate? {
-  @sides.of(side).fates.get(number)
+pub fn Conversation.fate(self, side: Side, serial: Int) -> Fate? {
+  @sides.of(side).fates.get(serial)
 }
 
 // Returns where the message that this one answers came from, or none if it isn't a reply.
-pub fn Conversation.answered(self, side: Side, number: Int) -> Origin? {
-  require 1 <= number <= @sent_count(side)
-  claim result == @subject(side, number)
+pub fn Conversation.answered(self, side: Side, serial: Int) -> Origin? {
+  require 1 <= serial <= @sent_count(side)
+  claim result == @subject(side, serial)
 
-  @received_as(side, try @sent(side, number).reply_to).origin
+  @received_as(side, try @sent(side, serial).reply_to).origin
 }
 
-// These are `sent` and `answered` for claims, which need an answer for every number.
-pub spec fn Conversation.message(self, side: Side, number: Int) -> Message? {
-  @sides.of(side).sent.get(number)
+// These are `sent` and `answered` for claims, which need an answer for every serial.
+pub spec fn Conversation.message(self, side: Side, serial: Int) -> Message? {
+  @sides.of(side).sent.get(serial)
 }
 
-pub spec fn Conversation.subject(self, side: Side, number: Int) -> Origin? {
-  @sides.of(side).got_as(try (try @message(side, number)).reply_to)?.origin
+pub spec fn Conversation.subject(self, side: Side, serial: Int) -> Origin? {
+  @sides.of(side).got_as(try (try @message(side, serial)).reply_to)?.origin
 }
 
-pub spec fn Conversation.is_reply_to_insert(self, side: Side, number: Int) -> Bool {
-  @subject(side, number) is some(:inserted)
+pub spec fn Conversation.is_reply_to_insert(self, side: Side, serial: Int) -> Bool {
+  @subject(side, serial) is some(:inserted)
 }
 
-pub fn Conversation.answers_insert(self, side: Side, number: Int) -> Bool {
-  claim result == @is_reply_to_insert(side, number)
+pub fn Conversation.answers_insert(self, side: Side, serial: Int) -> Bool {
+  claim result == @is_reply_to_insert(side, serial)
 
-  @answered(side, number) is some(:inserted)
+  @answered(side, serial) is some(:inserted)
 }
 
 // Since `was`, neither program has sent a message.
@@ -282,9 +288,9 @@ pub spec fn Conversation.has_repeated(self, was: Conversation, to: Side, number:
 }
 
 // The other program has been given this message, with the `edited` body or else its own.
-pub spec fn Conversation.has_delivered(self, from: Side, number: Int, edited: Body?) -> Bool {
-  @sides.of(from).sent.get(number) is some(sent)
-    and @sides.of(from).fates.get(number) is some(:delivered(there))
+pub spec fn Conversation.has_delivered(self, from: Side, serial: Int, edited: Body?) -> Bool {
+  @sides.of(from).sent.get(serial) is some(sent)
+    and @sides.of(from).fates.get(serial) is some(:delivered(there))
     and @sides.of(other(from)).received.get(there) is some(got)
     and got.message.body == (edited else sent.body)
 }
@@ -354,15 +360,15 @@ pub fn Conversation.pass_next(edit self, from: Side, edited: Body?) {
         == :relayed(next, edited is not none)
   }
 
-  number = @settled_count(from) + 1
-  reply_to: Int? = match @answered(from, number) {
+  serial = @settled_count(from) + 1
+  reply_to: Int? = match @answered(from, serial) {
     none => none
-    some(:relayed(original, _)) => original
+    some(:relayed(original, _)) => @sent(other(from), original).number
     some(:inserted) => return @sides.of(from).fates.add(:to_instructor)
   }
 
   var message = Message {
-    ..@sent(from, number),
+    ..@sent(from, serial),
     number: @highest_received(other(from)) + 1,
     reply_to,
   }
@@ -372,7 +378,7 @@ pub fn Conversation.pass_next(edit self, from: Side, edited: Body?) {
     @changes += 1
   }
 
-  @sides.of(other(from)).receive_new(message, :relayed(number, edited is not none))
+  @sides.of(other(from)).receive_new(message, :relayed(serial, edited is not none))
   @sides.of(from).fates.add(:delivered(@received_count(other(from))))
 }
 

@@ -3,12 +3,12 @@ import ./side { Side }
 
 pub type Event =
   | joined(Side)
-  | sent(Side, number: Int)
+  | sent(Side, serial: Int)
   | refused(Side, line: Text, reason: Text)
   | received(Side, serial: Int)
   | paused
-  | held(Side, number: Int, breakpoint: Int?)
-  | dropped(Side, number: Int)
+  | held(Side, serial: Int, breakpoint: Int?)
+  | dropped(Side, serial: Int)
   | resumed
   | hung_up(Side)       // It has finished sending, and may still be reading.
   | disconnected(Side)  // It can't be reached any more.

@@ -23,9 +23,9 @@ fn describe(session: Session, event: Event) -> Text {
   conversation = session.conversation
   match event {
     :joined(side) => "{side} joined"
-    :sent(side, number) => {
-      verb = if conversation.answers_insert(side, number) { "replied to you" } else { "sent" }
-      "{side} {verb}: {conversation.sent(side, number).written()}"
+    :sent(side, serial) => {
+      verb = if conversation.answers_insert(side, serial) { "replied to you" } else { "sent" }
+      "{side} {verb}: {conversation.sent(side, serial).written()}"
     }
     :refused(side, line, reason) => "{side} was refused ({reason}): {line}"
     :received(side, serial) => {
@@ -39,11 +39,11 @@ fn describe(session: Session, event: Event) -> Text {
       "{side} got{remark}: {delivery.message.written()}"
     }
     :paused => "paused"
-    :held(side, number, breakpoint) => {
+    :held(side, serial, breakpoint) => {
       cause = if breakpoint is some(met) { " at breakpoint {met}" } else { "" }
-      "held from {side}{cause}: {conversation.sent(side, number).written()}"
+      "held from {side}{cause}: {conversation.sent(side, serial).written()}"
     }
-    :dropped(side, number) => "dropped from {side}: {conversation.sent(side, number).written()}"
+    :dropped(side, serial) => "dropped from {side}: {conversation.sent(side, serial).written()}"
     :resumed => "running"
     :hung_up(side) => "{side} hung up"
     :disconnected(side) => "{side} was disconnected"
@@ -74,7 +74,7 @@ pub fn status(session: Session) -> Text {
   flow = if session.is_paused { "paused" } else { "running" }
   lines.push("{flow}, with {session.waiting_count().with_noun("message", "messages")} waiting")
   if session.held is some(held) {
-    lines.push(describe(session, :held(held.from, held.number, held.breakpoint)))
+    lines.push(describe(session, :held(held.from, held.serial, held.breakpoint)))
     if held.edited is some(body) { lines.push(describe_edit(body)) }
   }
 

@@ -52,14 +52,14 @@ fn row(
   is_disconnected: Bool,
 ) -> (Text, Text)? {
   match event {
-    :sent(from, number) if from == side => {
-      ("sent{fate_remark(conversation, side, number)}", conversation.sent(side, number).written())
+    :sent(from, serial) if from == side => {
+      ("sent{fate_remark(conversation, side, serial)}", conversation.sent(side, serial).written())
     }
     :received(to, serial) if to == side => {
       delivery = conversation.received(side, serial)
       verb = if is_disconnected { "missed" } else { "got" }
       again = if delivery.is_repeat { " again" } else { "" }
-      ("{verb}{again}{origin_remark(delivery)}", delivery.message.written())
+      ("{verb}{again}{origin_remark(conversation, side, delivery)}", delivery.message.written())
     }
     :refused(from, line, _) if from == side => ("refused", line)
     :hung_up(who) if who == side => ("hung up", "")
@@ -68,23 +68,27 @@ fn row(
   }
 }
 
-fn fate_remark(conversation: Conversation, side: Side, number: Int) -> Text {
-  if conversation.answers_insert(side, number) { return " (to the instructor)" }
-  match conversation.fate(side, number) {
+fn fate_remark(conversation: Conversation, side: Side, serial: Int) -> Text {
+  if conversation.answers_insert(side, serial) { return " (to the instructor)" }
+  match conversation.fate(side, serial) {
     none => " (not delivered)"
     some(:dropped) => " (dropped)"
     some(:to_instructor) => panic("only a reply to an insert goes to the instructor")
     some(:delivered(there)) => {
       arrived = conversation.received(other(side), there)
-      crossing_remark(number, arrived.message.number, arrived.origin is :relayed(_, true))
+      here = conversation.sent(side, serial).number
+      crossing_remark(here, arrived.message.number, arrived.origin is :relayed(_, true))
     }
   }
 }
 
-fn origin_remark(delivery: Delivery) -> Text {
+fn origin_remark(conversation: Conversation, side: Side, delivery: Delivery) -> Text {
   match delivery.origin {
     :inserted => if delivery.is_repeat { " (by the instructor)" } else { " (inserted)" }
-    :relayed(there, is_edited) => crossing_remark(delivery.message.number, there, is_edited)
+    :relayed(serial, is_edited) => {
+      there = conversation.sent(other(side), serial).number
+      crossing_remark(delivery.message.number, there, is_edited)
+    }
   }
 }
 

@@ -133,7 +133,7 @@ fn compare(steps: [Step]) {
     session = driver.session()
     compare_session(session, model, model.current())
     expect session.is_paused == model.is_paused()
-    expect session.held.map(held => (held.from, held.number, held.breakpoint)) == model.held()
+    expect session.held.map(held => (held.from, held.serial, held.breakpoint)) == model.held()
     expect driver.room.sessions.size() == 1
   }
 }

@@ -30,7 +30,7 @@ pub data Seat {
 }
 
 // The message at the head of the queue, while it waits for the instructor.
-pub data Held { from: Side, number: Int, breakpoint: Int?, edited: Body? = none }
+pub data Held { from: Side, serial: Int, breakpoint: Int?, edited: Body? = none }
 
 pub type Session {
   pub readonly conversation: Conversation = Conversation(),
@@ -50,15 +50,15 @@ pub type Session {
       == @conversation.sent_count(side) - @conversation.settled_count(side)
   }
   claim every index, each in @waiting.items {
-    each.number
+    each.serial
       == @conversation.settled_count(each.from) + count_from(each.from, @waiting.items[..index]) + 1
   }
   // The journal has every message, so no condition on earlier messages can overlook one.
   claim lists_messages(@journal.items, @conversation)
   claim every each in @waiting.items {
-    @journal.items.get(each.position) is some(:sent(from, number))
+    @journal.items.get(each.position) is some(:sent(from, serial))
       and from == each.from
-      and number == each.number
+      and serial == each.serial
   }
   claim every index in 1..@waiting.size {
     @waiting.items[index - 1].position < @waiting.items[index].position
@@ -69,8 +69,8 @@ pub type Session {
     @is_paused
       and @waiting.size > 0
       and held.from == @waiting.items[0].from
-      and held.number == @waiting.items[0].number
-      and not @conversation.is_reply_to_insert(held.from, held.number)
+      and held.serial == @waiting.items[0].serial
+      and not @conversation.is_reply_to_insert(held.from, held.serial)
   }
   // Short of the end, a program is told that the other has hung up only when nothing is waiting.
   claim every method {
@@ -195,9 +195,9 @@ pub fn Session.hear(edit self, from: Side, line: [u8], has_crlf: Bool) -> Text? 
     return "{e}"
   }
 
-  number = @conversation.sent_count(from)
-  @waiting.push_back(Candidate { from, number, position: @journal.size })
-  @journal.push_back(:sent(from, number))
+  serial = @conversation.sent_count(from)
+  @waiting.push_back(Candidate { from, serial, position: @journal.size })
+  @journal.push_back(:sent(from, serial))
   @count_line(line)
   @advance()
   none
@@ -261,23 +261,23 @@ pub fn Session.step(edit self) fails Refusal {
 // Removes the held message, and stays paused.
 pub fn Session.drop_held(edit self) fails Refusal {
   claim if old @held is some(was_held) {
-    succeeds and @conversation.fate(was_held.from, was_held.number) is some(:dropped)
+    succeeds and @conversation.fate(was_held.from, was_held.serial) is some(:dropped)
   } else {
     fails
   }
 
-  Held { from, number, .. } = @held.take() else fail :nothing_held
+  Held { from, serial, .. } = @held.take() else fail :nothing_held
   proof without_first(@waiting.items)
   @waiting.remove_first()
   @conversation.drop_next(from)
-  @journal.push_back(:dropped(from, number))
+  @journal.push_back(:dropped(from, serial))
   @advance()
 }
 
 // The held message's body, with any edits so far.
 pub fn Session.held_body(self) -> Body fails Refusal {
   held = @held else fail :nothing_held
-  held.edited else @conversation.sent(held.from, held.number).body
+  held.edited else @conversation.sent(held.from, held.serial).body
 }
 
 // The message stays held.
@@ -434,7 +434,7 @@ fn Session.pass_or_hold(edit self, edit budget: Int) fails OutOfBudget {
   claim if old @is_unattended() { succeeds and @waiting.size < old @waiting.size }
 
   next = @waiting.first() else panic("a message is waiting")
-  if @conversation.answers_insert(next.from, next.number) { return @pass_next() }
+  if @conversation.answers_insert(next.from, next.serial) { return @pass_next() }
   if @is_paused { return @hold(next, none) }
   met = @breakpoints.first_met(next, @conversation, @journal, edit budget)
   if met is none { @pass_next() } else { @hold(next, met) }
@@ -454,8 +454,8 @@ fn Session.hold(edit self, next: Candidate, breakpoint: Int?) {
   proved require @must_wait(next)
 
   @is_paused = true
-  @held = Held { from: next.from, number: next.number, breakpoint }
-  @journal.push_back(:held(next.from, next.number, breakpoint))
+  @held = Held { from: next.from, serial: next.serial, breakpoint }
+  @journal.push_back(:held(next.from, next.serial, breakpoint))
 }
 
 // Every message that's passed on goes through here.
@@ -470,14 +470,14 @@ fn Session.pass_next(edit self) {
   claim @conversation.has_heard_no_more(old @conversation)
   claim if old @held is some(held) { @has_passed(held) }
   spec next = old @waiting.items[0]
-  claim @conversation.is_reply_to_insert(next.from, next.number)
-    == not @conversation.has_delivered(next.from, next.number, old @held?.edited)
+  claim @conversation.is_reply_to_insert(next.from, next.serial)
+    == not @conversation.has_delivered(next.from, next.serial, old @held?.edited)
 
-  Candidate { from, number, .. } = @waiting.first() else panic("a message is waiting")
+  Candidate { from, serial, .. } = @waiting.first() else panic("a message is waiting")
   proof without_first(@waiting.items)
   @waiting.remove_first()
   @conversation.pass_next(from, @held.take()?.edited)
-  if @conversation.fate(from, number) is some(:delivered(received)) {
+  if @conversation.fate(from, serial) is some(:delivered(received)) {
     @journal.push_back(:received(other(from), received))
   }
 }
@@ -494,9 +494,9 @@ spec fn sent_count_in(side: Side, events: [Event]) -> Int {
 spec fn lists_messages(events: [Event], conversation: Conversation) -> Bool {
   (every side: Side { sent_count_in(side, events) == conversation.sent_count(side) })
     and every at, event in events {
-      if event is :sent(from, number) {
-        number == sent_count_in(from, events[..at]) + 1
-          and 1 <= number <= conversation.sent_count(from)
+      if event is :sent(from, serial) {
+        serial == sent_count_in(from, events[..at]) + 1
+          and 1 <= serial <= conversation.sent_count(from)
       }
     }
 }
@@ -527,17 +527,17 @@ pub spec fn Session.has_settled_nothing(self, was: Session) -> Bool {
 
 // The other program has been given the message, with any edits.
 pub spec fn Session.has_passed(self, held: Held) -> Bool {
-  @conversation.has_delivered(held.from, held.number, held.edited)
+  @conversation.has_delivered(held.from, held.serial, held.edited)
 }
 
 spec fn Session.must_wait(self, next: Candidate) -> Bool {
-  not @conversation.is_reply_to_insert(next.from, next.number)
+  not @conversation.is_reply_to_insert(next.from, next.serial)
     and (@is_paused or @breakpoints.stop(next, @conversation, @journal.items))
 }
 
 spec fn Session.first_meets_breakpoint(self) -> Bool {
   @waiting.items.first() is some(next)
-    and not @conversation.is_reply_to_insert(next.from, next.number)
+    and not @conversation.is_reply_to_insert(next.from, next.serial)
     and @breakpoints.stop(next, @conversation, @journal.items)
 }
 
