@@ -135,3 +135,12 @@ test "`repeat` is refused where an insert would be" {
   expect order(edit session, "repeat client 1") fails Refusal.unreachable(:client)
   expect inbox(session, :client) == ["1 re=1 ack", "1 re=1 ack"]
 }
+
+test "a held repeat can be passed on or dropped, but not changed" {
+  var session = holding("1 pay n=5")
+  for _ in 0..3 { say(edit session, :client, "1 pay n=5") }
+  for line in ["set n=9", "step"] { order(edit session, line) }
+  expect order(edit session, each("set n=1", "unset n", "edit bye")) fails Refusal.repeat_held
+  for line in ["drop", "step", "continue"] { order(edit session, line) }
+  expect inbox(session, :server) == List.filled(3, "1 pay n=9")
+}

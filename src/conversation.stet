@@ -3,13 +3,13 @@
 //
 // A message can cross a connection more than once, under the same number. So each copy also has a
 // *serial*, which is its place among all that crossed in that direction, and is never on the wire.
-import shared_state { Visitor }
+import shared_state { Table, Visitor }
 import ./body { Body }
 import ./message { Message, wire_form }
 import ./numbered { Numbered }
 import ./side { Both, Side, other }
 
-// What became of a message that a program sent. The serial is that of its receiver's copy.
+// What became of a copy that a program sent. The serial is that of its receiver's copy.
 pub type Fate = delivered(serial: Int) | dropped | to_instructor
 
 // Where a message that a program received came from. The serial is that of its sender's copy.
@@ -20,24 +20,32 @@ pub type Origin = relayed(serial: Int, is_edited: Bool) | inserted
 // resend that counted toward the quota.
 pub data Delivery { message: Frozen<Message>, origin: Origin, is_repeat: Bool }
 
-// One program's messages. They're settled in order, so those that have no fate yet are waiting.
+// One program's copies, by serial. They're settled in order, so those with no fate yet are waiting.
 type History {
   sent: Numbered<Message> = Numbered(),
   fates: Numbered<Fate> = Numbered(),
   received: Numbered<Delivery> = Numbered(),
-  first_received: Numbered<Int> = Numbered(),  // for each number, the serial of its first copy
+
+  // For each number, the serial of its first copy.
+  first_sent: Numbered<Int> = Numbered(),
+  first_received: Numbered<Int> = Numbered(),
+
+  // For each number of its own that got through, the serial of the peer's first copy.
+  arrivals: Table<Int, Int> = Table(),
 }
 
 pub type Conversation {
   sides: Both<History> = Both { client: History {}, server: History {} },
   pub readonly changes: Int = 0,  // how many edits, drops, inserts and `repeat`s took effect
 }
-  // Rules 1 to 5 of NOTES.md, for both programs.
-  claim every side: Side { is_numbered(@sides.of(side)) }
+  // Rules 1 to 5 and 11 of NOTES.md, for both programs.
+  claim every side: Side { sends_in_sequence(@sides.of(side)) }
+  claim every side: Side { receives_in_sequence(@sides.of(side)) }
   claim every side: Side { refers_to_known_messages(@sides.of(side)) }
   claim every side: Side { is_faithful(@sides.of(side), @sides.of(other(side))) }
   claim every side: Side { is_in_order(@sides.of(side)) }
   claim every side: Side { is_accounted_for(@sides.of(side), @sides.of(other(side))) }
+  claim every side: Side { arrives_once(@sides.of(side), @sides.of(other(side))) }
   claim @changes >= 0
   claim every side: Side {
     if @changes == 0 { is_exact_copy(@sides.of(side), @sides.of(other(side))) }
@@ -53,7 +61,9 @@ spec fn only_grows(was: History, now: History) -> Bool {
   was.sent.count <= now.sent.count
     and was.fates.count <= now.fates.count
     and was.received.count <= now.received.count
+    and was.first_sent.count <= now.first_sent.count
     and was.first_received.count <= now.first_received.count
+    and (every n in 1..=was.first_sent.count { now.first_sent.get(n) == was.first_sent.get(n) })
     and (every n in 1..=was.first_received.count {
       now.first_received.get(n) == was.first_received.get(n)
     })
@@ -62,11 +72,26 @@ spec fn only_grows(was: History, now: History) -> Bool {
     and every i in 1..=was.received.count { now.received.get(i) == was.received.get(i) }
 }
 
-// A program's new messages are numbered 1, 2, 3 and so on, in both directions. A number that it's
-// given again comes with the very same message.
-spec fn is_numbered(own: History) -> Bool {
-  (every i in 1..=own.sent.count { own.sent.get(i) is some(sent) and sent.number == i })
-    and is_increasing(own.first_received)
+// A program's new messages are numbered 1, 2, 3 and so on, and any other copy is an exact resend.
+spec fn sends_in_sequence(own: History) -> Bool {
+  is_increasing(own.first_sent)
+    and (every n in 1..=own.first_sent.count {
+      own.first_sent.get(n) is some(first)
+        and own.sent.get(first) is some(sent)
+        and sent.number == n
+    })
+    and every i in 1..=own.sent.count {
+      own.sent.get(i) is some(sent)
+        and own.first_sent.get(sent.number) is some(first)
+        and first <= i
+        and own.sent.get(first) == sent
+    }
+}
+
+// So are the new ones that it's given, and a number that it's given again has the very same
+// message.
+spec fn receives_in_sequence(own: History) -> Bool {
+  is_increasing(own.first_received)
     and (every n in 1..=own.first_received.count {
       own.got_as(n) is some(got) and got.message.number == n
     })
@@ -102,7 +127,7 @@ spec fn refers_to_known_messages(own: History) -> Bool {
   })
     and every i in 1..=own.received.count {
       if own.received.get(i) is some(got) and got.message.reply_to is some(n) {
-        1 <= n <= own.sent.count
+        1 <= n <= own.first_sent.count
       }
     }
 }
@@ -138,7 +163,7 @@ spec fn answers_the_same(
   }
 }
 
-// No message is repeated or overtaken.
+// No copy that was sent is delivered twice, or overtaken.
 spec fn is_in_order(own: History) -> Bool {
   every j in 1..=own.received.count {
     every i in 1..j {
@@ -152,7 +177,7 @@ spec fn is_in_order(own: History) -> Bool {
   }
 }
 
-// A message that's said to be delivered was, and only a reply to an insert is kept for her.
+// A copy that's said to be delivered was, and only a reply to an insert is kept for her.
 spec fn is_accounted_for(own: History, peer: History) -> Bool {
   own.fates.count <= own.sent.count and every i in 1..=own.fates.count {
     match own.fates.get(i) {
@@ -168,7 +193,27 @@ spec fn is_accounted_for(own: History, peer: History) -> Bool {
   }
 }
 
-// The program has received all of the peer's messages that aren't waiting, just as they were sent.
+// All the copies of a message that get through have one number, which no other message has. So
+// the first of them is new to the peer, and the others are repeats, which only a resend can cause.
+spec fn arrives_once(own: History, peer: History) -> Bool {
+  (every n: Int {
+    if own.arrivals.get(n) is some(first) {
+      peer.received.get(first) is some(got)
+        and not got.is_repeat
+        and got.origin is :relayed(serial, _)
+        and own.sent.get(serial) is some(sent)
+        and sent.number == n
+    }
+  })
+    and every i in 1..=peer.received.count {
+      if peer.received.get(i) is some(got) and got.origin is :relayed(serial, _) {
+        own.sent.get(serial) is some(sent)
+          and own.arrivals.get(sent.number) == peer.first_received.get(got.message.number)
+      }
+    }
+}
+
+// The program has received all of the peer's copies that aren't waiting, just as they were sent.
 spec fn is_exact_copy(own: History, peer: History) -> Bool {
   own.received.count == peer.fates.count and every i in 1..=own.received.count {
     own.received.get(i) is some(got)
@@ -185,7 +230,9 @@ fn History.visit_tables(edit self, edit visitor: Visitor) {
   @sent.visit(edit visitor)
   @fates.visit(edit visitor)
   @received.visit(edit visitor)
+  @first_sent.visit(edit visitor)
   @first_received.visit(edit visitor)
+  @arrivals.visit(edit visitor)
 }
 
 pub fn Conversation.visit_tables(edit self, edit visitor: Visitor) {
@@ -198,6 +245,8 @@ pub fn Conversation.sent_count(self, side: Side) -> Size { @sides.of(side).sent.
 pub fn Conversation.settled_count(self, side: Side) -> Size { @sides.of(side).fates.count }
 
 pub fn Conversation.received_count(self, side: Side) -> Size { @sides.of(side).received.count }
+
+pub fn Conversation.highest_sent(self, side: Side) -> Size { @sides.of(side).first_sent.count }
 
 pub fn Conversation.highest_received(self, side: Side) -> Size {
   @sides.of(side).first_received.count
@@ -222,7 +271,26 @@ fn Conversation.received_as(self, side: Side, number: Int) -> read Delivery {
   @received(side, @sides.of(side).first_received.get(number) else panic("the number is in range"))
 }
 
-// Returns none for a message that's still waiting.
+// Whether a program has already sent this very message, with the same ending.
+pub fn Conversation.has_sent(self, side: Side, message: Message) -> Bool {
+  claim result == any serial in 1..=@sent_count(side) { @message(side, serial) == message }
+
+  @sides.of(side).first_sent.get(message.number) is some(first) and @sent(side, first) == message
+}
+
+// What the receiver was given for an earlier copy of this one, or none if none got through. Once
+// this copy's turn has come, the answer never changes.
+fn Conversation.earlier_delivery(self, side: Side, serial: Int) -> read Delivery? {
+  number = (try @sides.of(side).sent.get(serial)).number
+  got = try @sides.of(other(side)).received.get(try @sides.of(side).arrivals.get(number))
+  if got.origin is :relayed(first, _) and first < serial { got } else { none }
+}
+
+pub fn Conversation.is_repeat(self, side: Side, serial: Int) -> Bool {
+  @earlier_delivery(side, serial) is not none
+}
+
+// Returns none for a copy that's still waiting.
 pub fn Conversation.fate(self, side: Side, serial: Int) -> Fate? {
   @sides.of(side).fates.get(serial)
 }
@@ -287,12 +355,17 @@ pub spec fn Conversation.has_repeated(self, was: Conversation, to: Side, number:
     and got.message.number == number
 }
 
-// The other program has been given this message, with the `edited` body or else its own.
+// The other program has been given this copy: as it was before if it's a repeat, and otherwise as a
+// new message, with the `edited` body or else its own.
 pub spec fn Conversation.has_delivered(self, from: Side, serial: Int, edited: Body?) -> Bool {
   @sides.of(from).sent.get(serial) is some(sent)
     and @sides.of(from).fates.get(serial) is some(:delivered(there))
     and @sides.of(other(from)).received.get(there) is some(got)
-    and got.message.body == (edited else sent.body)
+    and if @earlier_delivery(from, serial) is some(earlier) {
+      got.is_repeat and got.message.value == earlier.message.value and edited is none
+    } else {
+      not got.is_repeat and got.message.body == (edited else sent.body)
+    }
 }
 
 // The lines of the messages that a program was given, from serial `first` to `last`.
@@ -302,6 +375,14 @@ pub spec fn Conversation.lines_given(self, to: Side, first: Int, last: Int) -> [
   if last < first { return [] }
   got = @sides.of(to).received.get(last) else return []
   @lines_given(to, first, last - 1) + wire_form(got.message.value)
+}
+
+// It's a resend, or else it has the next number and answers nothing unknown.
+pub spec fn Conversation.is_acceptable(self, from: Side, message: Message) -> Bool {
+  (any serial in 1..=@sent_count(from) { @message(from, serial) == message })
+    or (message.number == @highest_sent(from) + 1
+      and (message.reply_to is none
+        or (message.reply_to is some(n) and 1 <= n <= @highest_received(from))))
 }
 
 pub type Misnumbered =
@@ -321,32 +402,34 @@ Misnumbered is Shown {
   }
 }
 
-// Takes a message from a program. It then waits to be passed on or dropped.
+// Takes a new message or a resend from a program. It then waits to be passed on or dropped.
 pub fn Conversation.accept(edit self, from: Side, take message: Message) fails Misnumbered {
-  claim succeeds
-    == (message.number == old @sent_count(from) + 1
-      and (message.reply_to is none
-        or (message.reply_to is some(n) and 1 <= n <= @highest_received(from))))
+  claim succeeds == (old self).is_acceptable(from, old message)
   claim if succeeds {
-    @sent_count(from) == old message.number and @sent(from, @sent_count(from)) == old message
+    @sent_count(from) == old @sent_count(from) + 1 and @sent(from, @sent_count(from)) == old message
   }
 
   claim if fails { identical(self, old self) }
   claim @changes == old @changes
 
-  expected = @sent_count(from) + 1
-  if message.number != expected { fail :out_of_order(expected) }
-  if message.reply_to is some(answered) and not (1 <= answered <= @highest_received(from)) {
-    fail :never_received(answered)
+  if not @has_sent(from, message) {
+    expected = @highest_sent(from) + 1
+    if message.number != expected { fail :out_of_order(expected) }
+    if message.reply_to is some(answered) and not (1 <= answered <= @highest_received(from)) {
+      fail :never_received(answered)
+    }
+
+    @sides.of(from).first_sent.add(@sent_count(from) + 1)
   }
 
   @sides.of(from).sent.add(message)
 }
 
-// Passes on the oldest message that's waiting from a side, with the `edited` body if there is one.
+// Passes on the oldest copy that's waiting from a side, with the `edited` body if there is one.
 // It goes to the other program, unless it answers an inserted message.
 pub fn Conversation.pass_next(edit self, from: Side, edited: Body?) {
   require @settled_count(from) < @sent_count(from)
+  proved require edited is none or not @is_repeat(from, @settled_count(from) + 1)
   claim @settled_count(from) == old @settled_count(from) + 1
   claim @fate(from, @settled_count(from)) is some(:delivered(_) | :to_instructor)
   claim if edited is none { @changes == old @changes }
@@ -356,11 +439,19 @@ pub fn Conversation.pass_next(edit self, from: Side, edited: Body?) {
   } else {
     @has_delivered(from, next, edited)
       and @received_count(other(from)) == old @received_count(other(from)) + 1
-      and @received(other(from), @received_count(other(from))).origin
-        == :relayed(next, edited is not none)
+      and @received(other(from), @received_count(other(from))).origin is :relayed(given, is_edited)
+      and given == next
+      and ((old self).is_repeat(from, next) or is_edited == (edited is not none))
   }
 
   serial = @settled_count(from) + 1
+  if @earlier_delivery(from, serial) is some(earlier) {
+    origin = Origin.relayed(serial, earlier.origin is :relayed(_, true))
+    again = Delivery { message: earlier.message, origin, is_repeat: true }
+    @sides.of(other(from)).received.add(again)
+    return @sides.of(from).fates.add(:delivered(@received_count(other(from))))
+  }
+
   reply_to: Int? = match @answered(from, serial) {
     none => none
     some(:relayed(original, _)) => @sent(other(from), original).number
@@ -379,7 +470,9 @@ pub fn Conversation.pass_next(edit self, from: Side, edited: Body?) {
   }
 
   @sides.of(other(from)).receive_new(message, :relayed(serial, edited is not none))
-  @sides.of(from).fates.add(:delivered(@received_count(other(from))))
+  there = @received_count(other(from))
+  @sides.of(from).fates.add(:delivered(there))
+  @sides.of(from).arrivals.put(@sent(from, serial).number, there)
 }
 
 fn History.receive_new(edit self, take message: Message, origin: Origin) {
@@ -387,7 +480,7 @@ fn History.receive_new(edit self, take message: Message, origin: Origin) {
   @first_received.add(@received.count)
 }
 
-// Removes the oldest message that's waiting from a side.
+// Removes the oldest copy that's waiting from a side.
 pub fn Conversation.drop_next(edit self, from: Side) {
   require @settled_count(from) < @sent_count(from)
   claim @fate(from, old @settled_count(from) + 1) is some(:dropped)
@@ -399,11 +492,11 @@ pub fn Conversation.drop_next(edit self, from: Side) {
 
 // Delivers a message that the other program never sent. `reply_to` is in the receiver's numbering.
 pub fn Conversation.insert(edit self, to: Side, reply_to: Int?, body: Body) fails Misnumbered {
-  claim succeeds == (reply_to is none or (reply_to is some(n) and 1 <= n <= @sent_count(to)))
+  claim succeeds == (reply_to is none or (reply_to is some(n) and 1 <= n <= @highest_sent(to)))
   claim if succeeds { @has_inserted(old self, to, reply_to, body) }
   claim if fails { identical(self, old self) }
 
-  if reply_to is some(answered) and not (1 <= answered <= @sent_count(to)) {
+  if reply_to is some(answered) and not (1 <= answered <= @highest_sent(to)) {
     fail :never_sent(answered)
   }
 

@@ -53,3 +53,47 @@ test "a wrong number or reference is refused" {
   expect talk.insert(:server, 1, "forged") fails :never_sent(1)
   expect talk.sent_count(:client) == 1 and talk.sent_count(:server) == 0 and talk.changes == 0
 }
+
+test "a resend of a dropped message is new, and after that it's a repeat" {
+  var talk = Conversation()
+  talk.say(:client, "1 pay")
+  talk.drop_next(:client)
+  for line in ["2 note", "1 pay"] { talk.relay(:client, line) }
+  talk.relay(:server, "1 re=2 ack")
+  for line in ["1 pay", "3 bye"] { talk.relay(:client, line) }
+  expect talk.inbox(:server) == ["1 note", "2 pay", "2 pay", "3 bye"]
+  expect talk.inbox(:client) == ["1 re=1 ack"]
+  expect List.filled_by(5, i => talk.is_repeat(:client, i + 1))
+    == [false, false, false, true, false]
+}
+
+test "a repeat keeps the number, the reference and the edits of the copy that got through" {
+  var talk = Conversation()
+  talk.insert(:client, none, "surprise")
+  talk.insert(:server, none, "surprise")
+  talk.relay(:client, "1 ask")
+  for _ in 0..3 { talk.say(:server, "1 re=2 yes") }
+  talk.pass_next(:server, "no")
+  talk.drop_next(:server)
+  talk.pass_next(:server, none)
+  expect talk.inbox(:client) == ["1 surprise", "2 re=1 no", "2 re=1 no"]
+}
+
+test "a resend adds no number that a reply or an insert could name" {
+  var talk = Conversation()
+  for _ in 0..2 { talk.relay(:client, "1 ask") }
+  expect talk.say(:server, "1 re=2 ok") fails Misnumbered.never_received(2)
+  expect talk.insert(:client, 2, "ok") fails :never_sent(2)
+  expect talk.say(:client, "3 skipped") fails Misnumbered.out_of_order(2)
+  talk.relay(:client, "2 more")
+  talk.relay(:server, "1 re=2 ok")
+  expect talk.inbox(:client) == ["1 re=2 ok"] and talk.changes == 0
+}
+
+test "the other program's line isn't a resend, and nor is one that was refused" {
+  var talk = Conversation()
+  for line in ["1 a", "2 b"] { talk.relay(:client, line) }
+  for _ in 0..2 {
+    expect talk.say(:server, "2 b") fails Misnumbered.out_of_order(1)
+  }
+}

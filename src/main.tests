@@ -581,6 +581,28 @@ test "she repeats a relayed message and an inserted one, and replies go where th
   })
 }
 
+test "a line with a used number is refused unless it's byte for byte the same" with scenarios {
+  with_relay(() => {
+    begin_lesson([])
+    expect relayed(:client, "1 pay n=5") == "1 pay n=5\n"
+    for line in ["1 pay n=6", "1 pay n=05", "1 pay n=5\r", "3 pay n=5", "1 pay n=5 "] {
+      expect send("client", "{line}\n") == "error the next message has to be number 2\n"
+    }
+
+    expect receive("server") == ""
+    expect relayed(:client, "2 pay n=5\r\n2 pay n=5\r") == "2 pay n=5\r\n2 pay n=5\r\n"
+    expect send("client", "2 pay n=5\n") == "error the next message has to be number 3\n"
+  })
+}
+
+test "resends wait in order for the other program to join" with scenarios {
+  with_relay(() => {
+    lines = "1 a\n1 a\n2 b\n1 a\n"
+    expect send("client", "client bank\n{lines}") == "ok\n"
+    expect send("server", "server bank\n") == "ok\n{lines}"
+  })
+}
+
 const report_of_one_exchange = """
   == bank, conversation 1: the client's version
   sent                      1 ask

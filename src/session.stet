@@ -44,7 +44,7 @@ pub type Session {
   bytes_heard: Int = 0,
   waiting: Fifo<Candidate> = Fifo(),  // from both sides, in order of arrival
 }
-  // The queue has just the messages that the record says are waiting, each once and in order.
+  // The queue has just the copies that the record says are waiting, each once and in order.
   claim every side: Side {
     count_from(side, @waiting.items)
       == @conversation.sent_count(side) - @conversation.settled_count(side)
@@ -64,13 +64,15 @@ pub type Session {
     @waiting.items[index - 1].position < @waiting.items[index].position
   }
   claim @breakpoints.is_sound(@conversation, @journal.items)
-  // What she's shown as held is the next to go, and isn't a reply that only she may see.
+  // What she's shown as held is the next to go, and isn't a reply that only she may see. A
+  // repeat has no edits.
   claim if @held is some(held) {
     @is_paused
       and @waiting.size > 0
       and held.from == @waiting.items[0].from
       and held.serial == @waiting.items[0].serial
       and not @conversation.is_reply_to_insert(held.from, held.serial)
+      and (held.edited is none or not @conversation.is_repeat(held.from, held.serial))
   }
   // Short of the end, a program is told that the other has hung up only when nothing is waiting.
   claim every method {
@@ -180,13 +182,9 @@ pub fn Session.hear(edit self, from: Side, line: [u8], has_crlf: Bool) -> Text? 
     identical(@conversation, old @conversation)
   }
 
-  // A well-formed line is accepted if it has the next number, and answers nothing unknown.
+  // A well-formed line is accepted if it's a resend or is rightly numbered, and not otherwise.
   claim if parse_message(line, has_crlf) returns message {
-    if message.number == next
-        and (message.reply_to is none
-          or (message.reply_to is some(n) and 1 <= n <= old @conversation.highest_received(from))) {
-      result is none
-    }
+    (result is none) == (old @is_over or (old @conversation).is_acceptable(from, message))
   }
 
   if @is_over { return none }
@@ -218,7 +216,7 @@ pub fn Session.refuse(edit self, from: Side, line: [u8], reason: Str) {
   @journal.push_back(:refused(from, excerpt + cut_mark, reason))
 }
 
-pub type Refusal = nothing_held | not_paused | already_paused | unreachable(Side)
+pub type Refusal = nothing_held | not_paused | already_paused | repeat_held | unreachable(Side)
 
 Refusal is Shown {
   fn text(self) -> Text {
@@ -226,6 +224,7 @@ Refusal is Shown {
       :nothing_held => "no message is held"
       :not_paused => "the conversation isn't paused"
       :already_paused => "the conversation is already paused"
+      :repeat_held => "a repeat has to be the line that was given before, so it can't be changed"
       :unreachable(side) => "the {side} isn't here, or has been told that the other side hung up"
     }
   }
@@ -282,7 +281,7 @@ pub fn Session.held_body(self) -> Body fails Refusal {
 
 // The message stays held.
 pub fn Session.edit_held(edit self, take body: Body) fails Refusal {
-  claim if old @held is some(was_held) {
+  claim if old @held is some(was_held) and not old @holds_repeat() {
     succeeds and @held == Held { ..was_held, edited: old body }
   } else {
     fails
@@ -290,8 +289,13 @@ pub fn Session.edit_held(edit self, take body: Body) fails Refusal {
 
   claim identical(@conversation, old @conversation)
 
+  if @holds_repeat() { fail :repeat_held }
   edit held = @held else fail :nothing_held
   held.edited = body
+}
+
+pub fn Session.holds_repeat(self) -> Bool {
+  @held is some(held) and @conversation.is_repeat(held.from, held.serial)
 }
 
 // Delivers a message at once, ahead of any that are waiting.
@@ -299,7 +303,7 @@ pub fn Session.insert(edit self, to: Side, reply_to: Int?, body: Body) {
   claim succeeds
     == (@presence(to).is_connected
       and not @seats.of(to).is_closed
-      and (reply_to is none or (reply_to is some(n) and 1 <= n <= @conversation.sent_count(to))))
+      and (reply_to is none or (reply_to is some(n) and 1 <= n <= @conversation.highest_sent(to))))
   claim if succeeds {
     @conversation.has_inserted(old @conversation, to, reply_to, body)
   } else {

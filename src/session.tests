@@ -76,6 +76,17 @@ test "refused lines count toward the quota too" {
   expect session.is_full()
 }
 
+test "resends count toward the quota too" {
+  var session = begun()
+  line = "1 {"x".repeat((16 << 10) - 2)}"
+  for _ in 0..4096 {
+    expect not session.is_full()
+    say(edit session, :client, line)
+  }
+
+  expect session.is_full()
+}
+
 test "nothing that crosses with the end of a session is added to it" {
   var session = begun()
   session.end(:stopped)
