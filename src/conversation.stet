@@ -278,6 +278,10 @@ pub fn Conversation.has_sent(self, side: Side, message: Message) -> Bool {
   @sides.of(side).first_sent.get(message.number) is some(first) and @sent(side, first) == message
 }
 
+pub fn Conversation.is_resend(self, side: Side, serial: Int) -> Bool {
+  @sides.of(side).first_sent.get(@sent(side, serial).number) != serial
+}
+
 // What the receiver was given for an earlier copy of this one, or none if none got through. Once
 // this copy's turn has come, the answer never changes.
 fn Conversation.earlier_delivery(self, side: Side, serial: Int) -> read Delivery? {

@@ -603,6 +603,38 @@ test "resends wait in order for the other program to join" with scenarios {
   })
 }
 
+test "after a lost ack, the request is a repeat and the ack is new" with scenarios {
+  with_relay(() => {
+    begin_lesson(["server ack"])
+    expect relayed(:client, "1 pay n=5") == "1 pay n=5\n"
+    expect relayed(:server, "1 re=1 ack") == ""
+    for line in ["drop", "clear 1", "continue"] { _ = command(line) }
+    expect relayed(:client, "1 pay n=5") == "1 pay n=5\n"
+    expect relayed(:server, "1 re=1 ack") == "1 re=1 ack\n"
+    expect receive("instructor") == """
+      client resent: 1 pay n=5
+      server got again: 1 pay n=5
+      server resent: 1 re=1 ack
+      client got: 1 re=1 ack
+
+      """
+    expect command("report") == """
+      == bank, conversation 1: the client's version
+      sent                      1 pay n=5
+      resent                    1 pay n=5
+      got                       1 re=1 ack
+      == bank, conversation 1: the server's version
+      got                       1 pay n=5
+      sent (dropped)            1 re=1 ack
+      got again                 1 pay n=5
+      resent                    1 re=1 ack
+      == end of report
+      ok
+
+      """
+  })
+}
+
 const report_of_one_exchange = """
   == bank, conversation 1: the client's version
   sent                      1 ask

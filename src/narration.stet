@@ -1,6 +1,7 @@
 // Puts a session's events into words for the instructor. What a program wrote always comes last on
 // its line, so it can't pass for a remark of the relay's.
 import ./body { Body }
+import ./conversation { Conversation }
 import ./journal { Event }
 import ./session { Session }
 import ./side { Side }
@@ -19,12 +20,21 @@ pub fn printable(text: Str) -> Text {
   shown
 }
 
+pub fn sending_verb(conversation: Conversation, side: Side, serial: Int) -> Text {
+  if conversation.is_resend(side, serial) { "resent" } else { "sent" }
+}
+
 fn describe(session: Session, event: Event) -> Text {
   conversation = session.conversation
   match event {
     :joined(side) => "{side} joined"
     :sent(side, serial) => {
-      verb = if conversation.answers_insert(side, serial) { "replied to you" } else { "sent" }
+      verb = if conversation.answers_insert(side, serial) {
+        "replied to you"
+      } else {
+        sending_verb(conversation, side, serial)
+      }
+
       "{side} {verb}: {conversation.sent(side, serial).written()}"
     }
     :refused(side, line, reason) => "{side} was refused ({reason}): {line}"
@@ -41,7 +51,8 @@ fn describe(session: Session, event: Event) -> Text {
     :paused => "paused"
     :held(side, serial, breakpoint) => {
       cause = if breakpoint is some(met) { " at breakpoint {met}" } else { "" }
-      "held from {side}{cause}: {conversation.sent(side, serial).written()}"
+      what = if conversation.is_repeat(side, serial) { "held repeat" } else { "held" }
+      "{what} from {side}{cause}: {conversation.sent(side, serial).written()}"
     }
     :dropped(side, serial) => "dropped from {side}: {conversation.sent(side, serial).written()}"
     :resumed => "running"

@@ -27,3 +27,29 @@ test "she's told what became of each message, with a program's control character
 
     """
 }
+
+test "each copy is told as it was at its turn, however late she reads of it" {
+  var session = begun()
+  order(edit session, "pause")
+  for _ in 0..4 { say(edit session, :client, "1 a") }
+  for line in ["drop", "edit b", "step"] { order(edit session, line) }
+  expect status(session).ends_with("with 2 messages waiting\nheld repeat from client: 1 a\n")
+
+  for line in ["drop", "continue"] { order(edit session, line) }
+  expect live_page(session, 3).lines == """
+    client sent: 1 a
+    held from client: 1 a
+    client resent: 1 a
+    client resent: 1 a
+    client resent: 1 a
+    dropped from client: 1 a
+    held from client: 1 a
+    server got (edited): 1 b
+    held repeat from client: 1 a
+    dropped from client: 1 a
+    held repeat from client: 1 a
+    running
+    server got again: 1 b
+
+    """
+}

@@ -2,7 +2,7 @@
 // wherever the other side saw something else. A report can be long, so it's made a page at a time.
 import ./conversation { Conversation, Delivery }
 import ./journal { Event }
-import ./narration { page_size, printable }
+import ./narration { page_size, printable, sending_verb }
 import ./session { Session }
 import ./side { Side, other }
 
@@ -53,7 +53,8 @@ fn row(
 ) -> (Text, Text)? {
   match event {
     :sent(from, serial) if from == side => {
-      ("sent{fate_remark(conversation, side, serial)}", conversation.sent(side, serial).written())
+      verb = sending_verb(conversation, side, serial)
+      ("{verb}{fate_remark(conversation, side, serial)}", conversation.sent(side, serial).written())
     }
     :received(to, serial) if to == side => {
       delivery = conversation.received(side, serial)

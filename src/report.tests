@@ -49,6 +49,39 @@ test "each side's version has its own numbers, and says where the other's differ
     """
 }
 
+test "every copy has its own row, which says what became of that copy" {
+  var session = begun()
+  for line in ["insert server ping", "pause"] { order(edit session, line) }
+  for _ in 0..2 { say(edit session, :server, "1 re=1 pong") }
+  for _ in 0..6 { say(edit session, :client, "1 pay") }
+  for line in ["drop", "set n=1", "step", "drop", "step", "repeat server 2"] {
+    order(edit session, line)
+  }
+
+  session.disconnect(:server)
+  order(edit session, "step")
+  expect pages(session).join("") == """
+    == bank, conversation 1: the client's version
+    sent (dropped)            1 pay
+    resent (edited, their 2)  1 pay
+    resent (dropped)          1 pay
+    resent (edited, their 2)  1 pay
+    resent (edited, their 2)  1 pay
+    resent (not delivered)    1 pay
+    == bank, conversation 1: the server's version
+    got (inserted)            1 ping
+    sent (to the instructor)  1 re=1 pong
+    resent (to the instructor) 1 re=1 pong
+    got (edited, their 1)     2 pay n=1
+    got again (edited, their 1) 2 pay n=1
+    got again (by the instructor) 2 pay n=1
+    was disconnected
+    missed again (edited, their 1) 2 pay n=1
+    == end of report
+
+    """
+}
+
 test "a long report comes in pages, with each line once" {
   var session = begun()
   for number in 1..=3000 { say(edit session, :client, "{number} tick") }
