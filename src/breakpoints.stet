@@ -48,27 +48,29 @@ fn Search.finds_before(
 
 type Clause = answering(Pattern) | after(Search) | before(Search)
 
-pub type Condition { written: Text, pattern: Pattern, clauses: List<Clause> }
+// One that's for repeats holds nothing else, and no other holds a repeat.
+pub type Condition { written: Text, pattern: Pattern, clauses: List<Clause>, is_for_repeats: Bool }
 
 pub type BadBreakpoint = bad_clause | too_many | no_such_number
 
 BadBreakpoint is Shown {
   fn text(self) -> Text {
     match self {
-      :bad_clause => "what follows a kind has to be a test, or answering, after or before"
+      :bad_clause =>
+        "what follows a kind has to be a test, or answering, after, before or a final again"
       :too_many => "a room has at most {max_breakpoints} breakpoints"
       :no_such_number => "there's no such breakpoint"
     }
   }
 }
 
-// Reads a pattern, and then any number of `answering PATTERN`, `after PATTERN` and
-// `before PATTERN`.
+// Reads a pattern, then any number of `answering PATTERN`, `after PATTERN` and `before PATTERN`,
+// and perhaps `again`.
 pub fn parse_condition(written: Str) -> Condition {
   words = split_words(written)
   (pattern, size) = parse_pattern(words)
   var clauses = List<Clause>(), at = size
-  while at < words.size {
+  while words[at..] is not [] | ["again"] {
     keyword = words[at]
     if keyword is not "answering" | "after" | "before" { fail BadBreakpoint.bad_clause }
     (subject, subject_size) = parse_pattern(words[at + 1..])
@@ -81,7 +83,7 @@ pub fn parse_condition(written: Str) -> Condition {
     at += 1 + subject_size
   }
 
-  Condition { written, pattern, clauses }
+  Condition { written, pattern, clauses, is_for_repeats: at < words.size }
 }
 
 fn Clause.holds(
@@ -109,16 +111,19 @@ fn Clause.holds(
 fn Condition.is_met(
   edit self,
   candidate: Candidate,
+  is_repeat: Bool,
   conversation: Conversation,
   journal: Fifo<Event>,
   edit budget: Int,
 ) -> Bool fails OutOfBudget {
   proved require @is_sound(conversation, journal.items) and candidate.position <= journal.size
+  proved require is_repeat == conversation.is_repeat(candidate.from, candidate.serial)
   claim @is_sound(conversation, journal.items) and @is_like(old self)
   claim if succeeds {
     result == (old self).is_true_of(candidate, conversation, journal.items)
   }
 
+  if is_repeat != @is_for_repeats { return false }
   Candidate { from, serial, .. } = candidate
   if not @pattern.matches(from, conversation.sent(from, serial)) { return false }
   for edit clause in @clauses {
@@ -191,13 +196,16 @@ pub fn Breakpoints.first_met(
 
   claim if old @is_empty() { succeeds }
 
+  is_repeat = conversation.is_repeat(candidate.from, candidate.serial)
   for at in 0..@list.size {
     invariant every done in 0..at {
       not (old @list)[done].condition.is_true_of(candidate, conversation, journal.items)
     }
 
     edit each = @list[at]
-    if each.condition.is_met(candidate, conversation, journal, edit budget) { return each.number }
+    if each.condition.is_met(candidate, is_repeat, conversation, journal, edit budget) {
+      return each.number
+    }
   }
 
   none
@@ -270,7 +278,8 @@ spec fn Condition.is_true_of(
   conversation: Conversation,
   events: [Event],
 ) -> Bool {
-  fits(@pattern, conversation, next.from, next.serial)
+  @is_for_repeats == conversation.is_repeat(next.from, next.serial)
+    and fits(@pattern, conversation, next.from, next.serial)
     and every clause in @clauses { clause.is_true_of(next, conversation, events) }
 }
 
@@ -280,6 +289,7 @@ spec fn Condition.is_sound(self, conversation: Conversation, events: [Event]) ->
 
 spec fn Condition.is_like(self, was: Condition) -> Bool {
   identical(@pattern, was.pattern)
+    and @is_for_repeats == was.is_for_repeats
     and @clauses.size == was.clauses.size
     and every at in 0..@clauses.size { @clauses[at].is_like(was.clauses[at]) }
 }

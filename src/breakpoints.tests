@@ -1,4 +1,5 @@
 import ./helpers { begun, inbox, order, say }
+import ./pattern { BadPattern }
 import ./session { Session }
 
 fn held_number(session: Session) -> Int? {
@@ -89,4 +90,53 @@ test "a long search is spread over several slices, and nothing passes meanwhile"
 
   while session.has_backlog() { session.advance() }
   expect held_number(session) == 3002 and inbox(session, :server).size == 3001
+}
+
+test "`again` ends a condition after a whole pattern, and is a kind where one is needed" {
+  for condition in ["any *", "any again", "any * after any again", "any * a=again"] {
+    expect not parse_condition(condition).is_for_repeats
+    expect parse_condition("{condition} again").is_for_repeats
+  }
+
+  expect parse_condition(
+    each("any * again again", "any * again a=1", "any * again after any *", "any * Again")
+  ) fails BadBreakpoint.bad_clause
+  expect parse_condition(
+    each("again", "again any *", "any * after again")
+  ) fails BadPattern.no_side_and_kind
+}
+
+test "`again` tests a repeat as its sender wrote and numbered it" {
+  var session = begun()
+  for line in ["insert server ping", "pause"] { order(edit session, line) }
+  say(edit session, :client, "1 pay n=5")
+  for line in ["edit bye", "continue", "break any bye again", "break any * #=2 again"] {
+    order(edit session, line)
+  }
+
+  order(edit session, "break client pay n=5 #=1 after server ack again")
+  say(edit session, :client, "1 pay n=5")
+  expect held_number(session) is none
+  say(edit session, :server, "1 re=2 ack")
+  say(edit session, :client, "1 pay n=5")
+  expect session.held?.breakpoint == 3
+}
+
+test "`again` holds neither a resend that's new to its receiver, nor her own repeat" {
+  var session = begun()
+  for line in ["break any * again", "pause"] { order(edit session, line) }
+  for _ in 0..2 { say(edit session, :client, "1 pay") }
+  for line in ["drop", "continue", "repeat server 1"] { order(edit session, line) }
+  expect inbox(session, :server) == ["1 pay", "1 pay"] and not session.is_paused
+}
+
+test "a repeat that was held for the pause still faces `again`, and no other breakpoint" {
+  var session = begun()
+  order(edit session, "break any pay")
+  for _ in 0..3 { say(edit session, :client, "1 pay") }
+  for line in ["step", "break any pay again", "continue"] { order(edit session, line) }
+  expect session.held?.breakpoint == 2 and inbox(session, :server).size == 1
+
+  for line in ["step", "clear 2", "continue"] { order(edit session, line) }
+  expect inbox(session, :server).size == 3 and not session.is_paused
 }

@@ -22,7 +22,9 @@ const help = """
   report                    show each side's version of events so far
   end                       end the conversation, and disconnect both programs
   A CONDITION is a PATTERN, and then any of: answering PATTERN, after PATTERN, before PATTERN.
+  End it with the word again to hold only repeats, which no other breakpoint holds.
   A PATTERN is client, server or any, then a kind or *, then tests such as amount>100 or #=3.
+  A repeat is a resend of a message that its receiver has had. It can be dropped, but not edited.
 
   """
 

@@ -635,6 +635,74 @@ test "after a lost ack, the request is a repeat and the ack is new" with scenari
   })
 }
 
+test "a lost request is new when it's resent, and is a repeat after that" with scenarios {
+  with_relay(() => {
+    begin_lesson(["client pay"])
+    expect relayed(:client, "1 pay") == ""
+    for line in ["set n=1", "drop", "continue"] { _ = command(line) }
+    expect relayed(:client, "2 note") == "1 note\n"
+    expect relayed(:client, "1 pay") == ""
+    _ = command("continue")
+    expect receive("server") == "2 pay\n"
+    expect relayed(:server, "1 re=2 ack") == "1 re=1 ack\n"
+    expect relayed(:client, "1 pay") == "2 pay\n"
+    expect relayed(:client, "3 bye") == "3 bye\n"
+    expect command("report").starts_with("""
+      == bank, conversation 1: the client's version
+      sent (dropped)            1 pay
+      sent (their 1)            2 note
+      resent (their 2)          1 pay
+      got                       1 re=1 ack
+      resent (their 2)          1 pay
+      sent                      3 bye
+      ==
+      """)
+  })
+}
+
+test "copies that pile up follow the first, with its edits, on one `continue`" with scenarios {
+  with_relay(() => {
+    begin_lesson(["client pay"])
+    for _ in 0..3 { expect relayed(:client, "1 pay n=5") == "" }
+    for line in ["set n=9", "insert server audit", "continue"] { _ = command(line) }
+    expect receive("server") == "1 audit\n" + "2 pay n=9\n".repeat(3)
+    for _ in 0..2 { expect relayed(:server, "1 re=1 books") == "" }
+    expect receive("instructor") == "server replied to you: 1 re=1 books\n".repeat(2)
+  })
+}
+
+test "`again` holds a repeat, which she can drop or pass on but not change" with scenarios {
+  with_relay(() => {
+    begin_lesson(["client pay again"])
+    expect relayed(:client, "1 pay n=5") == "1 pay n=5\n"
+    expect relayed(:client, "1 pay n=5") == ""
+    held = "held repeat from client at breakpoint 1: 1 pay n=5\n"
+    expect receive("instructor").ends_with(held) and command("status").ends_with("{held}ok\n")
+    for line in ["set n=1", "unset n", "edit bye"] { expect is_refused(line) }
+    for line in ["drop", "continue"] { _ = command(line) }
+    expect receive("server") == ""
+
+    expect relayed(:client, "1 pay n=5") == ""
+    _ = command("continue")
+    expect receive("server") == "1 pay n=5\n"
+  })
+}
+
+test "a resend, her `repeat` and an insert that race each give just one line" with scenarios {
+  with_relay(() => {
+    begin_lesson([])
+    expect relayed(:client, "1 a") == "1 a\n"
+    simulate(only: [], () => {
+      _ = tasks.all(
+        () => send("client", "1 a\n2 b\n"),
+        () => send("instructor", "repeat server 1\ninsert server b\n"),
+      )
+    })
+
+    expect receive("server") is "1 a\n1 a\n2 b\n3 b\n" | "1 a\n2 b\n1 a\n3 b\n"
+  })
+}
+
 const report_of_one_exchange = """
   == bank, conversation 1: the client's version
   sent                      1 ask
