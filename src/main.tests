@@ -971,6 +971,7 @@ fn Classroom.perform(edit self, act: Act) -> Text {
       news = receive(@her())
       match outcome {
         :queued => expect reply == "" and news.starts_with("{from} sent: {line}\n")
+        :queued_again => expect reply == "" and news.starts_with("{from} resent: {line}\n")
         :shown_to_her => expect reply == "" and news == "{from} replied to you: {line}\n"
         :refused => {
           expect reply.starts_with("error ") and reply.count("\n") == 1
@@ -1008,7 +1009,9 @@ fn Classroom.perform(edit self, act: Act) -> Text {
 
 fn Classroom.take_step(edit self, step: Step) {
   (number, since) = (@model.current(), checkpoint())
-  news = @perform(@model.take_step(step))
+  act = @model.take_step(step)
+  if step is :resend(_, _) and act is :nothing { return }  // It has sent nothing yet.
+  news = @perform(act)
   if step is :end {
     expect news.ends_with(@model.report("bank", number))
     expect since.output() == @model.report("bank", number)
@@ -1032,7 +1035,7 @@ test "what the programs read, and what she's told, agree with the model" (seed: 
   with_relay(() => {
     var classroom = Classroom {}
     attach(classroom.her())
-    for step in lesson(seed, 80) + [Step.leave, :end] {
+    for step in lesson(seed, 100) + [Step.leave, :end] {
       if step is :hang_up(_) | :cut_off(_) | :time_out { continue }
       classroom.take_step(step)
       if step is :end {

@@ -7,13 +7,15 @@ import ./side { Both, Side }
 
 pub type Link = answering | after | before
 
-pub data Rule { shape: Shape, clauses: List<(Link, Shape)> }
+pub data Rule { shape: Shape, clauses: List<(Link, Shape)>, is_again: Bool = false }
 
 pub type Flaw = repeated | skipping | unknown_reference | hidden_reference | no_kind | no_number
 
-// `answers` picks one of the messages that can be answered, counting back from the latest.
+// `answers` picks one of the messages that can be answered, counting back from the latest, and
+// `which` picks one to resend or repeat in the same way.
 pub type Step =
   | send(from: Side, content: Content, answers: u8?, has_crlf: Bool)
+  | resend(from: Side, which: u8)
   | garble(from: Side, flaw: Flaw)
   | dial(Side)
   | hang_up(Side)
@@ -21,6 +23,7 @@ pub type Step =
   | time_out
   | end
   | insert(to: Side, content: Content, answers: u8?)
+  | repeat(to: Side, which: u8)
   | pause
   | step
   | resume
@@ -33,7 +36,7 @@ pub type Step =
   | leave      // She leaves, and comes back.
   | hand_over  // Another takes over, and then she leaves.
 
-pub type Outcome = queued | shown_to_her | refused
+pub type Outcome = queued | queued_again | shown_to_her | refused
 
 // What to do to the real relay for a step, and whether the relay should accept it.
 pub type Act =
@@ -50,6 +53,7 @@ pub type Act =
 data Note {
   from: Side,
   name: Int,
+  time: Int,  // when this copy was sent. A message is named for the time of its first copy.
   content: Content,
   answers: Int?,
   has_crlf: Bool = false,
@@ -58,16 +62,25 @@ data Note {
 
 type Seat = empty | talking | hung_up | gone
 
+// Why a program was given a line.
+type Cause = new | resend | her_repeat
+
 // A line of a program's version of events.
-type Row = sent(Note) | got(index: Int, is_missed: Bool) | refused(Text) | hung_up | cut_off
+type Row =
+  | sent(Note)
+  | got(index: Int, cause: Cause, is_missed: Bool)
+  | refused(Text)
+  | hung_up
+  | cut_off
 
 // What each conversation begins afresh.
 type Talk {
   seats: Both<Seat> = Both { client: :empty, server: :empty },
   told_of_hang_up: Set<Side> = Set(),
-  sent: List<Note> = [],  // from both sides, as they were written
-  seen: Both<List<Note>> = Both { client: [], server: [] },
+  sent: List<Note> = [],  // from both sides, as they were written, and each just once
+  seen: Both<List<Note>> = Both { client: [], server: [] },  // each just once
   queue: List<Note> = [],
+  dropped: Set<Int> = Set(),  // the times of the copies that she dropped
   rows: Both<List<Row>> = Both { client: [], server: [] },
   is_paused: Bool = false,
   stopped_by: Int? = none,  // the breakpoint at which the first of the queue was held
@@ -96,7 +109,8 @@ fn reference(number: Int?) -> Text {
 }
 
 fn Rule.text(self) -> Text {
-  @shape.text() + @clauses.map(((link, shape)) => " {link} {shape.text()}").join("")
+  clauses = @clauses.map(((link, shape)) => " {link} {shape.text()}").join("")
+  @shape.text() + clauses + if @is_again { " again" } else { "" }
 }
 
 fn Talk.sent_by(self, side: Side) -> List<Note> { @sent.filter(note => note.from == side) }
@@ -118,11 +132,15 @@ fn Talk.fits(self, shape: Shape, note: Note) -> Bool {
   shape.fits(note.from, @number_of(note), note.content)
 }
 
+// The number by which its receiver knows a message, if it has been given it.
+fn Talk.known_as(self, note: Note) -> Int? { place_of(note.name, @seen.of(opposite(note.from))) }
+
 fn Talk.meets(self, rule: Rule, note: Note) -> Bool {
+  if rule.is_again != (@known_as(note) is not none) { return false }
   @fits(rule.shape, note) and rule.clauses.all(((link, shape)) => match link {
     :answering => @sent.any(each => each.name == note.answers and @fits(shape, each))
-    :after => @sent.any(each => each.name < note.name and @fits(shape, each))
-    :before => not @sent.any(each => each.name < note.name and @fits(shape, each))
+    :after => @sent.any(each => each.time < note.time and @fits(shape, each))
+    :before => not @sent.any(each => each.time < note.time and @fits(shape, each))
   })
 }
 
@@ -139,10 +157,15 @@ fn Talk.remove_first(edit self) -> Note {
   @queue.remove(0)
 }
 
+fn Talk.show(edit self, to: Side, number: Int, cause: Cause) {
+  @rows.of(to).push(:got(number - 1, cause, @seats.of(to) == :gone))
+}
+
 fn Talk.give(edit self, note: Note) {
   to = opposite(note.from)
-  @rows.of(to).push(:got(@seen.of(to).size, @seats.of(to) == :gone))
+  if @known_as(note) is some(number) { return @show(to, number, :resend) }
   @seen.of(to).push(note)
+  @show(to, @seen.of(to).size, :new)
 }
 
 fn Talk.pass_first(edit self) { @give(@remove_first()) }
@@ -152,9 +175,9 @@ fn Talk.resume(edit self) {
   @is_paused = false
 }
 
-// Returns false if nothing is held.
+// Returns false if nothing is held, or a repeat is.
 fn Talk.edit_held(edit self, change: fn(edit Content)) -> Bool {
-  if not @has_held() { return false }
+  if not @has_held() or @known_as(@queue[0]) is not none { return false }
   change(edit @queue[0].content)
   @queue[0].is_edited = true
   true
@@ -210,12 +233,28 @@ fn Model.send(edit self, from: Side, content: Content, choice: u8?, has_crlf: Bo
   if @talk.seats.of(from) != :talking { return :nothing }
   seen = @talk.seen.of(from)
   answers = pick(choice, seen.size).map(number => seen[number - 1].name)
-  note = Note { from, name: @next_name(), content, answers, has_crlf }
+  name = @next_name()
+  note = Note { from, name, time: name, content, answers, has_crlf }
   @talk.sent.push(note)
-  @talk.rows.of(from).push(:sent(note))
-  outcome: Outcome = if @talk.answers_insert(note) { :shown_to_her } else { :queued }
-  if outcome == :queued { @talk.queue.push(note) }
-  :say(from, @talk.line_sent(note), has_crlf, outcome)
+  @talk.hear(note, :queued)
+}
+
+fn Model.resend(edit self, from: Side, choice: u8) -> Act {
+  if @talk.seats.of(from) != :talking { return :nothing }
+  own = @talk.sent_by(from)
+  number = pick(choice, own.size) else return :nothing
+  note = Note { ..own[number - 1], time: @next_name() }
+  @talk.hear(note, :queued_again)
+}
+
+fn Talk.hear(edit self, note: Note, if_queued: Outcome) -> Act {
+  @rows.of(note.from).push(:sent(note))
+  if @answers_insert(note) {
+    return :say(note.from, @line_sent(note), note.has_crlf, :shown_to_her)
+  }
+
+  @queue.push(note)
+  :say(note.from, @line_sent(note), note.has_crlf, if_queued)
 }
 
 fn Model.garble(edit self, from: Side, flaw: Flaw) -> Act {
@@ -253,9 +292,19 @@ fn Model.insert(edit self, to: Side, content: Content, choice: u8?) -> Act {
   own = @talk.sent_by(to)
   number = pick(choice, own.size)
   answers = number.map(n => own[n - 1].name)
-  note = Note { from: opposite(to), name: @next_name(), content, answers }
+  name = @next_name()
+  note = Note { from: opposite(to), name, time: name, content, answers }
   @talk.give(note)
   :order("insert {to} {reference(number)}{note.body()}", true)
+}
+
+// She sometimes names the number after the last.
+fn Model.repeat(edit self, to: Side, choice: u8) -> Act {
+  count = @talk.seen.of(to).size
+  number = count + 1 - Int(choice) % (count + 1)
+  is_accepted = number <= count and @talk.is_here(to) and not @talk.told_of_hang_up.has(to)
+  if is_accepted { @talk.show(to, number, :her_repeat) }
+  :order("repeat {to} {number}", is_accepted)
 }
 
 fn Model.add_breakpoint(edit self, rule: Rule) -> Act {
@@ -281,6 +330,7 @@ fn Model.act(edit self, step: Step) -> Act {
   (has_held, was_paused) = (@talk.has_held(), @talk.is_paused)
   match step {
     :send(from, content, choice, has_crlf) => @send(from, content, choice, has_crlf)
+    :resend(from, choice) => @resend(from, choice)
     :garble(from, flaw) => @garble(from, flaw)
     :dial(side) => @dial(side)
     :hang_up(side) => {
@@ -305,6 +355,7 @@ fn Model.act(edit self, step: Step) -> Act {
       :order("end", true)
     }
     :insert(to, content, choice) => @insert(to, content, choice)
+    :repeat(to, choice) => @repeat(to, choice)
     :pause => {
       @talk.is_paused = true
       :order("pause", not was_paused)
@@ -318,7 +369,7 @@ fn Model.act(edit self, step: Step) -> Act {
       :order("step", has_held)
     }
     :drop => {
-      if has_held { _ = @talk.remove_first() }
+      if has_held { @talk.dropped.add(@talk.remove_first().time) }
       :order("drop", has_held)
     }
     :rewrite(content) => {
@@ -367,8 +418,10 @@ fn Model.conversation(self, number: Int) -> read Talk { @earlier.get(number - 1)
 pub fn Model.stream(self, number: Int, side: Side) -> Text {
   talk = @conversation(number)
   var stream = ""
-  for index, note in talk.seen.of(side) {
-    stream.add(talk.line_seen(side, index) + if note.has_crlf { "\r\n" } else { "\n" })
+  for row in talk.rows.of(side) {
+    :got(index, _, _) = row else continue
+    ending = if talk.seen.of(side)[index].has_crlf { "\r\n" } else { "\n" }
+    stream.add(talk.line_seen(side, index) + ending)
   }
 
   stream
@@ -382,13 +435,11 @@ fn crossing_remarks(note: Note, here: Int, there: Int) -> List<Text> {
 }
 
 fn Talk.remarks_on_sent(self, note: Note) -> List<Text> {
-  arrived = @seen.of(opposite(note.from))
-  if place_of(note.name, arrived) is some(there) {
-    return crossing_remarks(arrived[there - 1], @number_of(note), there)
-  }
-
   if @answers_insert(note) { return ["to the instructor"] }
-  if place_of(note.name, @queue) is none { ["dropped"] } else { ["not delivered"] }
+  if @dropped.has(note.time) { return ["dropped"] }
+  if @queue.any(each => each.time == note.time) { return ["not delivered"] }
+  there = @known_as(note) else panic("it was passed on")
+  crossing_remarks(@seen.of(opposite(note.from))[there - 1], @number_of(note), there)
 }
 
 fn Talk.remarks_on_got(self, note: Note, here: Int) -> List<Text> {
@@ -403,12 +454,20 @@ fn labeled(verb: Str, remarks: [Text], line: Str) -> Text {
 
 fn Talk.row_text(self, side: Side, row: Row) -> Text {
   match row {
-    :sent(note) => labeled("sent", @remarks_on_sent(note), @line_sent(note))
-    :got(index, is_missed) => labeled(
-      if is_missed { "missed" } else { "got" },
-      @remarks_on_got(@seen.of(side)[index], index + 1),
-      @line_seen(side, index),
+    :sent(note) => labeled(
+      if note.time == note.name { "sent" } else { "resent" },
+      @remarks_on_sent(note),
+      @line_sent(note),
     )
+    :got(index, cause, is_missed) => {
+      verb = if is_missed { "missed" } else { "got" }
+      remarks = @remarks_on_got(@seen.of(side)[index], index + 1)
+      match cause {
+        :new => labeled(verb, remarks, @line_seen(side, index))
+        :resend => labeled("{verb} again", remarks, @line_seen(side, index))
+        :her_repeat => labeled("{verb} again", ["by the instructor"], @line_seen(side, index))
+      }
+    }
     :refused(line) => labeled("refused", [], line)
     :hung_up => "hung up"
     :cut_off => "was disconnected"
@@ -432,11 +491,16 @@ pub fn Model.is_closed(self, number: Int, side: Side) -> Bool {
 
 pub fn Model.is_paused(self) -> Bool { @talk.is_paused }
 
-// The held message's sender, its number and the breakpoint that it met.
+// The held copy's sender, how many copies it had sent by then, and the breakpoint that it met.
 pub fn Model.held(self) -> (Side, Int, Int?)? {
   if not @talk.has_held() { return none }
   note = @talk.queue[0]
-  (note.from, @talk.number_of(note), @talk.stopped_by)
+  count = @talk.rows.of(note.from).count(row => row is :sent(each) and each.time <= note.time)
+  (note.from, count, @talk.stopped_by)
+}
+
+pub fn Model.holds_repeat(self) -> Bool {
+  @talk.has_held() and @talk.known_as(@talk.queue[0]) is not none
 }
 
 // Generated lists are short and have few messages, so references seldom get far apart in them, and
@@ -489,6 +553,7 @@ fn random_rule(edit rng: Rng) -> Rule {
       rng.below(3),
       _ => (one_of(edit rng, Link.all), random_shape(edit rng)),
     ),
+    is_again: rng.below(4) == 0,
   }
 }
 
@@ -501,7 +566,7 @@ fn random_step(edit rng: Rng) -> Step {
   (side, name) = (one_of(edit rng, Side.all), one_of(edit rng, Name.all))
   content = random_content(edit rng)
   answers: u8? = if rng.below(3) == 0 { none } else { u8(rng.below(5)) }
-  match rng.below(100) {
+  match rng.below(125) {
     0..=39 => :send(side, content, answers, rng.below(4) == 0)
     40..=46 => :insert(side, content, answers)
     47..=52 => :add_breakpoint(random_rule(edit rng))
@@ -515,6 +580,8 @@ fn random_step(edit rng: Rng) -> Step {
     66 => :hand_over
     67..=69 => :garble(side, one_of(edit rng, Flaw.all))
     70..=77 => :dial(side)
+    100..=119 => :resend(side, u8(rng.below(5)))
+    120..=124 => :repeat(side, u8(rng.below(5)))
     else => one_of<Step>(edit rng, [:pause, :step, :drop, :resume, :resume, :resume])
   }
 }

@@ -1,5 +1,6 @@
 import ./helpers { inbox, order, say }
 import ./model { Act, Model, Rule, Step, lesson }
+import ./narration
 import ./pattern_model { Shape }
 import ./report { Report }
 
@@ -134,6 +135,7 @@ fn compare(steps: [Step]) {
     compare_session(session, model, model.current())
     expect session.is_paused == model.is_paused()
     expect session.held.map(held => (held.from, held.serial, held.breakpoint)) == model.held()
+    expect narration.status(session).contains("\nheld repeat from ") == model.holds_repeat()
     expect driver.room.sessions.size() == 1
   }
 }
@@ -144,4 +146,4 @@ test "a room agrees with the model" (steps: List<Step>) {
   compare(steps)
 }
 
-test "a room agrees with the model through a long lesson" (seed: u64) { compare(lesson(seed, 200)) }
+test "a room agrees with the model through a long lesson" (seed: u64) { compare(lesson(seed, 250)) }
