@@ -5,6 +5,7 @@
 // *serial*, which is its place among all that crossed in that direction, and is never on the wire.
 import shared_state { Table, Visitor }
 import ./body { Body }
+import ./first_copies { FirstCopies }
 import ./message { Message, wire_form }
 import ./numbered { Numbered }
 import ./side { Both, Side, other }
@@ -25,13 +26,12 @@ type History {
   sent: Numbered<Message> = Numbered(),
   fates: Numbered<Fate> = Numbered(),
   received: Numbered<Delivery> = Numbered(),
+  first_sent: FirstCopies = FirstCopies(),
+  first_received: FirstCopies = FirstCopies(),
 
-  // For each number, the serial of its first copy.
-  first_sent: Numbered<Int> = Numbered(),
-  first_received: Numbered<Int> = Numbered(),
-
-  // For each number of its own that got through, the serial of the peer's first copy.
-  arrivals: Table<Int, Int> = Table(),
+  // By a message's number, the serial of the resend that was the first of its copies to get
+  // through.
+  late_arrivals: Table<Int, Int> = Table(),
 }
 
 pub type Conversation {
@@ -105,7 +105,7 @@ spec fn receives_in_sequence(own: History) -> Bool {
     }
 }
 
-spec fn is_increasing(serials: Numbered<Int>) -> Bool {
+spec fn is_increasing(serials: FirstCopies) -> Bool {
   every n in 1..=serials.count {
     every m in 1..n {
       serials.get(m) is some(earlier) and serials.get(n) is some(later) and earlier < later
@@ -197,18 +197,18 @@ spec fn is_accounted_for(own: History, peer: History) -> Bool {
 // the first of them is new to the peer, and the others are repeats, which only a resend can cause.
 spec fn arrives_once(own: History, peer: History) -> Bool {
   (every n: Int {
-    if own.arrivals.get(n) is some(first) {
-      peer.received.get(first) is some(got)
-        and not got.is_repeat
-        and got.origin is :relayed(serial, _)
-        and own.sent.get(serial) is some(sent)
+    if own.late_arrivals.get(n) is some(serial) {
+      own.sent.get(serial) is some(sent)
         and sent.number == n
+        and own.fates.get(serial) is some(:delivered(_))
     }
   })
     and every i in 1..=peer.received.count {
       if peer.received.get(i) is some(got) and got.origin is :relayed(serial, _) {
         own.sent.get(serial) is some(sent)
-          and own.arrivals.get(sent.number) == peer.first_received.get(got.message.number)
+          and own.leading_copy(sent.number) is some(leader)
+          and own.fates.get(leader) is some(:delivered(first))
+          and peer.first_received.get(got.message.number) == first
       }
     }
 }
@@ -226,13 +226,18 @@ spec fn is_exact_copy(own: History, peer: History) -> Bool {
 
 pub fn Conversation.new() -> Conversation { Conversation {} }
 
+// The serial of the first copy of a message to get through, or of its very first if none has.
+fn History.leading_copy(self, number: Int) -> Int? {
+  @late_arrivals.get(number) else @first_sent.get(number)
+}
+
 fn History.visit_tables(edit self, edit visitor: Visitor) {
   @sent.visit(edit visitor)
   @fates.visit(edit visitor)
   @received.visit(edit visitor)
   @first_sent.visit(edit visitor)
   @first_received.visit(edit visitor)
-  @arrivals.visit(edit visitor)
+  @late_arrivals.visit(edit visitor)
 }
 
 pub fn Conversation.visit_tables(edit self, edit visitor: Visitor) {
@@ -285,9 +290,11 @@ pub fn Conversation.is_resend(self, side: Side, serial: Int) -> Bool {
 // What the receiver was given for an earlier copy of this one, or none if none got through. Once
 // this copy's turn has come, the answer never changes.
 fn Conversation.earlier_delivery(self, side: Side, serial: Int) -> read Delivery? {
-  number = (try @sides.of(side).sent.get(serial)).number
-  got = try @sides.of(other(side)).received.get(try @sides.of(side).arrivals.get(number))
-  if got.origin is :relayed(first, _) and first < serial { got } else { none }
+  own = @sides.of(side)
+  leader = try own.leading_copy((try own.sent.get(serial)).number)
+  if leader >= serial { return none }
+  :delivered(there) = (try own.fates.get(leader)) else return none
+  @sides.of(other(side)).received.get(there)
 }
 
 pub fn Conversation.is_repeat(self, side: Side, serial: Int) -> Bool {
@@ -473,10 +480,12 @@ pub fn Conversation.pass_next(edit self, from: Side, edited: Body?) {
     @changes += 1
   }
 
+  if @is_resend(from, serial) {
+    @sides.of(from).late_arrivals.put(@sent(from, serial).number, serial)
+  }
+
   @sides.of(other(from)).receive_new(message, :relayed(serial, edited is not none))
-  there = @received_count(other(from))
-  @sides.of(from).fates.add(:delivered(there))
-  @sides.of(from).arrivals.put(@sent(from, serial).number, there)
+  @sides.of(from).fates.add(:delivered(@received_count(other(from))))
 }
 
 fn History.receive_new(edit self, take message: Message, origin: Origin) {
