@@ -117,7 +117,7 @@ fn Condition.is_met(
   edit budget: Int,
 ) -> Bool fails OutOfBudget {
   proved require @is_sound(conversation, journal.items) and candidate.position <= journal.size
-  proved require is_repeat == conversation.is_repeat(candidate.from, candidate.serial)
+  proved require is_repeat == conversation.was_given_before(candidate.from, candidate.serial)
   claim @is_sound(conversation, journal.items) and @is_like(old self)
   claim if succeeds {
     result == (old self).is_true_of(candidate, conversation, journal.items)
@@ -278,7 +278,7 @@ spec fn Condition.is_true_of(
   conversation: Conversation,
   events: [Event],
 ) -> Bool {
-  @is_for_repeats == conversation.is_repeat(next.from, next.serial)
+  @is_for_repeats == conversation.was_given_before(next.from, next.serial)
     and fits(@pattern, conversation, next.from, next.serial)
     and every clause in @clauses { clause.is_true_of(next, conversation, events) }
 }

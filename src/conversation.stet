@@ -29,18 +29,25 @@ type History {
   first_sent: FirstCopies = FirstCopies(),
   first_received: FirstCopies = FirstCopies(),
 
-  // By a message's number, the serial of the resend that was the first of its copies to get
-  // through.
+  // For each number whose first copy was dropped, the serial of any resend that took its place.
   late_arrivals: Table<Int, Int> = Table(),
 }
+  // Rule 1 of NOTES.md, and the same of what the program sends.
+  claim receives_in_sequence(self)
+  claim sends_in_sequence(self)
+  claim every number: Int {
+    if @late_arrivals.get(number) is some(serial) {
+      @sent.get(serial) is some(sent)
+        and sent.number == number
+        and @fates.get(serial) is some(:delivered(_))
+    }
+  }
 
 pub type Conversation {
   sides: Both<History> = Both { client: History {}, server: History {} },
   pub readonly changes: Int = 0,  // how many edits, drops, inserts and `repeat`s took effect
 }
-  // Rules 1 to 5 and 11 of NOTES.md, for both programs.
-  claim every side: Side { sends_in_sequence(@sides.of(side)) }
-  claim every side: Side { receives_in_sequence(@sides.of(side)) }
+  // Rules 2 to 5 and 11, for both programs.
   claim every side: Side { refers_to_known_messages(@sides.of(side)) }
   claim every side: Side { is_faithful(@sides.of(side), @sides.of(other(side))) }
   claim every side: Side { is_in_order(@sides.of(side)) }
@@ -51,6 +58,11 @@ pub type Conversation {
     if @changes == 0 { is_exact_copy(@sides.of(side), @sides.of(other(side))) }
   }
   claim every method { @continues(old self) }
+  claim every method except [insert, repeat] {
+    every side: Side {
+      is_relayed_after(@sides.of(side), (old self).received_count(side))
+    }
+  }
 
 pub spec fn Conversation.continues(self, was: Conversation) -> Bool {
   every side: Side { only_grows(was.sides.of(side), @sides.of(side)) }
@@ -70,6 +82,13 @@ spec fn only_grows(was: History, now: History) -> Bool {
     and (every i in 1..=was.sent.count { now.sent.get(i) == was.sent.get(i) })
     and (every i in 1..=was.fates.count { now.fates.get(i) == was.fates.get(i) })
     and every i in 1..=was.received.count { now.received.get(i) == was.received.get(i) }
+}
+
+// Beyond its first `count` copies, the program has been given nothing of the instructor's.
+spec fn is_relayed_after(own: History, count: Int) -> Bool {
+  every i in count + 1..=own.received.count {
+    own.received.get(i) is some(got) and got.origin is :relayed(_, _)
+  }
 }
 
 // A program's new messages are numbered 1, 2, 3 and so on, and any other copy is an exact resend.
@@ -116,6 +135,10 @@ spec fn is_increasing(serials: FirstCopies) -> Bool {
 // The first copy that the program received with this number.
 spec fn History.got_as(self, number: Int) -> Delivery? {
   @received.get(try @first_received.get(number))
+}
+
+spec fn History.has_got_through(self, number: Int) -> Bool {
+  @leading_copy(number) is some(leader) and @fates.get(leader) is some(:delivered(_))
 }
 
 // No reply, even an inserted one, names a message that the program doesn't know of.
@@ -193,24 +216,16 @@ spec fn is_accounted_for(own: History, peer: History) -> Bool {
   }
 }
 
-// All the copies of a message that get through have one number, which no other message has. So
-// the first of them is new to the peer, and the others are repeats, which only a resend can cause.
+// Every copy that gets through arrives under the number that its leading copy did.
 spec fn arrives_once(own: History, peer: History) -> Bool {
-  (every n: Int {
-    if own.late_arrivals.get(n) is some(serial) {
+  every i in 1..=peer.received.count {
+    if peer.received.get(i) is some(got) and got.origin is :relayed(serial, _) {
       own.sent.get(serial) is some(sent)
-        and sent.number == n
-        and own.fates.get(serial) is some(:delivered(_))
+        and own.leading_copy(sent.number) is some(leader)
+        and own.fates.get(leader) is some(:delivered(first))
+        and peer.first_received.get(got.message.number) == first
     }
-  })
-    and every i in 1..=peer.received.count {
-      if peer.received.get(i) is some(got) and got.origin is :relayed(serial, _) {
-        own.sent.get(serial) is some(sent)
-          and own.leading_copy(sent.number) is some(leader)
-          and own.fates.get(leader) is some(:delivered(first))
-          and peer.first_received.get(got.message.number) == first
-      }
-    }
+  }
 }
 
 // The program has received all of the peer's copies that aren't waiting, just as they were sent.
@@ -229,6 +244,37 @@ pub fn Conversation.new() -> Conversation { Conversation {} }
 // The serial of the first copy of a message to get through, or of its very first if none has.
 fn History.leading_copy(self, number: Int) -> Int? {
   @late_arrivals.get(number) else @first_sent.get(number)
+}
+
+// The oldest copy that's waiting is the first of its message to get through.
+fn History.settle_new(edit self, there: Int) {
+  proved require @sent.get(@fates.count + 1) is some(sent) and not @has_got_through(sent.number)
+  spec next = old @fates.count + 1
+  claim @fates.count == next and @fates.get(next) is some(:delivered(given)) and given == there
+  claim every number: Int {
+    @leading_copy(number)
+      == if @sent.get(next)?.number == number {
+        some(next)
+      } else {
+        (old self).leading_copy(number)
+      }
+  }
+
+  claim only_grows(old self, self)
+  claim identical(self, History { ..old self, fates: @fates, late_arrivals: @late_arrivals })
+
+  serial = @fates.count + 1
+  number = (@sent.get(serial) else panic("a copy is waiting")).number
+  if @first_sent.get(number) != serial { @late_arrivals.put(number, serial) }
+  @fates.add(:delivered(there))
+}
+
+fn History.receive_new(edit self, take message: Message, origin: Origin) {
+  proved require message.number == @first_received.count + 1
+  claim only_grows(old self, self)
+
+  @received.add(Delivery { message: Frozen.of(message), origin, is_repeat: false })
+  @first_received.add(@received.count)
 }
 
 fn History.visit_tables(edit self, edit visitor: Visitor) {
@@ -298,7 +344,17 @@ fn Conversation.earlier_delivery(self, side: Side, serial: Int) -> read Delivery
 }
 
 pub fn Conversation.is_repeat(self, side: Side, serial: Int) -> Bool {
+  claim result == @was_given_before(side, serial)
+
   @earlier_delivery(side, serial) is not none
+}
+
+// An earlier copy of the very same message was delivered.
+pub spec fn Conversation.was_given_before(self, side: Side, serial: Int) -> Bool {
+  opaque
+  @message(side, serial) is some(sent) and any earlier in 1..serial {
+    @message(side, earlier) == sent and @sides.of(side).fates.get(earlier) is some(:delivered(_))
+  }
 }
 
 // Returns none for a copy that's still waiting.
@@ -366,17 +422,43 @@ pub spec fn Conversation.has_repeated(self, was: Conversation, to: Side, number:
     and got.message.number == number
 }
 
-// The other program has been given this copy: as it was before if it's a repeat, and otherwise as a
-// new message, with the `edited` body or else its own.
+// The other program has been given this copy. Unless it was a repeat, which can't be edited, it had
+// the `edited` body or else its own.
 pub spec fn Conversation.has_delivered(self, from: Side, serial: Int, edited: Body?) -> Bool {
   @sides.of(from).sent.get(serial) is some(sent)
     and @sides.of(from).fates.get(serial) is some(:delivered(there))
     and @sides.of(other(from)).received.get(there) is some(got)
-    and if @earlier_delivery(from, serial) is some(earlier) {
-      got.is_repeat and got.message.value == earlier.message.value and edited is none
-    } else {
-      not got.is_repeat and got.message.body == (edited else sent.body)
-    }
+    and if got.is_repeat { edited is none } else { got.message.body == (edited else sent.body) }
+}
+
+// Since `was`, just the oldest copy that was waiting from this side has been settled.
+spec fn Conversation.has_settled_one(self, was: Conversation, from: Side) -> Bool {
+  @settled_count(from) == was.settled_count(from) + 1
+    and @settled_count(other(from)) == was.settled_count(other(from))
+    and @received_count(from) == was.received_count(from)
+    and @has_heard_no_more(was)
+}
+
+// It was kept for the instructor.
+spec fn Conversation.has_kept_one(self, was: Conversation, from: Side) -> Bool {
+  @has_settled_one(was, from)
+    and @fate(from, @settled_count(from)) is some(:to_instructor)
+    and @received_count(other(from)) == was.received_count(other(from))
+    and @changes == was.changes
+}
+
+// It was given to the other program, which has been given nothing else.
+spec fn Conversation.has_passed_one(self, was: Conversation, from: Side, edited: Body?) -> Bool {
+  next = @settled_count(from)
+  @has_settled_one(was, from)
+    and @has_delivered(from, next, edited)
+    and @received_count(other(from)) == was.received_count(other(from)) + 1
+    and @sides.of(other(from)).received.get(@received_count(other(from))) is some(got)
+    and got.origin is :relayed(serial, is_edited)
+    and serial == next
+    and got.is_repeat == was.is_repeat(from, next)
+    and (got.is_repeat or is_edited == (edited is not none))
+    and (edited is not none or @changes == was.changes)
 }
 
 // The lines of the messages that a program was given, from serial `first` to `last`.
@@ -430,7 +512,8 @@ pub fn Conversation.accept(edit self, from: Side, take message: Message) fails M
       fail :never_received(answered)
     }
 
-    @sides.of(from).first_sent.add(@sent_count(from) + 1)
+    serial = @sent_count(from) + 1
+    @sides.of(from).first_sent.add(serial)
   }
 
   @sides.of(from).sent.add(message)
@@ -441,56 +524,95 @@ pub fn Conversation.accept(edit self, from: Side, take message: Message) fails M
 pub fn Conversation.pass_next(edit self, from: Side, edited: Body?) {
   require @settled_count(from) < @sent_count(from)
   proved require edited is none or not @is_repeat(from, @settled_count(from) + 1)
-  claim @settled_count(from) == old @settled_count(from) + 1
-  claim @fate(from, @settled_count(from)) is some(:delivered(_) | :to_instructor)
-  claim if edited is none { @changes == old @changes }
   spec next = old @settled_count(from) + 1
   claim if (old self).is_reply_to_insert(from, next) {
-    @received_count(other(from)) == old @received_count(other(from))
+    @has_kept_one(old self, from)
   } else {
-    @has_delivered(from, next, edited)
-      and @received_count(other(from)) == old @received_count(other(from)) + 1
-      and @received(other(from), @received_count(other(from))).origin is :relayed(given, is_edited)
-      and given == next
-      and ((old self).is_repeat(from, next) or is_edited == (edited is not none))
+    @has_passed_one(old self, from, edited)
   }
 
   serial = @settled_count(from) + 1
-  if @earlier_delivery(from, serial) is some(earlier) {
-    origin = Origin.relayed(serial, earlier.origin is :relayed(_, true))
-    again = Delivery { message: earlier.message, origin, is_repeat: true }
-    @sides.of(other(from)).received.add(again)
-    return @sides.of(from).fates.add(:delivered(@received_count(other(from))))
+  if @answers_insert(from, serial) {
+    @sides.of(from).fates.add(:to_instructor)
+  } else if @is_repeat(from, serial) {
+    @pass_repeat(from, serial)
+  } else {
+    @pass_new(from, serial, edited)
   }
+}
 
-  reply_to: Int? = match @answered(from, serial) {
-    none => none
-    some(:relayed(original, _)) => @sent(other(from), original).number
-    some(:inserted) => return @sides.of(from).fates.add(:to_instructor)
-  }
+fn Conversation.pass_repeat(edit self, from: Side, serial: Int) {
+  proved require serial == @settled_count(from) + 1 and @is_repeat(from, serial)
+  claim @has_passed_one(old self, from, none)
 
-  var message = Message {
-    ..@sent(from, serial),
-    number: @highest_received(other(from)) + 1,
-    reply_to,
-  }
+  earlier = @earlier_delivery(from, serial) else panic("it's a repeat")
+  origin = Origin.relayed(serial, earlier.origin is :relayed(_, true))
+  again = Delivery { message: earlier.message, origin, is_repeat: true }
+  there = @received_count(other(from)) + 1
+  @sides.of(other(from)).received.add(again)
+  @sides.of(from).fates.add(:delivered(there))
+}
 
+fn Conversation.pass_new(edit self, from: Side, serial: Int, edited: Body?) {
+  proved require serial == @settled_count(from) + 1 and serial <= @sent_count(from)
+  proved require not @is_repeat(from, serial) and not @is_reply_to_insert(from, serial)
+  claim @has_passed_one(old self, from, edited)
+
+  var message = @renumbered(from, serial)
+  there = @received_count(other(from)) + 1
   if edited is some(body) {
     message.body = body
     @changes += 1
   }
 
-  if @is_resend(from, serial) {
-    @sides.of(from).late_arrivals.put(@sent(from, serial).number, serial)
-  }
-
+  @sides.of(from).settle_new(there)
   @sides.of(other(from)).receive_new(message, :relayed(serial, edited is not none))
-  @sides.of(from).fates.add(:delivered(@received_count(other(from))))
+  prove is_in_order(@sides.of(other(from)))
+  prove is_in_order(@sides.of(from))
 }
 
-fn History.receive_new(edit self, take message: Message, origin: Origin) {
-  @received.add(Delivery { message: Frozen.of(message), origin, is_repeat: false })
-  @first_received.add(@received.count)
+// A message that's new to its receiver, with the number and the reference that it needs there.
+fn Conversation.renumbered(self, from: Side, serial: Int) -> Message {
+  proved require serial == @settled_count(from) + 1 and serial <= @sent_count(from)
+  proved require not @is_reply_to_insert(from, serial)
+  spec written = @sent(from, serial)
+  claim result.number == @highest_received(other(from)) + 1 and result.body == written.body
+  claim answers_the_same(written.reply_to, result.reply_to, @sides.of(from), @sides.of(other(from)))
+  claim if result.reply_to is some(n) { 1 <= n <= @highest_sent(other(from)) }
+  claim if @changes == 0 and not @is_repeat(from, serial) { result == written }
+
+  prove if @changes == 0 and not @is_repeat(from, serial) {
+    written.number == @highest_received(other(from)) + 1
+  } by {
+    has_next_number(@sides.of(from), @sides.of(other(from)), written)
+  }
+
+  prove if @changes == 0 and written.reply_to is some(n) {
+    @answered(from, serial) is some(:relayed(original, _))
+      and @sent(other(from), original).number == n
+  }
+
+  reply_to: Int? = match @answered(from, serial) {
+    none => none
+    some(:relayed(original, _)) => @sent(other(from), original).number
+    some(:inserted) => panic("a reply to an insert isn't passed on")
+  }
+
+  Message { ..@sent(from, serial), number: @highest_received(other(from)) + 1, reply_to }
+}
+
+// While nothing has been changed, the next new message already has the number that it needs.
+proof fn has_next_number(own: History, peer: History, next: Message) {
+  require is_exact_copy(peer, own) and arrives_once(own, peer)
+  require own.sent.get(own.fates.count + 1) == next and not own.has_got_through(next.number)
+  claim next.number == peer.first_received.count + 1
+
+  prove if own.first_sent.get(next.number) is some(first) { peer.received.get(first) is none }
+  prove if own.first_sent.get(next.number - 1) is some(before) {
+    peer.received.get(before) is some(got) and got.message.number == next.number - 1
+  }
+
+  prove peer.got_as(next.number) is none
 }
 
 // Removes the oldest copy that's waiting from a side.
@@ -522,10 +644,39 @@ pub fn Conversation.insert(edit self, to: Side, reply_to: Int?, body: Body) fail
 pub fn Conversation.repeat(edit self, to: Side, number: Int) fails Misnumbered {
   claim succeeds == (1 <= number <= @highest_received(to))
   claim if succeeds { @has_repeated(old self, to, number) }
+  claim @has_heard_no_more(old self)
+  claim every side: Side {
+    every serial: Int {
+      @was_given_before(side, serial) == (old self).was_given_before(side, serial)
+    }
+  }
+
   claim if fails { identical(self, old self) }
 
   if not (1 <= number <= @highest_received(to)) { fail :nothing_to_repeat(number) }
   again = Delivery { ..@received_as(to, number), origin: :inserted, is_repeat: true }
   @sides.of(to).received.add(again)
   @changes += 1
+}
+
+// Rule 11. A repeat that isn't hers comes from a resend, and `is_in_order` allows one for each.
+pub proof fn repeats_only_resends(talk: Conversation, from: Side, serial: Int) {
+  require 1 <= serial <= talk.received_count(other(from))
+
+  spec got = talk.received(other(from), serial)
+  claim if got.is_repeat and got.origin is :relayed(resend, _) {
+    any earlier in 1..resend { talk.message(from, earlier) == talk.message(from, resend) }
+  }
+}
+
+// A program that goes by numbers never acts on one message twice, or takes a new one for a repeat.
+pub proof fn numbers_identify_messages(talk: Conversation, from: Side, i: Int, j: Int) {
+  require 1 <= i < j <= talk.received_count(other(from))
+
+  spec one = talk.received(other(from), i)
+  spec another = talk.received(other(from), j)
+  claim if one.origin is :relayed(m, _) and another.origin is :relayed(n, _) {
+    (one.message.number == another.message.number)
+      == (talk.sent(from, m).number == talk.sent(from, n).number)
+  }
 }

@@ -40,6 +40,9 @@ claim never uses Report.next_page except [instructor.serve, program.print_report
 claim never uses Conversation.drop_next except [Session.drop_held]
 claim never uses Conversation.pass_next except [Session.pass_next]
 
+// Rule 11. Nor does any other repeat one for her.
+claim never uses Conversation.repeat except [Session.repeat]
+
 data Options is cli.Cli {
   listen: net.Address,  // where programs and instructors connect
 }

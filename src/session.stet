@@ -72,7 +72,7 @@ pub type Session {
       and held.from == @waiting.items[0].from
       and held.serial == @waiting.items[0].serial
       and not @conversation.is_reply_to_insert(held.from, held.serial)
-      and (held.edited is none or not @conversation.is_repeat(held.from, held.serial))
+      and (held.edited is none or not @conversation.was_given_before(held.from, held.serial))
   }
   // Short of the end, a program is told that the other has hung up only when nothing is waiting.
   claim every method {
@@ -329,6 +329,7 @@ pub fn Session.repeat(edit self, to: Side, number: Int) {
 
   if not @can_reach(to) { fail Refusal.unreachable(to) }
   @conversation.repeat(to, number)
+  prove @breakpoints.is_sound(@conversation, @journal.items)
   @journal.push_back(:received(to, @conversation.received_count(to)))
 }
 
@@ -441,6 +442,7 @@ fn Session.pass_or_hold(edit self, edit budget: Int) fails OutOfBudget {
   if @conversation.answers_insert(next.from, next.serial) { return @pass_next() }
   if @is_paused { return @hold(next, none) }
   met = @breakpoints.first_met(next, @conversation, @journal, edit budget)
+  prove if (old self).first_meets_breakpoint() { met is not none }
   if met is none { @pass_next() } else { @hold(next, met) }
 }
 
@@ -456,6 +458,7 @@ fn Session.pass_hang_ups(edit self) {
 fn Session.hold(edit self, next: Candidate, breakpoint: Int?) {
   proved require @held is none and @waiting.size > 0 and next == @waiting.items[0]
   proved require @must_wait(next)
+  claim @held is not none
 
   @is_paused = true
   @held = Held { from: next.from, serial: next.serial, breakpoint }
