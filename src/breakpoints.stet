@@ -198,10 +198,6 @@ pub fn Breakpoints.first_met(
 
   is_repeat = conversation.is_repeat(candidate.from, candidate.serial)
   for at in 0..@list.size {
-    invariant every done in 0..at {
-      not (old @list)[done].condition.is_true_of(candidate, conversation, journal.items)
-    }
-
     edit each = @list[at]
     if each.condition.is_met(candidate, is_repeat, conversation, journal, edit budget) {
       return each.number

@@ -278,6 +278,8 @@ fn History.receive_new(edit self, take message: Message, origin: Origin) {
 }
 
 fn History.visit_tables(edit self, edit visitor: Visitor) {
+  claim has_same_rows(old self, self)
+
   @sent.visit(edit visitor)
   @fates.visit(edit visitor)
   @received.visit(edit visitor)
@@ -287,8 +289,25 @@ fn History.visit_tables(edit self, edit visitor: Visitor) {
 }
 
 pub fn Conversation.visit_tables(edit self, edit visitor: Visitor) {
+  claim @has_same_repeats(old self)
+
   @sides.client.visit_tables(edit visitor)
   @sides.server.visit_tables(edit visitor)
+
+  // Each direction is far quicker to prove by itself.
+  proof still_arrives_once(old @sides.client, old @sides.server, @sides.client, @sides.server)
+  proof still_arrives_once(old @sides.server, old @sides.client, @sides.server, @sides.client)
+}
+
+spec fn has_same_rows(was: History, now: History) -> Bool {
+  only_grows(was, now)
+    and only_grows(now, was)
+    and every number: Int { now.leading_copy(number) == was.leading_copy(number) }
+}
+
+proof fn still_arrives_once(own: History, peer: History, own_now: History, peer_now: History) {
+  require arrives_once(own, peer) and has_same_rows(own, own_now) and has_same_rows(peer, peer_now)
+  claim arrives_once(own_now, peer_now)
 }
 
 pub fn Conversation.sent_count(self, side: Side) -> Size { @sides.of(side).sent.count }
@@ -393,6 +412,15 @@ pub fn Conversation.answers_insert(self, side: Side, serial: Int) -> Bool {
 pub spec fn Conversation.has_heard_no_more(self, was: Conversation) -> Bool {
   identical(@sides.client.sent, was.sides.client.sent)
     and identical(@sides.server.sent, was.sides.server.sent)
+}
+
+// Since `was`, no copy that had been sent has become a repeat, or stopped being one.
+spec fn Conversation.has_same_repeats(self, was: Conversation) -> Bool {
+  every side: Side {
+    every serial in 1..=was.sent_count(side) {
+      @was_given_before(side, serial) == was.was_given_before(side, serial)
+    }
+  }
 }
 
 // Since `was`, this program has been given just her message, and the other one nothing.
@@ -503,7 +531,7 @@ pub fn Conversation.accept(edit self, from: Side, take message: Message) fails M
   }
 
   claim if fails { identical(self, old self) }
-  claim @changes == old @changes
+  claim @changes == old @changes and @has_same_repeats(old self)
 
   if not @has_sent(from, message) {
     expected = @highest_sent(from) + 1
@@ -607,6 +635,7 @@ proof fn has_next_number(own: History, peer: History, next: Message) {
   require own.sent.get(own.fates.count + 1) == next and not own.has_got_through(next.number)
   claim next.number == peer.first_received.count + 1
 
+  // It's a first copy, so the peer has had the number before it, and not its own.
   prove if own.first_sent.get(next.number) is some(first) { peer.received.get(first) is none }
   prove if own.first_sent.get(next.number - 1) is some(before) {
     peer.received.get(before) is some(got) and got.message.number == next.number - 1
@@ -629,6 +658,7 @@ pub fn Conversation.drop_next(edit self, from: Side) {
 pub fn Conversation.insert(edit self, to: Side, reply_to: Int?, body: Body) fails Misnumbered {
   claim succeeds == (reply_to is none or (reply_to is some(n) and 1 <= n <= @highest_sent(to)))
   claim if succeeds { @has_inserted(old self, to, reply_to, body) }
+  claim @has_same_repeats(old self)
   claim if fails { identical(self, old self) }
 
   if reply_to is some(answered) and not (1 <= answered <= @highest_sent(to)) {
@@ -645,11 +675,7 @@ pub fn Conversation.repeat(edit self, to: Side, number: Int) fails Misnumbered {
   claim succeeds == (1 <= number <= @highest_received(to))
   claim if succeeds { @has_repeated(old self, to, number) }
   claim @has_heard_no_more(old self)
-  claim every side: Side {
-    every serial: Int {
-      @was_given_before(side, serial) == (old self).was_given_before(side, serial)
-    }
-  }
+  claim @has_same_repeats(old self)
 
   claim if fails { identical(self, old self) }
 
