@@ -149,6 +149,41 @@ fn full_conversation(port: net.Port, room: Str, count: Int, body: Str) {
   )
 }
 
+// The client fills the quota with one message while it's held, so all the rest are repeats. Each
+// has her edit, and is tested against 100 breakpoints. She repeats it once more herself.
+fn conversation_of_resends(port: net.Port, room: Str, count: Int, body: Str, edited: Str) {
+  var instructor = dial(port, "instructor {room} {token}")
+  for condition in ["client *"] + List.filled(99, "any * after server * a>1 again") {
+    instructor.say("break {condition}")
+    instructor.skip_to("ok")
+  }
+
+  _ = tasks.all(
+    () => {
+      for _ in 0..2 {
+        while instructor.next_line() is not "client hung up" | "server joined" {}
+      }
+
+      instructor.say("edit {edited}\nstep\nrepeat server 1\ncontinue")
+      instructor.skip_to("== {room}, conversation 1: the client's version")
+      client_rows = instructor.skip_to("== {room}, conversation 1: the server's version")
+      server_rows = instructor.skip_to("== end of report")
+      if client_rows != count + 2 or server_rows != count + 2 { panic("the report is incomplete") }
+    },
+    () => {
+      var server = dial(port, "server {room}")
+      for _ in 0..=count { server.hear("1 {edited}") }
+      server.hear_end()
+    },
+    () => {
+      var client = dial(port, "client {room}")
+      for _ in 0..=count { client.say("1 {body}") }
+      client.hear("error the conversation is full")
+      client.hear_end()
+    },
+  )
+}
+
 fn main() {
   program = Env.get("PROGRAM") else panic("PROGRAM isn't set")
   port = settings.port("PORT") else panic("PORT isn't set")
@@ -165,7 +200,7 @@ fn main() {
 
   (room_count, race_count) = (100, 1500)
   _ = tasks.all(
-    () => for _ in 0..room_count + 2 * race_count + 4 {
+    () => for _ in 0..room_count + 2 * race_count + 6 {
       while output.read_line(1 << 20) != "== end of report" {}
     },
     () => {
@@ -180,6 +215,8 @@ fn main() {
 
       full_conversation(port, "many", 250_000, "tick")
       full_conversation(port, "large", 4095, "x".repeat(16 << 10))
+      conversation_of_resends(port, "many-again", 250_000, "tick", "tock")
+      conversation_of_resends(port, "large-again", 4096, "x".repeat(16 << 10), "y".repeat(16 << 10))
     },
   )
 
