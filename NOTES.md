@@ -34,8 +34,11 @@ Resends and repeats
 - Dropping a repeat loses only that copy. She's told `dropped from`, as for any message.
 - Her `repeat` goes ahead of the held message, and counts as a change. It's refused if an insert
   couldn't reach that side. A reply goes wherever a reply to the first copy would.
-- The live view's `got again` has no remark. In a report each copy has its own row and remarks, and
-  a repeat of an edited message is marked `edited` on both sides.
+- The live view says `resent` for a resend, and `got again`, with no remark, for any repeat. A held
+  one is `held repeat from`, in `status` too.
+- In a report each copy has its own row, labelled `resent`, `got again` or `missed again` after the
+  first. A resend of an edited message is marked `edited` on both sides. A row from her `repeat` has
+  just `(by the instructor)`. A long label pushes its line to the right.
 
 Pausing
 - A pause stops both directions, and messages keep the order in which they reached the relay.

@@ -676,7 +676,6 @@ pub fn Conversation.repeat(edit self, to: Side, number: Int) fails Misnumbered {
   claim if succeeds { @has_repeated(old self, to, number) }
   claim @has_heard_no_more(old self)
   claim @has_same_repeats(old self)
-
   claim if fails { identical(self, old self) }
 
   if not (1 <= number <= @highest_received(to)) { fail :nothing_to_repeat(number) }
