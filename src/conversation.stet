@@ -297,12 +297,21 @@ pub fn Conversation.visit_tables(edit self, edit visitor: Visitor) {
   // Each direction is far quicker to prove by itself.
   proof still_arrives_once(old @sides.client, old @sides.server, @sides.client, @sides.server)
   proof still_arrives_once(old @sides.server, old @sides.client, @sides.server, @sides.client)
+  proof keeps_repeats(old self, self, :client)
+  proof keeps_repeats(old self, self, :server)
 }
 
 spec fn has_same_rows(was: History, now: History) -> Bool {
   only_grows(was, now)
     and only_grows(now, was)
     and every number: Int { now.leading_copy(number) == was.leading_copy(number) }
+}
+
+proof fn keeps_repeats(was: Conversation, now: Conversation, side: Side) {
+  require has_same_rows(was.sides.of(side), now.sides.of(side))
+  claim every serial in 1..=was.sent_count(side) {
+    now.was_given_before(side, serial) == was.was_given_before(side, serial)
+  }
 }
 
 proof fn still_arrives_once(own: History, peer: History, own_now: History, peer_now: History) {
@@ -658,6 +667,7 @@ pub fn Conversation.drop_next(edit self, from: Side) {
 pub fn Conversation.insert(edit self, to: Side, reply_to: Int?, body: Body) fails Misnumbered {
   claim succeeds == (reply_to is none or (reply_to is some(n) and 1 <= n <= @highest_sent(to)))
   claim if succeeds { @has_inserted(old self, to, reply_to, body) }
+  claim @has_heard_no_more(old self)
   claim @has_same_repeats(old self)
   claim if fails { identical(self, old self) }
 

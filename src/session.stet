@@ -312,6 +312,9 @@ pub fn Session.insert(edit self, to: Side, reply_to: Int?, body: Body) {
 
   if not @can_reach(to) { fail Refusal.unreachable(to) }
   @conversation.insert(to, reply_to, body)
+
+  // This is far quicker to prove before the journal grows.
+  prove @breakpoints.is_sound(@conversation, @journal.items)
   @journal.push_back(:received(to, @conversation.received_count(to)))
 }
 
