@@ -193,6 +193,8 @@ pub fn Session.hear(edit self, from: Side, line: [u8], has_crlf: Bool) -> Text? 
     return "{e}"
   }
 
+  // This is far quicker to prove before the journal grows.
+  prove @breakpoints.is_sound(@conversation, @journal.items)
   serial = @conversation.sent_count(from)
   @waiting.push_back(Candidate { from, serial, position: @journal.size })
   @journal.push_back(:sent(from, serial))
