@@ -1,7 +1,9 @@
 # Notes
 
 ## Open questions about the spec
-None.
+Should a message that meets both a loss and a breakpoint be lost without stopping? `lose` is meant to
+leave her nothing to type, but rule 6 says that the message waits for her. Rule 6 is kept, so it's
+held, and is lost when she lets it go.
 
 ## Rules that must always hold
 1. My program's new messages are numbered 1, 2, 3 and so on, whatever was added or removed, and a
@@ -10,13 +12,15 @@ None.
 3. A reply to a message that the instructor inserted goes to her, and never to the other program.
 4. If she changes nothing, each program receives exactly what the other sent, resends included.
 5. No copy of a message is overtaken by one that was sent later, and none is skipped unless she
-   drops it or rule 3 applies.
+   drops it, a loss of hers does, or rule 3 applies.
 6. A message that meets a breakpoint waits for her, and nothing is left paused once she has gone.
 7. Nobody can watch or change a conversation without the instructor's token.
 8. However a number is spelled, a test gives the same answer for the same value, `~` aside.
 9. How a message is read for a breakpoint never changes a byte of what's delivered.
 10. When `set` answers `ok`, that field has the value she gave, and every other word is as it was.
 11. My program is given a repeat only for a resend or for her `repeat`, and at most one for each.
+12. Each `lose` drops at most one message, and only one that meets its condition.
+13. No message is lost without her being told, in the live view and in the report.
 
 ## Other rules
 Messages
@@ -52,6 +56,16 @@ Pausing
 - A `set` is also refused if it takes away a stray quote, and two `\"` after that would then join
   words. An `unset` is never refused for its quotes.
 
+Losses
+- A loss acts at the moment when a message would be delivered, and counts as a change then. So it can
+  take one that was already waiting or held when she typed `lose`.
+- A pause or a breakpoint holds a message first. `step` or `continue` then loses it, even if she has
+  edited it. If she drops it herself, no loss is used up.
+- A loss never takes an insert, her `repeat` or a reply to an insert.
+- A lost repeat is shown as `lost from`, like any message.
+- A loss is told once, in its place in the live view. If she leaves, is replaced or attaches again
+  before she has read that far, it's only in the report.
+
 Conditions
 - They see messages as their senders wrote and numbered them. A dropped message counts as an earlier
   one, as does one from before the breakpoint was set. An inserted one doesn't.
@@ -65,9 +79,9 @@ Conditions
   `!=` is always the opposite of `=`.
 
 Instructors
-- A room has one instructor. A new one takes over, with the breakpoints and any pause.
-- Breakpoints last from one conversation to the next. When she leaves they're cleared, and a held
-  message goes on, with any edits.
+- A room has one instructor. A new one takes over, with the breakpoints, the losses and any pause.
+- Breakpoints and unused losses last from one conversation to the next. When she leaves they're
+  cleared, and then a held message goes on, with any edits.
 - A command takes effect even if she's behind with the live view. It's refused if the conversation
   that's being written to her has ended, unless only the report is left and no program has dialed in
   since. To skip to the present, she can attach again.
@@ -97,7 +111,7 @@ Limits
   is refused and counts as a hang-up, as does any line while the relay is short of memory.
 - A program may send any amount before it reads. While its own connection is full, what it sends is
   kept, and is passed on once it has read some more.
-- A room has at most 100 breakpoints.
+- A room has at most 100 breakpoints and unused losses in all.
 - Rooms share one core and all the memory, so a student who sets out to can hold up the other rooms
   for seconds. They need no more protection than these limits.
 - A caller is disconnected if it takes 60 seconds over its greeting, goes silent for that long in
