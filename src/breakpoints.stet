@@ -1,5 +1,6 @@
-// The conditions that pause a conversation. They look at messages as their senders wrote them, so
-// a dropped message still counts as an earlier one, and an inserted one doesn't.
+// The conditions that pause a conversation or lose a message. They look at messages as their
+// senders wrote them, so a dropped message still counts as an earlier one, and an inserted one
+// doesn't.
 import ./body { split_words }
 import ./conversation { Conversation }
 import ./fifo { Fifo }
@@ -48,7 +49,7 @@ fn Search.finds_before(
 
 type Clause = answering(Pattern) | after(Search) | before(Search)
 
-// One that's for repeats holds nothing else, and no other holds a repeat.
+// One that's for repeats is met by nothing else, and no other is met by a repeat.
 pub type Condition { written: Text, pattern: Pattern, clauses: List<Clause>, is_for_repeats: Bool }
 
 pub type BadBreakpoint = bad_clause | too_many | no_such_number
@@ -58,8 +59,8 @@ BadBreakpoint is Shown {
     match self {
       :bad_clause =>
         "what follows a kind has to be a test, or answering, after, before or a final again"
-      :too_many => "a room has at most {max_breakpoints} breakpoints"
-      :no_such_number => "there's no such breakpoint"
+      :too_many => "a room has at most {max_breakpoints} breakpoints and losses"
+      :no_such_number => "there's no such breakpoint or loss"
     }
   }
 }
@@ -141,14 +142,19 @@ fn Condition.rewind(edit self) {
   }
 }
 
-data Breakpoint { number: Int, condition: Condition }
+// A breakpoint holds each message that meets its condition. A loss drops one, and is then used up.
+pub type Role = breakpoint | loss
 
-pub type Breakpoints { list: List<Breakpoint> = [], added: Int = 0 }
+data Entry { number: Int, role: Role, condition: Condition }
+
+// Losses are kept among the breakpoints, since they share their numbers, limit and lifetime.
+pub type Breakpoints { list: List<Entry> = [], added: Int = 0 }
 
 pub fn Breakpoints.new() -> Breakpoints { Breakpoints {} }
 
-// Returns the new breakpoint's number.
-pub fn Breakpoints.add(edit self, take condition: Condition) -> Int fails BadBreakpoint {
+// Returns the new entry's number.
+pub fn Breakpoints.add(edit self, role: Role, take condition: Condition) -> Int
+    fails BadBreakpoint {
   claim succeeds == (old @list.size < max_breakpoints)
   claim if succeeds {
     @list.size == old @list.size + 1
@@ -162,7 +168,7 @@ pub fn Breakpoints.add(edit self, take condition: Condition) -> Int fails BadBre
   if @list.size >= max_breakpoints { fail :too_many }
   condition.rewind()
   @added += 1
-  @list.push(Breakpoint { number: @added, condition })
+  @list.push(Entry { number: @added, role, condition })
   @added
 }
 
@@ -177,12 +183,13 @@ pub fn Breakpoints.remove(edit self, number: Int) fails BadBreakpoint {
 }
 
 pub fn Breakpoints.lines(self) -> List<Text> {
-  @list.map(each => "breakpoint {each.number}: {each.condition.written}")
+  @list.map(each => "{each.role} {each.number}: {each.condition.written}")
 }
 
-// Returns the number of the first breakpoint that the candidate meets.
+// Returns the number of the first breakpoint, or the first loss, that the candidate meets.
 pub fn Breakpoints.first_met(
   edit self,
+  role: Role,
   candidate: Candidate,
   conversation: Conversation,
   journal: Fifo<Event>,
@@ -196,10 +203,12 @@ pub fn Breakpoints.first_met(
 
   claim if old @is_empty() { succeeds }
 
+  if not @list.any(each => each.role == role) { return none }
   is_repeat = conversation.is_repeat(candidate.from, candidate.serial)
   for at in 0..@list.size {
     edit each = @list[at]
-    if each.condition.is_met(candidate, is_repeat, conversation, journal, edit budget) {
+    if each.role == role
+        and each.condition.is_met(candidate, is_repeat, conversation, journal, edit budget) {
       return each.number
     }
   }

@@ -140,3 +140,37 @@ test "a repeat that was held for the pause still faces `again`, and no other bre
   for line in ["step", "clear 2", "continue"] { order(edit session, line) }
   expect inbox(session, :server).size == 3 and not session.is_paused
 }
+
+test "losses share the limit with breakpoints, and one that's used up makes room" {
+  var session = begun()
+  for _ in 0..50 {
+    for line in ["lose any pay", "break any bye"] { order(edit session, line) }
+  }
+
+  expect order(edit session, each("lose any *", "break any *")) fails BadBreakpoint.too_many
+  say(edit session, :client, "1 pay")
+  expect order(edit session, "clear 1") fails BadBreakpoint.no_such_number
+  expect order(edit session, "lose any *") == "loss 101\n"
+  expect session.breakpoints.lines()[..2] == ["breakpoint 2: any bye", "loss 3: any pay"]
+}
+
+test "the next session keeps just the unused losses, and they search its own history" {
+  var session = begun()
+  for line in ["lose any a", "lose any pay after any login"] { order(edit session, line) }
+  for line in ["1 a", "2 b", "3 pay"] { say(edit session, :client, line) }
+
+  session = session.successor()
+  for side in Side.all { session.join(side) }
+  for line in ["1 login", "2 pay", "3 a"] { say(edit session, :client, line) }
+  expect inbox(session, :server) == ["1 login", "2 a"]
+}
+
+test "a loss takes no insert, no repeat of hers and no reply to an insert" {
+  var session = begun()
+  for line in ["lose any *", "lose any * again", "insert server ping", "repeat server 1"] {
+    order(edit session, line)
+  }
+
+  for _ in 0..2 { say(edit session, :server, "1 re=1 pong") }
+  expect inbox(session, :server) == ["1 ping", "1 ping"] and session.breakpoints.lines().size == 2
+}

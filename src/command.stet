@@ -1,6 +1,6 @@
 // The instructor's commands: how they're written, and what each does to a session.
 import ./body { Body, Field, has_set, parse_field, split_words, with_field, without_field }
-import ./breakpoints { Condition, parse_condition }
+import ./breakpoints { Condition, Role, parse_condition }
 import ./message { BadLine, parse_content, parse_number, read_body }
 import ./narration
 import ./session { Session }
@@ -8,7 +8,8 @@ import ./side { Side }
 
 const help = """
   break CONDITION           pause at each message that meets the condition
-  clear NUMBER              remove a breakpoint
+  lose CONDITION            drop the next message that meets the condition, without pausing
+  clear NUMBER              remove a breakpoint or an unused loss
   pause                     hold the next message
   step                      pass on the held message, and stay paused
   continue                  let the conversation run
@@ -18,18 +19,18 @@ const help = """
   drop                      remove it, and stay paused
   insert SIDE [re=N] BODY   send a message of your own to the client or the server
   repeat SIDE N             give that side the line that it received as number N once more
-  status                    show who is here, the breakpoints and what is held
+  status                    show who is here, the breakpoints, the unused losses and what is held
   report                    show each side's version of events so far
   end                       end the conversation, and disconnect both programs
   A CONDITION is a PATTERN, and then any of: answering PATTERN, after PATTERN, before PATTERN.
-  End it with the word again to hold only repeats, which no other breakpoint holds.
+  End it with the word again to hold or lose only repeats, which meet no other condition.
   A PATTERN is client, server or any, then a kind or *, then tests such as amount>100 or #=3.
   A repeat is a resend of a message that its receiver has had. It can be dropped, but not edited.
 
   """
 
 pub type Command =
-  | add_breakpoint(Condition)
+  | add_breakpoint(Role, Condition)
   | clear(number: Int)
   | pause
   | step
@@ -59,7 +60,8 @@ BadCommand is Shown {
 pub fn parse_command(line: [u8]) -> Command {
   text = (line.utf8() else fail BadLine.not_utf8).trim()
   match split_words(text) {
-    ["break", ..] => :add_breakpoint(parse_condition(after_first_word(text)))
+    ["break", ..] => :add_breakpoint(:breakpoint, parse_condition(after_first_word(text)))
+    ["lose", ..] => :add_breakpoint(:loss, parse_condition(after_first_word(text)))
     ["clear", number] => :clear(parse_number(number) else fail BadCommand.unknown)
     ["pause"] => :pause
     ["step"] => :step
@@ -117,7 +119,7 @@ pub fn Command.apply(self, edit session: Session) -> Text {
   }
 
   match self {
-    :add_breakpoint(condition) => return "breakpoint {session.add_breakpoint(condition)}\n"
+    :add_breakpoint(role, condition) => return "{role} {session.add_breakpoint(role, condition)}\n"
     :clear(number) => session.clear_breakpoint(number)
     :pause => session.pause()
     :step => session.step()

@@ -9,6 +9,7 @@ pub type Event =
   | paused
   | held(Side, serial: Int, breakpoint: Int?)
   | dropped(Side, serial: Int)
+  | lost(Side, serial: Int, loss: Int)
   | resumed
   | hung_up(Side)       // It has finished sending, and may still be reading.
   | disconnected(Side)  // It can't be reached any more.

@@ -37,7 +37,7 @@ claim never uses narration.status except [instructor.serve]
 claim never uses Report.next_page except [instructor.serve, program.print_report]
 
 // Rules 5 and 6. No other code settles a message.
-claim never uses Conversation.drop_next except [Session.drop_held]
+claim never uses Conversation.drop_next except [Session.drop_held, Session.lose_next]
 claim never uses Conversation.pass_next except [Session.pass_next]
 
 // Rule 11. Nor does any other repeat one for her.

@@ -55,6 +55,9 @@ fn describe(session: Session, event: Event) -> Text {
       "{what} from {side}{cause}: {conversation.sent(side, serial).written()}"
     }
     :dropped(side, serial) => "dropped from {side}: {conversation.sent(side, serial).written()}"
+    :lost(side, serial, loss) => {
+      "lost from {side} by loss {loss}: {conversation.sent(side, serial).written()}"
+    }
     :resumed => "running"
     :hung_up(side) => "{side} hung up"
     :disconnected(side) => "{side} was disconnected"

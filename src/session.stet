@@ -2,7 +2,7 @@
 // waits or touches a socket.
 import shared_state { Visitor }
 import ./body { Body }
-import ./breakpoints { Breakpoints, Candidate, Condition, OutOfBudget, max_breakpoints }
+import ./breakpoints { Breakpoints, Candidate, Condition, OutOfBudget, Role, max_breakpoints }
 import ./conversation { Conversation }
 import ./fifo { Fifo }
 import ./journal { Ending, Event }
@@ -232,9 +232,9 @@ Refusal is Shown {
   }
 }
 
-// Returns the new breakpoint's number.
-pub fn Session.add_breakpoint(edit self, take condition: Condition) -> Int {
-  @breakpoints.add(condition)
+// Returns the number of the new breakpoint or loss.
+pub fn Session.add_breakpoint(edit self, role: Role, take condition: Condition) -> Int {
+  @breakpoints.add(role, condition)
 }
 
 pub fn Session.clear_breakpoint(edit self, number: Int) { @breakpoints.remove(number) }
@@ -446,9 +446,16 @@ fn Session.pass_or_hold(edit self, edit budget: Int) fails OutOfBudget {
   next = @waiting.first() else panic("a message is waiting")
   if @conversation.answers_insert(next.from, next.serial) { return @pass_next() }
   if @is_paused { return @hold(next, none) }
-  met = @breakpoints.first_met(next, @conversation, @journal, edit budget)
+  met = @breakpoints.first_met(:breakpoint, next, @conversation, @journal, edit budget)
   prove if (old self).first_meets_breakpoint() { met is not none }
-  if met is none { @pass_next() } else { @hold(next, met) }
+  if met is not none { return @hold(next, met) }
+  @pass_or_lose(edit budget)
+}
+
+fn Session.pass_or_lose(edit self, edit budget: Int) fails OutOfBudget {
+  next = @waiting.first() else panic("a message is waiting")
+  met = @breakpoints.first_met(:loss, next, @conversation, @journal, edit budget)
+  if met is some(loss) { @lose_next(loss) } else { @pass_next() }
 }
 
 fn Session.pass_hang_ups(edit self) {
@@ -492,6 +499,15 @@ fn Session.pass_next(edit self) {
   if @conversation.fate(from, serial) is some(:delivered(received)) {
     @journal.push_back(:received(other(from), received))
   }
+}
+
+// Every message that's lost goes through here.
+fn Session.lose_next(edit self, loss: Int) {
+  Candidate { from, serial, .. } = @waiting.first() else panic("a message is waiting")
+  @breakpoints.remove(loss) catch _ { panic("the loss is unused") }
+  @waiting.remove_first()
+  @conversation.drop_next(from)
+  @journal.push_back(:lost(from, serial, loss))
 }
 
 // The rest defines the terms of the claims above.
