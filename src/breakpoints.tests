@@ -174,3 +174,35 @@ test "a loss takes no insert, no repeat of hers and no reply to an insert" {
   for _ in 0..2 { say(edit session, :server, "1 re=1 pong") }
   expect inbox(session, :server) == ["1 ping", "1 ping"] and session.breakpoints.lines().size == 2
 }
+
+test "a message that meets a loss still waits at a breakpoint or a pause, and is lost after that" {
+  var session = begun()
+  for line in ["lose client pay", each("break client pay", "pause")] { order(edit session, line) }
+  for line in ["1 pay", "2 bye"] { say(edit session, :client, line) }
+  expect held_number(session) == 1 and session.breakpoints.lines().has("loss 1: client pay")
+
+  if each(false, true) {
+    order(edit session, "step")
+    expect held_number(session) == 2
+  }
+
+  order(edit session, "continue")
+  expect inbox(session, :server) == ["1 bye"] and not session.is_paused
+  expect not session.breakpoints.lines().has("loss 1: client pay")
+}
+
+test "a loss is kept if she drops the message herself" {
+  var session = begun()
+  for line in ["lose client pay", "pause"] { order(edit session, line) }
+  for line in ["1 pay", "2 pay", "3 pay"] { say(edit session, :client, line) }
+  for line in ["drop", "continue"] { order(edit session, line) }
+  expect inbox(session, :server) == ["1 pay"] and session.conversation.changes == 2
+}
+
+test "a held message that meets a loss is delivered if she leaves" {
+  var session = begun()
+  for line in ["lose client pay", "break client pay"] { order(edit session, line) }
+  say(edit session, :client, "1 pay")
+  session.lose_instructor()
+  expect inbox(session, :server) == ["1 pay"]
+}

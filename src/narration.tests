@@ -53,3 +53,16 @@ test "each copy is told as it was at its turn, however late she reads of it" {
 
     """
 }
+
+test "an edited message is tested and lost as its sender wrote it, and the edit is forgotten" {
+  var session = begun()
+  order(edit session, "pause")
+  for _ in 0..2 { say(edit session, :client, "1 a\u{7}") }
+  for line in ["edit b", "lose any b", "lose any *", "continue"] { order(edit session, line) }
+  expect live_page(session, 6).lines == """
+    running
+    lost from client by loss 2: 1 a\\u\{07}
+    server got: 1 a\\u\{07}
+
+    """
+}

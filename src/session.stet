@@ -250,13 +250,18 @@ pub fn Session.pause(edit self) fails Refusal {
   @advance()
 }
 
-// Passes on the held message, and stays paused.
+// Lets the held message go, and stays paused.
 pub fn Session.step(edit self) fails Refusal {
   claim if old @held is some(was_held) { succeeds and @has_passed(was_held) } else { fails }
 
   if @held is none { fail :nothing_held }
-  @pass_next()
+  @release_held()
   @advance()
+}
+
+fn Session.release_held(edit self) {
+  var budget = Int.max_value()
+  @pass_or_lose(edit budget) catch OutOfBudget(_) { panic("no search is that long") }
 }
 
 // Removes the held message, and stays paused.
@@ -374,7 +379,7 @@ fn Session.run(edit self) {
   // A message that was only held for the pause, and that she hasn't touched, has yet to face the
   // breakpoints. Otherwise `drop` and then `continue` could run past one.
   if @held is some(held) and (held.breakpoint is not none or held.edited is not none) {
-    @pass_next()
+    @release_held()
   }
 
   @held = none
@@ -505,6 +510,7 @@ fn Session.pass_next(edit self) {
 fn Session.lose_next(edit self, loss: Int) {
   Candidate { from, serial, .. } = @waiting.first() else panic("a message is waiting")
   @breakpoints.remove(loss) catch _ { panic("the loss is unused") }
+  @held = none
   @waiting.remove_first()
   @conversation.drop_next(from)
   @journal.push_back(:lost(from, serial, loss))
