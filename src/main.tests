@@ -1128,9 +1128,12 @@ fn Classroom.perform(edit self, act: Act) -> Text {
 
 fn Classroom.take_step(edit self, step: Step) {
   (number, since) = (@model.current(), checkpoint())
+  lost_before = @model.told_of_losses(number).size
   act = @model.take_step(step)
   if step is :resend(_, _) and act is :nothing { return }  // It has sent nothing yet.
   news = @perform(act)
+  expect news.lines().filter(line => line.starts_with("lost from ")).join("\n")
+    == @model.told_of_losses(number)[lost_before..].join("\n")
   if step is :end {
     expect news.ends_with(@model.report("bank", number))
     expect since.output() == @model.report("bank", number)
@@ -1194,5 +1197,32 @@ test "if she leaves just as messages meet her breakpoint, none is left waiting" 
 
     expect client_heard + receive("client") == "1 c\n"
     expect server_heard + receive("server") == "1 a\n2 b\n"
+  })
+}
+
+test "of messages that race for one loss, just one is lost, and she's told which" with scenarios {
+  with_relay(() => {
+    begin_with_losses(["any *"])
+    (client_heard, server_heard) = simulate(only: [], () => {
+      tasks.all(() => send("client", "1 a\n"), () => send("server", "1 b\n"))
+    })
+
+    heard = client_heard + receive("client") + server_heard + receive("server")
+    told = receive("instructor").lines().filter(line => line.starts_with("lost ")).join("\n")
+    expect (heard, told) is ("1 b\n", "lost from client by loss 1: 1 a")
+      | ("1 a\n", "lost from server by loss 1: 1 b")
+  })
+}
+
+test "a `clear` that races with a message either saves it, or is refused" with scenarios {
+  with_relay(() => {
+    begin_with_losses(["client a"])
+    (_, answer) = simulate(only: [], () => {
+      tasks.all(() => send("client", "1 a\n"), () => send("instructor", "clear 1\n"))
+    })
+
+    news = (answer + receive("instructor")).lines()
+    expect receive("server") == if news.has("ok") { "1 a\n" } else { "" }
+    expect news.has("lost from client by loss 1: 1 a") != news.has("ok")
   })
 }

@@ -32,6 +32,7 @@ pub type Step =
   | set(Name, Value)
   | unset(Name)
   | add_breakpoint(Rule)
+  | add_loss(Rule)
   | clear(u8)
   | leave      // She leaves, and comes back.
   | hand_over  // Another takes over, and then she leaves.
@@ -80,7 +81,8 @@ type Talk {
   sent: List<Note> = [],  // from both sides, as they were written, and each just once
   seen: Both<List<Note>> = Both { client: [], server: [] },  // each just once
   queue: List<Note> = [],
-  dropped: Set<Int> = Set(),  // the times of the copies that she dropped
+  dropped: Set<Int> = Set(),  // the times of the copies that she dropped or lost
+  told_of_losses: List<Text> = [],
   rows: Both<List<Row>> = Both { client: [], server: [] },
   is_paused: Bool = false,
   stopped_by: Int? = none,  // the breakpoint at which the first of the queue was held
@@ -90,6 +92,7 @@ pub type Model {
   talk: Talk = Talk {},
   earlier: List<Talk> = [],
   rules: List<(Int, Rule)> = [],
+  losses: List<(Int, Rule)> = [],
   rule_count: Int = 0,
   name_count: Int = 0,
 }
@@ -168,11 +171,22 @@ fn Talk.give(edit self, note: Note) {
   @show(to, @seen.of(to).size, :new)
 }
 
-fn Talk.pass_first(edit self) { @give(@remove_first()) }
+fn Model.pass_first(edit self) {
+  note = @talk.remove_first()
+  written = @talk.sent.first_where(each => each.name == note.name) else panic("it was never sent")
+  met = @losses.filter(((_, rule)) => @talk.meets(rule, Note { ..written, time: note.time }))
+  lowest = met.map(each => each.0).min() else return @talk.give(note)
+  @losses.retain(each => each.0 != lowest)
+  @talk.told_of_losses.push("lost from {note.from} by loss {lowest}: {@talk.line_sent(written)}")
+  @talk.dropped.add(note.time)
+}
 
-fn Talk.resume(edit self) {
-  if @has_held() and (@stopped_by is not none or @queue[0].is_edited) { @pass_first() }
-  @is_paused = false
+fn Model.resume(edit self) {
+  if @talk.has_held() and (@talk.stopped_by is not none or @talk.queue[0].is_edited) {
+    @pass_first()
+  }
+
+  @talk.is_paused = false
 }
 
 // Returns false if nothing is held, or a repeat is.
@@ -196,7 +210,7 @@ fn Model.flow(edit self) {
       @talk.stopped_by = number
       @talk.is_paused = true
     } else {
-      @talk.pass_first()
+      @pass_first()
     }
   }
 
@@ -307,15 +321,16 @@ fn Model.repeat(edit self, to: Side, choice: u8) -> Act {
   :order("repeat {to} {number}", is_accepted)
 }
 
-fn Model.add_breakpoint(edit self, rule: Rule) -> Act {
+fn Model.add_rule(edit self, rule: Rule, is_loss: Bool) -> Act {
   is_valid = rule.shape.is_valid() and rule.clauses.all(((_, shape)) => shape.is_valid())
-  is_accepted = is_valid and @rules.size < 100
+  is_accepted = is_valid and @rules.size + @losses.size < 100
   if is_accepted {
     @rule_count += 1
-    @rules.push((@rule_count, rule))
+    if is_loss { @losses.push((@rule_count, rule)) } else { @rules.push((@rule_count, rule)) }
   }
 
-  :order("break {rule.text()}", is_accepted)
+  verb = if is_loss { "lose" } else { "break" }
+  :order("{verb} {rule.text()}", is_accepted)
 }
 
 fn set_field(edit content: Content, name: Name, value: Value) {
@@ -361,11 +376,11 @@ fn Model.act(edit self, step: Step) -> Act {
       :order("pause", not was_paused)
     }
     :resume => {
-      @talk.resume()
+      @resume()
       :order("continue", was_paused)
     }
     :step => {
-      if has_held { @talk.pass_first() }
+      if has_held { @pass_first() }
       :order("step", has_held)
     }
     :drop => {
@@ -386,17 +401,20 @@ fn Model.act(edit self, step: Step) -> Act {
         and @talk.edit_held((edit held) => held.fields.retain(field => field.0 != name))
       :order("unset {name}", is_unset)
     }
-    :add_breakpoint(rule) => @add_breakpoint(rule)
+    :add_breakpoint(rule) => @add_rule(rule, is_loss: false)
+    :add_loss(rule) => @add_rule(rule, is_loss: true)
     :clear(choice) => {
       number = pick(choice, @rule_count) else 1
-      is_known = @rules.any(each => each.0 == number)
+      is_known = (@rules + @losses).any(each => each.0 == number)
       @rules.retain(each => each.0 != number)
+      @losses.retain(each => each.0 != number)
       :order("clear {number}", is_known)
     }
     :leave => {
       @rules.clear()
+      @losses.clear()
       @rule_count = 0
-      @talk.resume()
+      @resume()
       :leave
     }
     :hand_over => :hand_over
@@ -489,6 +507,18 @@ pub fn Model.is_closed(self, number: Int, side: Side) -> Bool {
   number < @current() or @talk.told_of_hang_up.has(side)
 }
 
+// The live view's lines about the messages that a conversation has lost.
+pub fn Model.told_of_losses(self, number: Int) -> List<Text> {
+  @conversation(number).told_of_losses
+}
+
+// What `status` lists.
+pub fn Model.listing(self) -> List<Text> {
+  breakpoints = @rules.map(((number, rule)) => (number, "breakpoint {number}: {rule.text()}"))
+  losses = @losses.map(((number, rule)) => (number, "loss {number}: {rule.text()}"))
+  (breakpoints + losses).sorted_by(each => each.0).map(each => each.1)
+}
+
 pub fn Model.is_paused(self) -> Bool { @talk.is_paused }
 
 // The held copy's sender, how many copies it had sent by then, and the breakpoint that it met.
@@ -566,7 +596,7 @@ fn random_step(edit rng: Rng) -> Step {
   (side, name) = (one_of(edit rng, Side.all), one_of(edit rng, Name.all))
   content = random_content(edit rng)
   answers: u8? = if rng.below(3) == 0 { none } else { u8(rng.below(5)) }
-  match rng.below(125) {
+  match rng.below(133) {
     0..=39 => :send(side, content, answers, rng.below(4) == 0)
     40..=46 => :insert(side, content, answers)
     47..=52 => :add_breakpoint(random_rule(edit rng))
@@ -582,6 +612,7 @@ fn random_step(edit rng: Rng) -> Step {
     70..=77 => :dial(side)
     100..=119 => :resend(side, u8(rng.below(5)))
     120..=124 => :repeat(side, u8(rng.below(5)))
+    125..=132 => :add_loss(random_rule(edit rng))
     else => one_of<Step>(edit rng, [:pause, :step, :drop, :resume, :resume, :resume])
   }
 }

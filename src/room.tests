@@ -109,6 +109,20 @@ fn whole_report(session: Session, number: Int) -> Text {
   }
 }
 
+fn told_of_losses(session: Session) -> List<Text> {
+  var told = List<Text>(), position = 0
+  while position < session.journal.size {
+    page = narration.live_page(session, position)
+    for line in page.lines.lines() {
+      if line.starts_with("lost from ") { told.push(line) }
+    }
+
+    position = page.next
+  }
+
+  told
+}
+
 fn compare_session(session: Session, model: Model, number: Int) {
   expect session.is_over == (number < model.current())
   for side in Side.all {
@@ -117,6 +131,7 @@ fn compare_session(session: Session, model: Model, number: Int) {
   }
 
   expect whole_report(session, number) == model.report("bank", number)
+  expect told_of_losses(session) == model.told_of_losses(number)
 }
 
 // At the end she leaves, and all that was waiting arrives.
@@ -136,6 +151,7 @@ fn compare(steps: [Step]) {
     expect session.is_paused == model.is_paused()
     expect session.held.map(held => (held.from, held.serial, held.breakpoint)) == model.held()
     expect narration.status(session).contains("\nheld repeat from ") == model.holds_repeat()
+    expect session.breakpoints.lines() == model.listing()
     expect driver.room.sessions.size() == 1
   }
 }
