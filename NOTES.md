@@ -61,6 +61,8 @@ Losses
   take one that was already waiting or held when she typed `lose`.
 - A pause or a breakpoint holds a message first. `step` or `continue` then loses it, even if she has
   edited it. If she drops it herself, no loss is used up.
+- `step` and `continue` are answered once the losses have searched the earlier messages, which can
+  take seconds in a very long conversation. Other rooms go on meanwhile.
 - A loss never takes an insert, her `repeat` or a reply to an insert.
 - A lost repeat is shown as `lost from`, like any message.
 - A loss is told once, in its place in the live view. If she leaves, is replaced or attaches again

@@ -88,6 +88,11 @@ pub fn parse_command(line: [u8]) -> Command {
 
 fn after_first_word(text: Str) -> Str { text[text.find_or_end(' ')..].trim_start() }
 
+// Does a slice of any long work that `apply` would have to do, and returns whether it's all done.
+pub fn Command.prepare(self, edit session: Session) -> Bool {
+  self is not :step | :resume or session.search_losses()
+}
+
 // Returns any lines that answer the command. What it causes is told through the journal.
 pub fn Command.apply(self, edit session: Session) -> Text {
   claim if self is not :rewrite(_) | :set(_) | :unset(_) | :drop | :insert(_, _, _) | :repeat(_, _)

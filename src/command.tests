@@ -144,3 +144,18 @@ test "a held repeat can be passed on or dropped, but not changed" {
   for line in ["drop", "step", "continue"] { order(edit session, line) }
   expect inbox(session, :server) == List.filled(3, "1 pay n=9")
 }
+
+test "a long search for a held message's loss is spread over slices, and nothing passes meanwhile" {
+  var session = begun()
+  for number in 1..=3000 { say(edit session, :client, "{number} tick") }
+  say(edit session, :client, "3001 login")
+  for line in ["break any pay", "lose any pay after any login"] { order(edit session, line) }
+  say(edit session, :client, "3002 pay")
+  expect parse_command("drop").prepare(edit session)
+
+  command = parse_command(each("step", "continue"))
+  expect not command.prepare(edit session)
+  while not command.prepare(edit session) { expect session.held?.serial == 3002 }
+  _ = command.apply(edit session)
+  expect session.conversation.fate(:client, 3002) is some(:dropped)
+}

@@ -1,5 +1,6 @@
 // The instructor's connection. It keeps its own place in the journal, so the programs never wait
 // for her to read.
+import tasks
 import server/listener { Connection }
 import ./command { Command, parse_command }
 import ./narration
@@ -136,15 +137,21 @@ fn answer(edit connection: Connection, desk: Desk, typed: [u8]) {
     return send(edit connection, "ok\n")
   }
 
-  reply = "{obey(desk, parse_command(typed))}ok\n" catch e { "error {e}\n" }
-  send(edit connection, reply)
+  loop {
+    reply = obey(desk, parse_command(typed)) catch e { return send(edit connection, "error {e}\n") }
+    if reply is some(lines) { return send(edit connection, "{lines}ok\n") }
+    if not tasks.yield_now() { fail listener.EndReason.draining }
+  }
 }
 
-// A command applies only to the conversation that she's being shown.
-fn obey(desk: Desk, command: Command) -> Text {
+// A command applies only to the conversation that she's being shown. Returns none if it has more to
+// prepare, so that other rooms can have a turn before it's tried again.
+fn obey(desk: Desk, command: Command) -> Text? {
   rooms.change(desk.room, room => {
     if room.followed_by(desk.id) != room.current { fail TooLate {} }
-    room.change_session(room.current, session => command.apply(edit session))
+    room.change_session(room.current, session => {
+      if command.prepare(edit session) { some(command.apply(edit session)) } else { none }
+    })
   })
 }
 

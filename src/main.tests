@@ -822,6 +822,20 @@ test "an unused loss goes with its instructor" with scenarios {
   })
 }
 
+test "commands keep their order while a loss searches a long conversation" with scenarios {
+  with_relay(() => {
+    dial_in()
+    _ = relayed(:client, List.filled_by(500, i => "{i + 1} tick").join("\n"))
+    attach()
+    for _ in 0..10 { _ = command("lose any * after any login") }
+    for line in ["lose any pay before any login", "pause"] { _ = command(line) }
+    expect relayed(:client, "501 pay\n502 pay\n503 pay") == ""
+    expect command("step\nstep").lines().count(line => line == "ok") == 2
+    expect receive("server") == "501 pay\n"
+    expect command("status").ends_with("held from client: 503 pay\nok\n")
+  })
+}
+
 const report_of_one_exchange = """
   == bank, conversation 1: the client's version
   sent                      1 ask

@@ -259,6 +259,26 @@ pub fn Session.step(edit self) fails Refusal {
   @advance()
 }
 
+// Does a slice of the search that says whether a loss would take the held message, and returns
+// whether there's no more to do.
+pub fn Session.search_losses(edit self) -> Bool {
+  if @held is none { return true }
+  next = @waiting.first() else panic("a held message is waiting")
+  var budget = budget_per_slice
+  _ = @breakpoints.first_met(
+    :loss,
+    next,
+    @conversation,
+    @journal,
+    edit budget,
+  ) catch OutOfBudget(_) {
+    return false
+  }
+
+  true
+}
+
+// A command takes effect at once, so this does any search that `search_losses` has left.
 fn Session.release_held(edit self) {
   var budget = Int.max_value()
   @pass_or_lose(edit budget) catch OutOfBudget(_) { panic("no search is that long") }
