@@ -1,43 +1,8 @@
 // Runs the built relay, for what a simulation can't show: half-closed sockets, a class's worth of
 // rooms, and conversations that fill their quotas.
-import exec
 import net
-import settings
 import tasks
-import server/listener { Connection }
-
-const token = "sixteen-bytes-or-more"
-
-unique type Caller { socket: net.Conn, connection: Connection }
-
-fn dial(port: net.Port, greeting: Str) -> Caller {
-  socket = net.connect("127.0.0.1", port)
-  var caller = Caller { connection: listener.wrap_outgoing(socket.id(), 60s), socket }
-  caller.say(greeting)
-  caller.skip_to("ok")
-  caller
-}
-
-fn Caller.say(self, line: Str) { @socket.add("{line}\n".bytes) }
-
-fn Caller.next_line(edit self) -> Text { @connection.read_line(1 << 20).utf8_lossy() }
-
-fn Caller.hear(edit self, expected: Str) {
-  line = @next_line()
-  if line != expected { panic("expected {expected}, and got {line}") }
-}
-
-// Returns how many lines came before it.
-fn Caller.skip_to(edit self, wanted: Str) -> ignorable Int {
-  var count = 0
-  while @next_line() != wanted { count += 1 }
-  count
-}
-
-fn Caller.hear_end(edit self) {
-  line = @next_line() catch :closed { return }
-  panic("expected the end, and got {line}")
-}
+import ./callers { dial, token, with_relay }
 
 // The client sends all that it has and closes its sending side, before the server has dialed in.
 fn half_closed_client(port: net.Port, room: Str) {
@@ -185,40 +150,20 @@ fn conversation_of_resends(port: net.Port, room: Str, count: Int, body: Str, edi
 }
 
 fn main() {
-  program = Env.get("PROGRAM") else panic("PROGRAM isn't set")
-  port = settings.port("PORT") else panic("PORT isn't set")
-  command = exec.any_program(program, ["--listen", "127.0.0.1:{port}"])
-  start = exec.Start {
-    output: :pipe,
-    error: :inherit,
-    settings: [exec.EnvVar { name: "INSTRUCTOR_TOKEN", value: token }],
-  }
-
-  :started(relay) = exec.start(command, start) else panic("the relay didn't start")
-  var output = listener.wrap_outgoing(Exec.stream(relay, :output) else panic("no output"), 120s)
-  _ = output.read_line(1000)
-
   (room_count, race_count) = (100, 1500)
-  _ = tasks.all(
-    () => for _ in 0..room_count + 2 * race_count + 6 {
-      while output.read_line(1 << 20) != "== end of report" {}
-    },
-    () => {
-      _ = tasks.map_index(room_count, i => half_closed_client(port, "room-{i}"))
-      client_that_exits_at_once(port)
-      echo_behind_a_long_queue(port)
-      for i in 0..race_count {
-        gap = 1us * (i % 300)
-        client_that_resets_before_an_answer(port, "greeting-{i}", "", "", gap)
-        client_that_resets_before_an_answer(port, "long-{i}", "x".repeat(20_000), "1 tail\n", gap)
-      }
+  with_relay(room_count + 2 * race_count + 6, port => {
+    _ = tasks.map_index(room_count, i => half_closed_client(port, "room-{i}"))
+    client_that_exits_at_once(port)
+    echo_behind_a_long_queue(port)
+    for i in 0..race_count {
+      gap = 1us * (i % 300)
+      client_that_resets_before_an_answer(port, "greeting-{i}", "", "", gap)
+      client_that_resets_before_an_answer(port, "long-{i}", "x".repeat(20_000), "1 tail\n", gap)
+    }
 
-      full_conversation(port, "many", 250_000, "tick")
-      full_conversation(port, "large", 4095, "x".repeat(16 << 10))
-      conversation_of_resends(port, "many-again", 250_000, "tick", "tock")
-      conversation_of_resends(port, "large-again", 4096, "x".repeat(16 << 10), "y".repeat(16 << 10))
-    },
-  )
-
-  if exec.stop(relay, :term, 10s) is not :exited(0) { panic("the relay didn't stop cleanly") }
+    full_conversation(port, "many", 250_000, "tick")
+    full_conversation(port, "large", 4095, "x".repeat(16 << 10))
+    conversation_of_resends(port, "many-again", 250_000, "tick", "tock")
+    conversation_of_resends(port, "large-again", 4096, "x".repeat(16 << 10), "y".repeat(16 << 10))
+  })
 }
