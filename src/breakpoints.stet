@@ -149,6 +149,10 @@ data Entry { number: Int, role: Role, condition: Condition }
 
 // Losses are kept among the breakpoints, since they share their numbers, limit and lifetime.
 pub type Breakpoints { list: List<Entry> = [], added: Int = 0 }
+  // They're in order of number, and no number is given out twice.
+  claim every at, each in @list {
+    each.number <= @added and every before in 0..at { @list[before].number < each.number }
+  }
 
 pub fn Breakpoints.new() -> Breakpoints { Breakpoints {} }
 
@@ -159,6 +163,9 @@ pub fn Breakpoints.add(edit self, role: Role, take condition: Condition) -> Int
   claim if succeeds {
     @list.size == old @list.size + 1
       and identical(@list[..old @list.size], old @list)
+      and @list[old @list.size].number == result
+      and result > old @added
+      and @list[old @list.size].role == role
       and @list[old @list.size].condition.is_like(old condition)
       and @list[old @list.size].condition.is_fresh()
   } else {
@@ -177,6 +184,11 @@ pub fn Breakpoints.remove(edit self, number: Int) fails BadBreakpoint {
     succeeds and identical(@list, (old @list).without(at))
   } else {
     fails and identical(self, old self)
+  }
+
+  claim not @has(number) and @added == old @added
+  claim if (old self).has_loss(number) {
+    @loss_count() == old @loss_count() - 1 and @is_like_but_for_losses(old self)
   }
 
   _ = @list.remove(@list.find_where(each => each.number == number) else fail :no_such_number)
@@ -198,8 +210,16 @@ pub fn Breakpoints.first_met(
   proved require @is_sound(conversation, journal.items) and candidate.position <= journal.size
   claim @is_sound(conversation, journal.items) and @is_like(old self)
   claim if succeeds {
-    (result is not none) == (old self).stop(candidate, conversation, journal.items)
+    (result is not none) == (old self).is_met(role, candidate, conversation, journal.items)
   }
+
+  claim if succeeds and result is some(number) {
+    @is_first_met(number, role, candidate, conversation, journal.items)
+  }
+
+  claim if succeeds and result is none { not @is_met(role, candidate, conversation, journal.items) }
+
+  claim @loss_count() == old @loss_count() and @is_like_but_for_losses(old self)
 
   claim if old @is_empty() { succeeds }
 
@@ -312,18 +332,61 @@ pub spec fn Breakpoints.is_sound(self, conversation: Conversation, events: [Even
   every each in @list { each.condition.is_sound(conversation, events) }
 }
 
-// They're the same breakpoints, though they may have searched further.
-pub spec fn Breakpoints.is_like(self, was: Breakpoints) -> Bool {
-  @list.size == was.list.size and every at in 0..@list.size {
-    @list[at].number == was.list[at].number and @list[at].condition.is_like(was.list[at].condition)
-  }
+spec fn Entry.is_like(self, was: Entry) -> Bool {
+  @number == was.number and @role == was.role and @condition.is_like(was.condition)
 }
 
-pub spec fn Breakpoints.stop(
+// They're the same breakpoints and losses, though they may have searched further.
+pub spec fn Breakpoints.is_like(self, was: Breakpoints) -> Bool {
+  @list.size == was.list.size and every at in 0..@list.size { @list[at].is_like(was.list[at]) }
+}
+
+// They're the same too, except that some losses may have gone.
+pub spec fn Breakpoints.is_like_but_for_losses(self, was: Breakpoints) -> Bool {
+  (every each in @list {
+    any before in was.list { each.is_like(before) }
+  }) and every before in was.list { before.role == :loss or @has(before.number) }
+}
+
+pub proof fn stays_alike(first: Breakpoints, second: Breakpoints, third: Breakpoints) {
+  require second.is_like_but_for_losses(first) and third.is_like_but_for_losses(second)
+  claim third.is_like_but_for_losses(first)
+}
+
+pub spec fn Breakpoints.has(self, number: Int) -> Bool {
+  any each in @list { each.number == number }
+}
+
+pub spec fn Breakpoints.has_loss(self, number: Int) -> Bool {
+  any each in @list { each.number == number and each.role == :loss }
+}
+
+pub spec fn Breakpoints.loss_count(self) -> Int { @list.count(each => each.role == :loss) }
+
+pub spec fn Breakpoints.is_met(
   self,
+  role: Role,
   next: Candidate,
   conversation: Conversation,
   events: [Event],
 ) -> Bool {
-  any each in @list { each.condition.is_true_of(next, conversation, events) }
+  any each in @list {
+    each.role == role and each.condition.is_true_of(next, conversation, events)
+  }
+}
+
+// Of those with this role that the message meets, this is the lowest number.
+pub spec fn Breakpoints.is_first_met(
+  self,
+  number: Int,
+  role: Role,
+  next: Candidate,
+  conversation: Conversation,
+  events: [Event],
+) -> Bool {
+  (any each in @list { each.number == number and each.role == role }) and every each in @list {
+    if each.role == role and each.number <= number {
+      each.condition.is_true_of(next, conversation, events) == (each.number == number)
+    }
+  }
 }

@@ -97,7 +97,11 @@ pub fn Command.prepare(self, edit session: Session) -> Bool {
 pub fn Command.apply(self, edit session: Session) -> Text {
   claim if self is not :rewrite(_) | :set(_) | :unset(_) | :drop | :insert(_, _, _) | :repeat(_, _)
       and not (old session).has_edit() {
-    session.has_changed_nothing(old session)
+    if self is :add_breakpoint(_, _) | :clear(_) {
+      session.has_changed_nothing(old session)
+    } else {
+      session.has_changed_only_by_losses(old session) and not session.has_edit()
+    }
   }
 
   claim if succeeds and self is :rewrite(body) { session.held?.edited == body }
@@ -118,9 +122,12 @@ pub fn Command.apply(self, edit session: Session) -> Text {
     session.conversation.has_repeated(old session.conversation, to, number)
   }
 
-  claim if self is :step and old session.held is some(held) { session.has_passed(held) }
+  claim if self is :step and old session.held is some(held) {
+    session.has_let_go(held, old session)
+  }
+
   claim if self is :resume and old session.held is some(held) and held.may_pass() {
-    session.has_passed(held)
+    session.has_let_go(held, old session)
   }
 
   match self {

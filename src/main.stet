@@ -25,6 +25,7 @@ claim never uses Room.attach except [instructor.serve]
 claim never uses Session.lose_instructor except [instructor.serve]
 claim never uses Session.add_breakpoint except [instructor.serve]
 claim never uses Session.clear_breakpoint except [instructor.serve]
+claim never uses Session.search_losses except [instructor.serve]
 claim never uses Session.pause except [instructor.serve]
 claim never uses Session.step except [instructor.serve]
 claim never uses Session.resume except [instructor.serve]

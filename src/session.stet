@@ -83,20 +83,46 @@ pub type Session {
     }
   }
   claim every method { @conversation.continues((old self).conversation) }
-  // Only an edit, a drop, an insert or her `repeat` counts as a change.
-  claim every method except [edit_held, drop_held, insert, repeat] {
-    if not (old self).has_edit() { @has_changed_nothing(old self) }
+  // Only an edit, a drop, an insert, her `repeat` or a loss counts as a change, and each change
+  // that a loss makes uses one up. The last three methods claim to change nothing.
+  claim every method except [
+    edit_held,
+    drop_held,
+    insert,
+    repeat,
+    add_breakpoint,
+    clear_breakpoint,
+    lose_instructor,
+  ] {
+    if not (old self).has_edit() { @has_changed_only_by_losses(old self) and not @has_edit() }
+  }
+  // What she has to be told is never taken back.
+  claim every method {
+    @journal.size >= (old self).journal.size
+      and identical(@journal.items[..(old self).journal.size], (old self).journal.items)
   }
   // A held message keeps her edits, and nothing passes it, until she lets it go or the session
   // ends.
-  claim every method except [edit_held, step, drop_held, resume, lose_instructor, run, pass_next] {
+  claim every method except [
+    edit_held,
+    step,
+    drop_held,
+    resume,
+    lose_instructor,
+    run,
+    release_held,
+    pass_or_lose,
+    pass_next,
+    lose_next,
+  ] {
     if (old self).held is not none {
       (@is_over or @held == (old self).held) and @has_settled_nothing(old self)
     }
   }
-  // Her breakpoints stay until she changes them or leaves, and so does a pause.
+  // Her breakpoints stay until she changes them or leaves, and so does a pause. A loss may also be
+  // used up, but only she adds one.
   claim every method except [add_breakpoint, clear_breakpoint, lose_instructor] {
-    @breakpoints.is_like((old self).breakpoints)
+    @breakpoints.is_like_but_for_losses((old self).breakpoints)
   }
   claim every method except [resume, lose_instructor, run] {
     if (old self).is_paused { @is_paused or @is_over }
@@ -170,8 +196,8 @@ pub fn Session.time_out(edit self) {
 // Takes a line from a program, and returns the reason if it's refused. A line that crosses with the
 // end of the session comes too late to count.
 pub fn Session.hear(edit self, from: Side, line: [u8], has_crlf: Bool) -> Text? {
-  // Nothing that a program sends counts as a change of the instructor's.
-  claim @conversation.changes == old @conversation.changes
+  // Nothing that a program sends counts as a change of the instructor's, unless it's lost.
+  claim @has_changed_only_by_losses(old self)
 
   // A line that isn't refused is recorded byte for byte, and one that is leaves no message.
   spec next = old @conversation.sent_count(from) + 1
@@ -234,10 +260,16 @@ Refusal is Shown {
 
 // Returns the number of the new breakpoint or loss.
 pub fn Session.add_breakpoint(edit self, role: Role, take condition: Condition) -> Int {
+  claim if not old @has_edit() { @has_changed_nothing(old self) }
+
   @breakpoints.add(role, condition)
 }
 
-pub fn Session.clear_breakpoint(edit self, number: Int) { @breakpoints.remove(number) }
+pub fn Session.clear_breakpoint(edit self, number: Int) {
+  claim if not old @has_edit() { @has_changed_nothing(old self) }
+
+  @breakpoints.remove(number)
+}
 
 // Stops both directions.
 pub fn Session.pause(edit self) fails Refusal {
@@ -252,7 +284,11 @@ pub fn Session.pause(edit self) fails Refusal {
 
 // Lets the held message go, and stays paused.
 pub fn Session.step(edit self) fails Refusal {
-  claim if old @held is some(was_held) { succeeds and @has_passed(was_held) } else { fails }
+  claim if old @held is some(was_held) {
+    succeeds and @has_let_go(was_held, old self)
+  } else {
+    fails
+  }
 
   if @held is none { fail :nothing_held }
   @release_held()
@@ -280,6 +316,11 @@ pub fn Session.search_losses(edit self) -> Bool {
 
 // A command takes effect at once, so this does any search that `search_losses` has left.
 fn Session.release_held(edit self) {
+  proved require @held is not none
+  claim if old @held is some(held) { @has_let_go(held, old self) }
+  claim @seats == old @seats and @is_over == old @is_over and @is_paused == old @is_paused
+  claim @held is none
+
   var budget = Int.max_value()
   @pass_or_lose(edit budget) catch OutOfBudget(_) { panic("no search is that long") }
 }
@@ -369,8 +410,8 @@ fn Session.can_reach(self, side: Side) -> Bool {
 
 pub fn Session.resume(edit self) fails Refusal {
   claim succeeds == old @is_paused
-  claim if old @held is some(held) and held.may_pass() { @has_passed(held) }
-  claim if old @held is some(held) and not held.may_pass() and (old self).first_meets_breakpoint() {
+  claim if old @held is some(held) and held.may_pass() { @has_let_go(held, old self) }
+  claim if old @held is some(held) and not held.may_pass() and (old self).first_meets(:breakpoint) {
     @has_settled_nothing(old self)
   }
 
@@ -381,6 +422,7 @@ pub fn Session.resume(edit self) fails Refusal {
 // Leaves nothing waiting for an instructor who has gone.
 pub fn Session.lose_instructor(edit self) {
   claim @is_unattended()
+  claim if not old @has_edit() { @has_changed_nothing(old self) }
   claim if old @held is some(held) and held.may_pass() { @has_passed(held) }
 
   @breakpoints = Breakpoints()
@@ -389,12 +431,14 @@ pub fn Session.lose_instructor(edit self) {
 
 fn Session.run(edit self) {
   claim if old @breakpoints.is_empty() { @is_unattended() }
-  claim if old @held is some(held) and held.may_pass() { @has_passed(held) }
-  claim if old @held is some(held) and not held.may_pass() and (old self).first_meets_breakpoint() {
+  claim if old @held is some(held) and held.may_pass() { @has_let_go(held, old self) }
+  claim if old @held is some(held) and not held.may_pass() and (old self).first_meets(:breakpoint) {
     @has_settled_nothing(old self)
   }
 
   @journal.push_back(:resumed)
+  prove @first_meets(:loss) == (old self).first_meets(:loss)
+  prove @first_meets(:breakpoint) == (old self).first_meets(:breakpoint)
 
   // A message that was only held for the pause, and that she hasn't touched, has yet to face the
   // breakpoints. Otherwise `drop` and then `continue` could run past one.
@@ -404,7 +448,9 @@ fn Session.run(edit self) {
 
   @held = none
   @is_paused = false
+  spec before = @breakpoints
   @advance()
+  proof breakpoints.stays_alike(old @breakpoints, before, @breakpoints)
 }
 
 // Whether there are messages that only need another call of `advance`.
@@ -421,8 +467,8 @@ pub fn Session.has_backlog(self) -> Bool {
 // Passes on a slice of what can be. A hang-up goes last, so it never overtakes a message.
 pub fn Session.advance(edit self) {
   claim @conversation.has_heard_no_more(old @conversation)
-  claim @conversation.changes == old @conversation.changes
-  claim if (old self).first_meets_breakpoint() { @has_settled_nothing(old self) }
+  claim @has_changed_only_by_losses(old self)
+  claim if (old self).first_meets(:breakpoint) { @has_settled_nothing(old self) }
 
   // With nothing to stop them, each call passes on some of the messages, until none is left.
   claim if old @is_unattended() and old @has_begun() and not old @is_over {
@@ -436,14 +482,14 @@ pub fn Session.advance(edit self) {
 
 fn Session.pass_slice(edit self) {
   claim @conversation.has_heard_no_more(old @conversation)
-  claim @conversation.changes == old @conversation.changes
+  claim @has_changed_only_by_losses(old self)
   claim @seats == old @seats and @is_over == old @is_over
-  claim if (old self).first_meets_breakpoint() { @has_settled_nothing(old self) }
+  claim if (old self).first_meets(:breakpoint) { @has_settled_nothing(old self) }
   claim if old @is_unattended() { @waiting.size < old @waiting.size or @waiting.size == 0 }
 
   var budget = budget_per_slice
   while budget > 0 and @held is none and not @waiting.is_empty() {
-    invariant if (old self).first_meets_breakpoint() {
+    invariant if (old self).first_meets(:breakpoint) {
       @has_settled_nothing(old self) and (@held is not none or identical(self, old self))
     }
 
@@ -462,7 +508,7 @@ fn Session.pass_or_hold(edit self, edit budget: Int) fails OutOfBudget {
   proved require @held is none and @waiting.size > 0
   claim @conversation.has_heard_no_more(old @conversation)
   claim @seats == old @seats and @is_over == old @is_over and not @has_edit()
-  claim if (old self).first_meets_breakpoint() {
+  claim if (old self).first_meets(:breakpoint) {
     @has_settled_nothing(old self) and (fails or @held is not none)
   }
 
@@ -472,12 +518,28 @@ fn Session.pass_or_hold(edit self, edit budget: Int) fails OutOfBudget {
   if @conversation.answers_insert(next.from, next.serial) { return @pass_next() }
   if @is_paused { return @hold(next, none) }
   met = @breakpoints.first_met(:breakpoint, next, @conversation, @journal, edit budget)
-  prove if (old self).first_meets_breakpoint() { met is not none }
+  prove if (old self).first_meets(:breakpoint) { met is not none }
   if met is not none { return @hold(next, met) }
   @pass_or_lose(edit budget)
 }
 
 fn Session.pass_or_lose(edit self, edit budget: Int) fails OutOfBudget {
+  proved require @waiting.size > 0 and @may_go(@waiting.items[0])
+  proved require not @conversation.is_reply_to_insert(
+    @waiting.items[0].from,
+    @waiting.items[0].serial,
+  )
+  claim @seats == old @seats and @is_over == old @is_over and @is_paused == old @is_paused
+  claim @conversation.has_heard_no_more(old @conversation)
+  claim if old @breakpoints.is_empty() { succeeds }
+  claim if succeeds {
+    @held is none and @waiting.size == old @waiting.size - 1
+  } else {
+    @held == old @held
+  }
+
+  claim if succeeds and old @held is some(held) { @has_let_go(held, old self) }
+
   next = @waiting.first() else panic("a message is waiting")
   met = @breakpoints.first_met(:loss, next, @conversation, @journal, edit budget)
   if met is some(loss) { @lose_next(loss) } else { @pass_next() }
@@ -506,8 +568,9 @@ fn Session.hold(edit self, next: Candidate, breakpoint: Int?) {
 fn Session.pass_next(edit self) {
   proved require @waiting.size > 0
 
-  // Rule 6: unless she lets it go, no message gets past a pause or a breakpoint that it meets.
-  proved require @held is not none or not @must_wait(@waiting.items[0])
+  // Rule 6: unless she lets it go, no message gets past a pause or a breakpoint that it meets. And
+  // none ever gets past a loss.
+  proved require @may_go(@waiting.items[0]) and not @first_meets(:loss)
   claim @seats == old @seats and @is_over == old @is_over and @is_paused == old @is_paused
   claim @held is none and identical(@breakpoints, old @breakpoints)
   claim @waiting.size == old @waiting.size - 1
@@ -528,9 +591,32 @@ fn Session.pass_next(edit self) {
 
 // Every message that's lost goes through here.
 fn Session.lose_next(edit self, loss: Int) {
+  proved require @waiting.size > 0
+  spec next = old @waiting.items[0]
+
+  // Rules 3 and 6: a loss takes no reply to an insert, and nothing that she has yet to let go.
+  proved require not @conversation.is_reply_to_insert(next.from, next.serial) and @may_go(next)
+
+  // Rule 12: the message meets this loss and none before it, and just this loss is used up.
+  proved require @breakpoints.is_first_met(loss, :loss, next, @conversation, @journal.items)
+  claim not @breakpoints.has(loss)
+    and @breakpoints.loss_count() == old @breakpoints.loss_count() - 1
+  claim @waiting.size == old @waiting.size - 1
+    and @conversation.has_heard_no_more(old @conversation)
+  claim every side: Side {
+    @conversation.received_count(side) == (old @conversation).received_count(side)
+  }
+
+  // Rule 13: the live view is made from the journal, and the report from the fate.
+  claim identical(@journal.items, old @journal.items + [Event.lost(next.from, next.serial, loss)])
+  claim @conversation.fate(next.from, next.serial) is some(:dropped)
+  claim @seats == old @seats and @is_over == old @is_over and @is_paused == old @is_paused
+  claim @held is none
+
   Candidate { from, serial, .. } = @waiting.first() else panic("a message is waiting")
   @breakpoints.remove(loss) catch _ { panic("the loss is unused") }
   @held = none
+  proof without_first(@waiting.items)
   @waiting.remove_first()
   @conversation.drop_next(from)
   @journal.push_back(:lost(from, serial, loss))
@@ -573,6 +659,12 @@ pub spec fn Session.has_changed_nothing(self, was: Session) -> Bool {
   @conversation.changes == was.conversation.changes and not @has_edit()
 }
 
+// Since `was`, there has been one change for each loss that has gone, and no other.
+pub spec fn Session.has_changed_only_by_losses(self, was: Session) -> Bool {
+  used = was.breakpoints.loss_count() - @breakpoints.loss_count()
+  used >= 0 and @conversation.changes == was.conversation.changes + used
+}
+
 pub spec fn Session.has_settled_nothing(self, was: Session) -> Bool {
   every side: Side {
     @conversation.settled_count(side) == was.conversation.settled_count(side)
@@ -584,15 +676,26 @@ pub spec fn Session.has_passed(self, held: Held) -> Bool {
   @conversation.has_delivered(held.from, held.serial, held.edited)
 }
 
-spec fn Session.must_wait(self, next: Candidate) -> Bool {
-  not @conversation.is_reply_to_insert(next.from, next.serial)
-    and (@is_paused or @breakpoints.stop(next, @conversation, @journal.items))
+// It has been passed on, unless it met one of the losses in `was`, and then it has been dropped.
+pub spec fn Session.has_let_go(self, held: Held, was: Session) -> Bool {
+  if was.first_meets(:loss) {
+    @conversation.fate(held.from, held.serial) is some(:dropped)
+  } else {
+    @has_passed(held)
+  }
 }
 
-spec fn Session.first_meets_breakpoint(self) -> Bool {
+spec fn Session.may_go(self, next: Candidate) -> Bool { @held is not none or not @must_wait(next) }
+
+spec fn Session.must_wait(self, next: Candidate) -> Bool {
+  not @conversation.is_reply_to_insert(next.from, next.serial)
+    and (@is_paused or @breakpoints.is_met(:breakpoint, next, @conversation, @journal.items))
+}
+
+spec fn Session.first_meets(self, role: Role) -> Bool {
   @waiting.items.first() is some(next)
     and not @conversation.is_reply_to_insert(next.from, next.serial)
-    and @breakpoints.stop(next, @conversation, @journal.items)
+    and @breakpoints.is_met(role, next, @conversation, @journal.items)
 }
 
 // There's nothing to stop a message.
