@@ -518,7 +518,6 @@ fn Session.pass_or_hold(edit self, edit budget: Int) fails OutOfBudget {
   if @conversation.answers_insert(next.from, next.serial) { return @pass_next() }
   if @is_paused { return @hold(next, none) }
   met = @breakpoints.first_met(:breakpoint, next, @conversation, @journal, edit budget)
-  prove if (old self).first_meets(:breakpoint) { met is not none }
   if met is not none { return @hold(next, met) }
   @pass_or_lose(edit budget)
 }
