@@ -1,9 +1,9 @@
 # Notes
 
 ## Open questions about the spec
-Should a message that meets both a loss and a breakpoint be lost without stopping? `lose` is meant to
-leave her nothing to type, but rule 6 says that the message waits for her. Rule 6 is kept, so it's
-held, and is lost when she lets it go.
+Should a message that meets both a loss and a breakpoint be lost without stopping? `lose` is meant
+to leave her nothing to type, but rule 6 says that the message waits for her. Rule 6 is kept, so
+it's held, and is lost when she lets it go.
 
 ## Rules that must always hold
 1. My program's new messages are numbered 1, 2, 3 and so on, whatever was added or removed, and a
@@ -57,8 +57,8 @@ Pausing
   words. An `unset` is never refused for its quotes.
 
 Losses
-- A loss acts at the moment when a message would be delivered, and counts as a change then. So it can
-  take one that was already waiting or held when she typed `lose`.
+- A loss acts at the moment when a message would be delivered, and counts as a change then. So it
+  can take one that was already waiting or held when she typed `lose`.
 - A pause or a breakpoint holds a message first. `step` or `continue` then loses it, even if she has
   edited it. If she drops it herself, no loss is used up.
 - `step` and `continue` are answered once the losses have searched the earlier messages, which can
