@@ -1,5 +1,75 @@
 # Reviews
 
+## 2027-01-09, a second look at the same code
+Two bugs. This review tried what the one below left out: slow programs, long waits, a shortage of
+memory and a slow standard output.
+
+### Bug 1: running the client again loses a slow server's messages, and the report says `got`
+Input, with both programs in a room and no instructor:
+1. The client sends 300 messages, `1 put xxx…` to `300 put xxx…`, with 1,000 `x`s in each. It hangs
+   up, closes its connection and dials in again a second later. It gets `ok`.
+2. Meanwhile the server reads a line, works for 0.1 seconds, sends `N re=N ack`, and so on. It reads
+   on if an ack can't be sent.
+
+The right answer is that the server reads all 300, and then the end of the stream. SPEC.md says that
+with no edits each side receives exactly what the other sent. The only exception to rules 4 and 5 is
+for messages that the report marks `not delivered`.
+
+After 8 seconds the server's connection was reset, though it had never stopped reading. In four runs
+of four it got only 158 to 232 of the messages, and once half of the next line. The report has 300
+rows of `got` for it, with no `missed`, `not delivered` or `was disconnected`. So a student would
+look for the fault in the server. NOTES.md says that `got` only means that the relay had a message
+ready, but here the relay itself cut the connection.
+
+With 20,000 messages of 10 `x`s, at 2 ms each, 9,834 arrived. Her `end` in place of the redial loses
+them in the same way, though README.md does say that it disconnects both programs. All 300 arrive if
+the client doesn't dial in again, or if the server sends no acks. So did 200 short messages, but the
+server's writes failed from the 82nd on.
+
+### Bug 2: a breakpoint or loss on a quoted kind with a space is accepted, and never met
+She types `break client "good bye"`, which answers `breakpoint 1` and `ok`. The client sends
+`1 "good bye" n=1`.
+
+The right answer is that the message is held, by rule 6, or else that her command is refused.
+README.md says that in messages and in her commands, words aren't split between a pair of quotes.
+
+The message went straight to the server. It also gets past `lose client "good bye"`, which stays
+unused. Yet `break client "good` holds it, and `break client "bye"` holds `1 "bye" n=1`. Few classes
+will have such a kind.
+
+### For the owner to decide
+Each of these was seen, and README.md or NOTES.md allows it.
+- **The 10-minute timeout can end a lesson that's in full use.** The client had hung up, and she
+  sent the server an insert every 50 seconds, with no pause. The conversation ended at 10 minutes.
+  It also did when the server resent an ack every 50 seconds and her losses took each one. She was
+  then told that `the other stayed silent`, which wasn't so.
+- **When memory is short, one room ends the others' conversations.** With `STET_MEMORY=64M`, a lone
+  client filled the relay from within its quota. In another room the next line, `2 b`, got `error
+  the relay is full` and counted as a hang-up. A full conversation takes about 100 MB, and README.md
+  doesn't say how much memory a class needs.
+- **A printed report that's cut short has no mark of it.** With standard output read at 1 MB a
+  second, a 21 MB report stopped after 5 MB, and the next room's followed. Only standard error says
+  that something was dropped, and not what. With a full disk, the relay serves on without them.
+- **`edit` takes a message's number for its kind.** She's shown whole lines, so she may well type
+  `edit 1 a n=6`. That answers `ok`, and the server gets `1 1 a n=6`.
+
+### What was tried
+All of it was against the built relay, and gave the right answers, apart from the above.
+- Waits of up to 11 minutes: the timeout, a pause that outlasts it, replies that put it off, idle
+  programs, and a server that joins long after the client has gone.
+- Full conversations, one after another and eight at once, with 64 MB and with 256 MB of memory. The
+  memory came back each time, and a held message in another room survived.
+- Standard output as a fast, slow or stuck pipe, a terminal and a full disk. SIGINT, and SIGTERM
+  with 16 full conversations, whose reports were all printed.
+- 45 seconds of programs and instructors racing in four rooms, with 35,000 connections, resets,
+  takeovers and random commands. The numbering and references that each program saw were checked,
+  and that each of 19,000 printed reports had its headings and its end. Nothing panicked.
+- Servers that read 1 to 50 lines a second behind a 20 MB queue, `pause` during a flood, and 200
+  other rooms occupied. Clauses that carry over to the next conversation, and some 40 odd conditions
+  and messages.
+
+A real network, with lost packets or a machine that vanishes, wasn't tried.
+
 ## 2027-01-09, after `lose` was added
 One bug, at the far end of the limits. None was found in the numbering, the breakpoints or the
 losses.
