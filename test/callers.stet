@@ -1,5 +1,6 @@
 // What the scripts share: starting the built relay, and calling it.
 import exec
+import io
 import net
 import settings
 import tasks
@@ -38,18 +39,27 @@ pub fn Caller.hear_end(edit self) {
   panic("expected the end, and got {line}")
 }
 
-// Runs the relay until `lessons` has ended, and it has printed that many reports.
-pub fn with_relay<E>(report_count: Int, lessons: fn(net.Port) fails E) {
+fn start_relay(output: exec.Stdio) -> (exec.Child, net.Port) {
   program = Env.get("PROGRAM") else panic("PROGRAM isn't set")
   port = settings.port("PORT") else panic("PORT isn't set")
   command = exec.any_program(program, ["--listen", "127.0.0.1:{port}"])
   start = exec.Start {
-    output: :pipe,
+    output,
     error: :inherit,
     settings: [exec.EnvVar { name: "INSTRUCTOR_TOKEN", value: token }],
   }
 
   :started(relay) = exec.start(command, start) else panic("the relay didn't start")
+  (relay, port)
+}
+
+fn stop_relay(relay: exec.Child, patience: Duration) {
+  if exec.stop(relay, :term, patience) is not :exited(0) { panic("the relay didn't stop cleanly") }
+}
+
+// Runs the relay until `lessons` has ended, and it has printed that many reports.
+pub fn with_relay<E>(report_count: Int, lessons: fn(net.Port) fails E) {
+  (relay, port) = start_relay(:pipe)
   var output = listener.wrap_outgoing(Exec.stream(relay, :output) else panic("no output"), 120s)
   _ = output.read_line(1000)
 
@@ -60,5 +70,13 @@ pub fn with_relay<E>(report_count: Int, lessons: fn(net.Port) fails E) {
     () => lessons(port),
   )
 
-  if exec.stop(relay, :term, 10s) is not :exited(0) { panic("the relay didn't stop cleanly") }
+  stop_relay(relay, 10s)
+}
+
+// Runs the relay with its output sent to a file, and shuts it down as soon as `lessons` has ended.
+pub fn with_relay_printing_to<E>(file: Path, lessons: fn(net.Port) fails E) {
+  (relay, port) = start_relay(:file(file, :truncate))
+  while io.stat(file)?.size == 0 and tasks.sleep(10ms) is :woke {}  // until it's listening
+  lessons(port)
+  stop_relay(relay, 120s)
 }

@@ -1,0 +1,59 @@
+// Runs the built relay with programs that are still reading when their conversation ends.
+import io
+import net
+import tasks
+import ./callers { Caller, dial, token, with_relay_printing_to }
+
+const output: Path = "printed.txt"
+
+fn end_as_instructor(port: net.Port, room: Str) {
+  var instructor = dial(port, "instructor {room} {token}")
+  instructor.say("end")
+  instructor.skip_to("== end of report")
+}
+
+// The client sends 300 messages and leaves, and the server takes 30 seconds to acknowledge them.
+fn slow_server<E>(port: net.Port, room: Str, end: fn() fails E) {
+  body = "put {"x".repeat(1000)}"
+  _ = tasks.all(
+    () => {
+      client = dial(port, "client {room}")
+      for number in 1..=300 { client.say("{number} {body}") }
+      Net.shutdown(client.socket)
+      _ = tasks.sleep(500ms)
+      Net.close(client.socket)
+      _ = tasks.sleep(1s)
+      end()
+    },
+    () => {
+      var server = dial(port, "server {room}")
+      for number in 1..=300 {
+        server.hear("{number} {body}")
+        _ = tasks.sleep(100ms)
+        server.say("{number} re={number} ack")
+      }
+
+      server.hear_end()
+    },
+  )
+}
+
+fn count_got_by_server(room: Str) -> Int {
+  printed = io.read_text(output)
+  rest = printed.cut_text("== {room}, conversation 1: the server's version\n").1
+    else panic("{room} has no report")
+  rest.cut_text("== end of report").0.lines().count(row => row.starts_with("got "))
+}
+
+fn main() {
+  with_relay_printing_to(output, port => {
+    _ = tasks.all(
+      () => slow_server(port, "redial", () => { _ = dial(port, "client redial") }),
+      () => slow_server(port, "end", () => end_as_instructor(port, "end")),
+    )
+  })
+
+  for room in ["redial", "end"] {
+    if count_got_by_server(room) != 300 { panic("the report of {room} is wrong") }
+  }
+}
