@@ -1082,6 +1082,92 @@ test "`end` disconnects a program that forgets to end its lines" with scenarios 
   })
 }
 
+test "old programs that stay connected delay no report or newcomer, and aren't heard"
+    with scenarios {
+  with_relay(() => {
+    since = checkpoint()
+    begin_lesson([])
+    expect relayed(:client, "1 a") == "1 a\n"
+    news = command("end")
+    expect since.output().ends_with("== end of report\n") and news.ends_with(since.output())
+    for side in Side.all { expect send("new {side}", "{side} bank\n") == "ok\n" }
+
+    expect receive_last("client") == ""
+    expect send("server", "1 re=1 late\n") == ""
+    expect send("new client", "1 b\n") == "" and receive("new server") == "1 b\n"
+    _ = command("end")
+    expect not since.output().contains("late")
+  })
+}
+
+// Reads just what has arrived, which is at most the 64 KB that a connection holds.
+fn send_and_read_once(connection: Str, text: Str) -> scenarios.Reply {
+  scenarios.write_bytes_until(connection, text, 0s, _ => true)
+}
+
+// The server is left with these lines to read, and with its conversation over.
+fn end_with_unread(lines: Str, is_redial: Bool) {
+  begin_lesson([])
+  close("instructor")
+  _ = send("client", lines)
+  if is_redial {
+    close("client")
+    wait(1s)
+    expect send("new client", "client bank\n") == "ok\n"
+  } else {
+    _ = send("instructor", "instructor bank {token}\nend\n")
+  }
+}
+
+test "after the end, a program that keeps reading gets just its messages, whatever it sends" (
+  seed: u64,
+) with scenarios {
+  with_relay(() => {
+    var rng = random.new(seed)
+    lines = random_burst(edit rng)
+    end_with_unread(lines, is_redial: rng.below(2) == 0)
+
+    chatter = ["", "1 re=1 ack\n", "garbled\n", "unfinished", "{"x".repeat(20_000)}\n"]
+    var heard = ""
+    loop {
+      wait(1s * rng.below(45))
+      reply = send_and_read_once("server", chatter[rng.below(chatter.size)])
+      heard.add(reply.bytes().utf8_lossy())
+      if reply.is_closed() { break }
+    }
+
+    expect heard == lines
+  })
+}
+
+test "a program has 10 minutes from the end to finish reading" with scenarios {
+  with_relay(() => {
+    lines = List.filled_by(100, i => "{i + 1} {"x".repeat(16_000)}\n").join("")
+    end_with_unread(lines, is_redial: each(false, true))
+    since = checkpoint()
+    var heard = ""
+    loop {
+      wait(30s)
+      reply = send_and_read_once("server", "1 re=1 ack\n")
+      heard.add(reply.bytes().utf8_lossy())
+      if reply.is_closed() { break }
+    }
+
+    expect lines.starts_with(heard) and heard.size < lines.size
+    expect 590_000 < checkpoint().at - since.at < 640_000
+  })
+}
+
+test "a shutdown doesn't wait for a program whose conversation has ended" with scenarios {
+  with_relay(() => {
+    end_with_unread("1 a\n", is_redial: each(false, true))
+    since = checkpoint()
+    send_sigterm()
+    expect since.exit_codes() == [0]
+    expect checkpoint().at - since.at < 1000
+  })
+}
+
 // Plays a model's steps over connections, and keeps what each program has read.
 type Classroom {
   model: Model = Model(),

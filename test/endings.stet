@@ -38,6 +38,49 @@ fn slow_server<E>(port: net.Port, room: Str, end: fn() fails E) {
   )
 }
 
+// Sends more than the relay ever keeps for later.
+fn flood(caller: Caller) {
+  junk = "x".repeat(1 << 20)
+  for _ in 0..100 { caller.say(junk) }
+}
+
+// Whether or not its messages fit in its connection, the server sends 100 MB before it reads them.
+fn flood_after_the_end(port: net.Port, room: Str, count: Int) {
+  body = "x".repeat(16_000)
+  var server = dial(port, "server {room}")
+  var instructor = dial(port, "instructor {room} {token}")
+  client = dial(port, "client {room}")
+  for number in 1..=count { client.say("{number} {body}") }
+  instructor.skip_to("server got: {count} {body}")
+  end_as_instructor(port, room)
+
+  flood(server)
+  for number in 1..=count {
+    server.hear("{number} {body}")
+    server.say("{number} re={number} ack")
+  }
+
+  server.hear_end()
+}
+
+// The server is no longer heard, since the client has filled the quota, but nothing has ended.
+fn flood_into_a_full_conversation(port: net.Port) {
+  (count, body) = (4095, "x".repeat(16 << 10))
+  var client = dial(port, "client full")
+  for number in 1..=count + 1 { client.say("{number} {body}") }
+  client.hear("error the conversation is full")
+
+  var server = dial(port, "server full")
+  flood(server)
+  var number = 1
+  while number <= count {
+    line = server.next_line()
+    if line == "error the conversation is full" { continue }
+    if line != "{number} {body}" { panic("message {number} is wrong") }
+    number += 1
+  }
+}
+
 fn count_got_by_server(room: Str) -> Int {
   printed = io.read_text(output)
   rest = printed.cut_text("== {room}, conversation 1: the server's version\n").1
@@ -50,6 +93,11 @@ fn main() {
     _ = tasks.all(
       () => slow_server(port, "redial", () => { _ = dial(port, "client redial") }),
       () => slow_server(port, "end", () => end_as_instructor(port, "end")),
+      () => {
+        flood_after_the_end(port, "few", 10)
+        flood_after_the_end(port, "many", 2000)
+        flood_into_a_full_conversation(port)
+      },
     )
   })
 
