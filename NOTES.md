@@ -21,6 +21,8 @@ it's held, and is lost when she lets it go.
 11. My program is given a repeat only for a resend or for her `repeat`, and at most one for each.
 12. Each `lose` drops at most one message, and only one that meets its condition.
 13. No message is lost without her being told, in the live view and in the report.
+14. If my program keeps reading, then within the stated limits it receives all that the report says
+    it got, whatever it sends meanwhile.
 
 ## Other rules
 Messages
@@ -97,6 +99,8 @@ Beginnings and endings
   a shutdown. It also ends when a program that has hung up hears nothing for 10 unpaused minutes.
 - A program that dials in to a seat whose holder has left ends the old conversation and starts a new
   one. It's refused while the old one is paused or still working through its queue.
+- What a program sends after the end gets no `error`, even if it's malformed. A program that's still
+  reading then has no seat, and one that's out of time may be cut off in the middle of a line.
 - At a shutdown a held message stays undelivered, and she has about 3 seconds to read the report.
 - Messages that are waiting at the end are the exception to rules 4 and 5. The report marks them
   `not delivered`.
@@ -110,7 +114,8 @@ Limits
 - A message keeps its line ending, LF or CR LF. The relay's own lines and inserts end with LF.
 - A body has at most 16,384 bytes, and no word of it may begin with `re=`.
 - A conversation takes 250,000 lines or 64 MiB from its programs, resends included. A further line
-  is refused and counts as a hang-up, as does any line while the relay is short of memory.
+  is refused and counts as a hang-up, as does any line while the relay is short of memory. Whatever
+  that program sends afterward is ignored.
 - A program may send any amount before it reads. While its own connection is full, what it sends is
   kept, and is passed on once it has read some more.
 - A room has at most 100 breakpoints and unused losses in all.

@@ -1,4 +1,5 @@
 // These tests run the real main on a simulated network and clock.
+import net
 import random
 import tasks
 import server/scenarios { checkpoint, close, send_sigterm, wait, write_bytes }
@@ -1100,16 +1101,13 @@ test "old programs that stay connected delay no report or newcomer, and aren't h
   })
 }
 
-// Reads just what has arrived, which is at most the 64 KB that a connection holds.
-fn send_and_read_once(connection: Str, text: Str) -> scenarios.Reply {
-  scenarios.write_bytes_until(connection, text, 0s, _ => true)
-}
-
-// The server is left with these lines to read, and with its conversation over.
-fn end_with_unread(lines: Str, is_redial: Bool) {
-  begin_lesson([])
-  close("instructor")
-  _ = send("client", lines)
+// Returns the server's socket, with these lines left to read and its conversation over. A scene's
+// own connections can't read just a little at a time.
+fn end_with_unread(lines: Str, is_redial: Bool) -> net.Conn {
+  server = net.connect("127.0.0.1", scenarios.port)
+  server.add("server bank\n".bytes)
+  expect read_at_most(server, 3) == "ok\n"
+  expect send("client", "client bank\n{lines}") == "ok\n"
   if is_redial {
     close("client")
     wait(1s)
@@ -1117,6 +1115,17 @@ fn end_with_unread(lines: Str, is_redial: Bool) {
   } else {
     _ = send("instructor", "instructor bank {token}\nend\n")
   }
+
+  server
+}
+
+// Returns none at the end of the stream.
+fn read_at_most(socket: net.Conn, size: Int) -> Text? {
+  var bytes = List<u8>()
+  outcome = Net.read(socket, edit bytes, size)
+  if outcome is :closed { return none }
+  expect outcome is :ok(_)
+  bytes.utf8_lossy()
 }
 
 test "after the end, a program that keeps reading gets just its messages, whatever it sends" (
@@ -1125,46 +1134,45 @@ test "after the end, a program that keeps reading gets just its messages, whatev
   with_relay(() => {
     var rng = random.new(seed)
     lines = random_burst(edit rng)
-    end_with_unread(lines, is_redial: rng.below(2) == 0)
+    server = end_with_unread(lines, is_redial: rng.below(2) == 0)
 
     chatter = ["", "1 re=1 ack\n", "garbled\n", "unfinished", "{"x".repeat(20_000)}\n"]
     var heard = ""
-    loop {
-      wait(1s * rng.below(45))
-      reply = send_and_read_once("server", chatter[rng.below(chatter.size)])
-      heard.add(reply.bytes().utf8_lossy())
-      if reply.is_closed() { break }
+    while read_at_most(server, 40_000) is some(piece) {
+      heard.add(piece)
+      wait(1s * rng.below(20))
+      server.add(chatter[rng.below(chatter.size)].bytes)
     }
 
     expect heard == lines
   })
 }
 
-test "a program has 10 minutes from the end to finish reading" with scenarios {
+test "a program has 10 minutes from the end, whether or not its messages have all been written"
+    with scenarios {
   with_relay(() => {
-    lines = List.filled_by(100, i => "{i + 1} {"x".repeat(16_000)}\n").join("")
-    end_with_unread(lines, is_redial: each(false, true))
+    lines = List.filled_by(each(1, 100), i => "{i + 1} {"x".repeat(16_000)}\n").join("")
+    server = end_with_unread(lines, is_redial: each(false, true))
     since = checkpoint()
-    var heard = ""
-    loop {
-      wait(30s)
-      reply = send_and_read_once("server", "1 re=1 ack\n")
-      heard.add(reply.bytes().utf8_lossy())
-      if reply.is_closed() { break }
+    var heard = List<u8>()
+    while Net.write(server, "1 re=1 ack\n") is :sent {
+      expect checkpoint().at - since.at < 615_000
+      _ = Net.read(server, edit heard, 2000)
+      wait(1s)
     }
 
-    expect lines.starts_with(heard) and heard.size < lines.size
-    expect 590_000 < checkpoint().at - since.at < 640_000
+    expect checkpoint().at - since.at > 598_000
   })
 }
 
 test "a shutdown doesn't wait for a program whose conversation has ended" with scenarios {
   with_relay(() => {
-    end_with_unread("1 a\n", is_redial: each(false, true))
+    server = end_with_unread("1 a\n", is_redial: each(false, true))
     since = checkpoint()
     send_sigterm()
     expect since.exit_codes() == [0]
     expect checkpoint().at - since.at < 1000
+    expect read_at_most(server, 100) == "1 a\n" and read_at_most(server, 100) is none
   })
 }
 

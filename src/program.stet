@@ -17,6 +17,9 @@ const batch_size = 32 << 10
 // How long a program that has hung up waits to hear more. TCP doesn't say if it's still there.
 const patience_after_hang_up = 10m
 
+// How long a program has to read the rest of its messages, from the end of its conversation.
+const time_to_finish = 10m
+
 data Place { room: RoomName, session: Int, side: Side }
 
 fn Place.read<R: Owned>(self, look: pure fn(Session) -> R) -> R {
@@ -25,6 +28,12 @@ fn Place.read<R: Owned>(self, look: pure fn(Session) -> R) -> R {
 
 fn Place.change<R: Owned>(self, apply: pure fn(edit Session) -> R) -> R {
   rooms.change(@room, room => room.change_session(@session, apply))
+}
+
+// Waits for a hang-up or the end to make the test true. Returns false if the task is canceled
+// first.
+fn Place.wait_until(self, test: pure fn(Session) -> Bool) -> Bool {
+  rooms.changes_to_seating(@room).wait_until(forever, () => @read(test))
 }
 
 // However the connection ends, this is dropped, and that frees the seat.
@@ -96,11 +105,56 @@ pub fn serve(edit connection: Connection, name: RoomName, side: Side) {
 
   number = rooms.change(name, room => room.join(side))
     else return send(edit connection, "error that seat is taken\n")
-  occupant = Occupant { place: Place { room: name, session: number, side } }
-  var reader = Reader(), progress = Progress {}
-  relay(edit connection, edit reader, occupant.place, edit progress) catch :aborted {
+  ended_at = take_part(edit connection, Place { room: name, session: number, side })
+  tasks.limit_waits(ended_at + time_to_finish - Clock.monotonic(), () => see_off(edit connection))
+}
+
+// Holds the seat until all of the program's messages have been written. Returns when the
+// conversation ended.
+fn take_part(edit connection: Connection, place: Place) -> MonotonicTime {
+  occupant = Occupant { place }
+  socket = connection.socket
+  var reader = Reader(), progress = Progress {}, ended_at: MonotonicTime? = none
+
+  // One write can wait for a long time, so another task looks out for the end.
+  tasks.cancel_when_with(
+    edit ended_at,
+    () => relay(edit connection, edit reader, occupant.place, edit progress),
+    seen_at => tasks.cancel_when(
+      () => {
+        if not place.wait_until(session => session.is_over) { return }
+        seen_at = Clock.monotonic()
+        _ = tasks.sleep(time_to_finish)
+      },
+      () => discard_unheard(socket, place),
+    ),
+  ) catch :aborted {
     if progress.is_reading { read_remains(edit connection, reader, occupant.place) }
     fail listener.EndReason.aborted
+  }
+
+  ended_at else Clock.monotonic()
+}
+
+// Once a program is no longer heard, this keeps it from getting stuck in a write, where it would
+// read no more. It runs until it's canceled.
+fn discard_unheard(socket: net.ConnId, place: Place) {
+  if not place.wait_until(session => not session.is_listening_to(place.side)) { return }
+  var ignored = List<u8>()
+  while Net.read(socket, edit ignored, batch_size) is :ok(_) and tasks.yield_now() {
+    ignored.clear()
+  }
+
+  _ = tasks.sleep(forever)
+}
+
+// Ends the stream, and waits for the program to close its side. If the relay closed first, the next
+// thing that the program sent would reset the connection, and destroy what it has yet to read.
+fn see_off(edit connection: Connection) {
+  Net.shutdown(connection.socket)
+  loop {
+    connection.mark_idle()
+    _ = connection.read_some(batch_size) catch :closed | :idle { return }
   }
 }
 
@@ -170,6 +224,7 @@ fn handle_input(
   progress: Progress,
   next: Input,
 ) -> Bool {
+  if place.read(session => session.is_over) { return false }
   if next is :line(line) | :too_long(line) and lack_of_room(place) is some(reason) {
     refuse(edit connection, place, progress, line, reason)
     return false

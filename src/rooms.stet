@@ -18,12 +18,23 @@ const room_changed = tasks.Notify.new()
 // What to wait on for a change to this room.
 pub fn changes_to(name: RoomName) -> tasks.Notify { room_changed.derive_from_text(name) }
 
+const seating_changed = tasks.Notify.new()
+
+// What to wait on for a program's hang-up or a conversation's end, without waking at each message.
+pub fn changes_to_seating(name: RoomName) -> tasks.Notify { seating_changed.derive_from_text(name) }
+
 // If `change` fails, the room stays as it was.
 pub fn change<R: Owned, E>(name: RoomName, apply: pure fn(edit Room) -> R fails E) -> R fails E {
   shared_state.change(Rooms, (state, tx) => {
     if not state.rooms.has(name) { state.rooms.put(name, Room()) }
-    answer = apply(edit state.rooms.at_to_edit(name))
-    if state.rooms.at(name).is_empty() { state.rooms.remove(name) }
+    edit room = state.rooms.at_to_edit(name)
+    (number, seats) = (room.current, room.session(room.current).seats)
+    answer = apply(edit room)
+    if room.current != number or room.session(number).seats != seats {
+      tx.wake_all(changes_to_seating(name))
+    }
+
+    if room.is_empty() { state.rooms.remove(name) }
     tx.wake_all(changes_to(name))
     answer
   })

@@ -151,6 +151,10 @@ pub fn Session.presence(self, side: Side) -> Presence { @seats.of(side).presence
 
 pub fn Session.has_programs(self) -> Bool { Side.all.any(side => @presence(side).is_connected) }
 
+pub fn Session.is_listening_to(self, side: Side) -> Bool {
+  @presence(side) == :talking and not @is_over
+}
+
 pub fn Session.is_full(self) -> Bool { @lines_heard >= max_lines or @bytes_heard >= max_bytes }
 
 pub fn Session.waiting_count(self) -> Size { @waiting.size }
