@@ -560,6 +560,27 @@ fn relayed(from: Side, line: Str) -> Text {
   receive("{other(from)}")
 }
 
+test "an `edit` that begins with the message's number is refused, unless that was its kind"
+    with scenarios {
+  with_relay(() => {
+    begin_lesson(["client *"])
+    expect relayed(:client, "1 a n=5") == ""
+    expect is_refused("edit 1 a n=6") and is_refused("edit 1")
+    expect command("continue") == "ok\nrunning\nserver got: 1 a n=5\n"
+    _ = command("insert server audit")
+    expect receive("server") == "1 a n=5\n2 audit\n"
+
+    expect relayed(:client, "2 b") == ""
+    expect is_refused("edit 2 c")
+    for line in ["edit 404 gone", "continue"] { _ = command(line) }
+    expect receive("server") == "3 404 gone\n"
+
+    expect relayed(:client, "3 3 x") == ""
+    for line in ["edit 3 y", "continue"] { _ = command(line) }
+    expect receive("server") == "4 3 y\n"
+  })
+}
+
 test "she repeats a relayed message and an inserted one, and replies go where they would"
     with scenarios {
   with_relay(() => {
