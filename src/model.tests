@@ -197,6 +197,15 @@ fn Talk.edit_held(edit self, change: fn(edit Content)) -> Bool {
   true
 }
 
+// Whether this kind is the number that the held message was shown with, and not its sender's kind.
+fn Talk.mistakes_number(self, kind: Kind) -> Bool {
+  @has_held() and @sent.any(note => {
+    note.name == @queue[0].name
+      and kind.written == "{@number_of(note)}"
+      and kind != note.content.kind
+  })
+}
+
 fn Model.end(edit self) { @earlier.push(replace(edit @talk, Talk {})) }
 
 fn Model.flow(edit self) {
@@ -388,6 +397,7 @@ fn Model.act(edit self, step: Step) -> Act {
       :order("drop", has_held)
     }
     :rewrite(content) => {
+      if @talk.mistakes_number(content.kind) { return :order("edit {content.text()}", false) }
       if not @talk.edit_held((edit held) => held = content) { return :order("edit ok", false) }
       :order("edit {@talk.queue[0].body()}", true)
     }
@@ -556,7 +566,7 @@ fn one_of<T: Copy>(edit rng: Rng, choices: [T]) -> T { choices[rng.below(choices
 
 fn random_content(edit rng: Rng) -> Content {
   Content {
-    kind: one_of(edit rng, Kind.all),
+    kind: one_of<Kind>(edit rng, [:pay, :payment, :ok, one_of(edit rng, Kind.all)]),
     fields: List.filled_by(
       rng.below(3),
       _ => (one_of(edit rng, Name.all), one_of(edit rng, Value.all)),

@@ -4,7 +4,16 @@ import ./message { parse_message }
 import ./pattern { BadPattern, parse_pattern }
 import ./side { Side }
 
-pub type Kind = pay | payment | ok
+pub table Kind | written: Str {
+  pay          | "pay"
+  payment      | "payment"
+  ok           | "ok"
+  one          | "1"
+  two          | "2"
+  padded_two   | "02"
+  twenty       | "20"
+}
+
 pub type Name = a | ab
 
 pub table Value | written: Str | meant: Str | tenths: Int? {
@@ -27,7 +36,7 @@ pub table Value | written: Str | meant: Str | tenths: Int? {
 pub data Content { kind: Kind, fields: List<(Name, Value)> }
 
 pub fn Content.text(self) -> Text {
-  "{@kind}" + @fields.map(((name, value)) => " {name}={value.written}").join("")
+  @kind.written + @fields.map(((name, value)) => " {name}={value.written}").join("")
 }
 
 pub type Comparison = equal | unequal | below | at_most | above | at_least | contains
@@ -77,7 +86,7 @@ pub fn Shape.text(self) -> Text {
     " {each.name?.name else "#"}{symbol(each.comparison)}{each.value.written}"
   })
 
-  "{@from?.name else "any"} {@kind?.name else "*"}{tests.join("")}"
+  "{@from?.name else "any"} {@kind?.written else "*"}{tests.join("")}"
 }
 
 pub fn Shape.is_valid(self) -> Bool { @checks.all(each => each.is_valid()) }

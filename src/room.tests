@@ -1,7 +1,7 @@
 import ./helpers { inbox, order, say }
 import ./model { Act, Model, Rule, Step, lesson }
 import ./narration
-import ./pattern_model { Shape }
+import ./pattern_model { Content, Kind, Shape }
 import ./report { Report }
 
 test "a session is kept until its programs and the instructor are done with it" {
@@ -163,3 +163,19 @@ test "a room agrees with the model" (steps: List<Step>) {
 }
 
 test "a room agrees with the model through a long lesson" (seed: u64) { compare(lesson(seed, 250)) }
+
+// An earlier message or an insert changes the numbers that the two sides know the held one by.
+test "any two edits of a message of any kind agree with the model" {
+  contents = Kind.all.map(kind => Content { kind, fields: [] })
+  (ordinary, edited) = (Step.send(:client, contents[0], none, false), each(contents))
+  var before: List<Step> = [:dial(:client), :dial(:server)]
+  if each(false, true) { before.push(ordinary) }
+  if each(false, true) { before.push(:insert(:server, contents[0], none)) }
+  for sent in contents {
+    for first in contents {
+      compare(
+        before + [:pause, :send(:client, sent, none, false), :rewrite(first), :rewrite(edited)]
+      )
+    }
+  }
+}
