@@ -1,5 +1,5 @@
 // The instructor's commands: how they're written, and what each does to a session.
-import ./body { Body, Field, has_set, parse_field, split_words, with_field, without_field }
+import ./body { Body, Field, has_set, kind_of, parse_field, split_words, with_field, without_field }
 import ./breakpoints { Condition, Role, parse_condition }
 import ./message { BadLine, parse_content, parse_number, read_body }
 import ./narration
@@ -35,7 +35,7 @@ pub type Command =
   | pause
   | step
   | resume
-  | rewrite(Body)
+  | rewrite(typed: Text)
   | set(Field)
   | unset(name: Text)
   | drop
@@ -45,7 +45,7 @@ pub type Command =
   | end
   | help
 
-pub type BadCommand = unknown | no_such_field | quotes_would_pair
+pub type BadCommand = unknown | no_such_field | quotes_would_pair | begins_with_number
 
 BadCommand is Shown {
   fn text(self) -> Text {
@@ -53,6 +53,7 @@ BadCommand is Shown {
       :unknown => "that isn't a command, so try `help`"
       :no_such_field => "the held message has no such field"
       :quotes_would_pair => "a stray quote would pair up and join words together, so use `edit`"
+      :begins_with_number => "`edit` takes just the kind and the fields, so leave the number out"
     }
   }
 }
@@ -66,7 +67,7 @@ pub fn parse_command(line: [u8]) -> Command {
     ["pause"] => :pause
     ["step"] => :step
     ["continue"] => :resume
-    ["edit", _, ..] => :rewrite(read_body(after_first_word(text)))
+    ["edit", _, ..] => :rewrite(after_first_word(text))
     ["set", word] => :set(parse_field(word) else fail BadCommand.unknown)
     ["unset", name] => :unset(name)
     ["drop"] => :drop
@@ -104,7 +105,10 @@ pub fn Command.apply(self, edit session: Session) -> Text {
     }
   }
 
-  claim if succeeds and self is :rewrite(body) { session.held?.edited == body }
+  claim if succeeds and self is :rewrite(typed) {
+    session.held?.edited is some(body) and body == typed
+  }
+
   claim if self is :set(field) {
     if succeeds {
       session.held?.edited is some(body)
@@ -136,7 +140,10 @@ pub fn Command.apply(self, edit session: Session) -> Text {
     :pause => session.pause()
     :step => session.step()
     :resume => session.resume()
-    :rewrite(body) => return rewrite(edit session, body)
+    :rewrite(typed) => {
+      if begins_with_held_number(typed, session) { fail BadCommand.begins_with_number }
+      return rewrite(edit session, read_body(typed))
+    }
     :set(field) => {
       changed = with_field(session.held_body(), field) else fail BadCommand.quotes_would_pair
       return rewrite(edit session, read_body(changed))
@@ -154,6 +161,15 @@ pub fn Command.apply(self, edit session: Session) -> Text {
   }
 
   ""
+}
+
+// She's shown whole lines, so she may well type one. But a kind may be a number too.
+fn begins_with_held_number(typed: Str, session: Session) -> Bool {
+  held = session.held else return false
+  if session.holds_repeat() { return false }  // Leaving the number out wouldn't help.
+  shown = session.conversation.sent(held.from, held.serial)
+  number = "{shown.number}"
+  split_words(typed).first() == number and kind_of(shown.body) != number
 }
 
 fn rewrite(edit session: Session, body: Body) -> Text {

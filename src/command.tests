@@ -72,6 +72,16 @@ test "a stray quote in a command is an ordinary character" {
   expect session.held?.serial == 3
 }
 
+test "whatever follows the held message's number in an `edit`, she's told to leave it out" {
+  var session = begun()
+  say(edit session, :server, "1 ask")
+  order(edit session, "pause")
+  say(edit session, :client, "1 re=1 ack")
+  typed = each("1", "1  nack", "1 re=1 nack", "1 {"x".repeat(16_384)}")
+  expect order(edit session, "edit {typed}") fails BadCommand.begins_with_number
+  expect session.held is some(held) and held.edited is none
+}
+
 test "an edit can't forge a reference" {
   var session = holding("1 pay")
   expect order(
@@ -140,7 +150,10 @@ test "a held repeat can be passed on or dropped, but not changed" {
   var session = holding("1 pay n=5")
   for _ in 0..3 { say(edit session, :client, "1 pay n=5") }
   for line in ["set n=9", "step"] { order(edit session, line) }
-  expect order(edit session, each("set n=1", "unset n", "edit bye")) fails Refusal.repeat_held
+  expect order(
+    edit session,
+    each("set n=1", "unset n", "edit bye", "edit 1 bye"),
+  ) fails Refusal.repeat_held
   for line in ["drop", "step", "continue"] { order(edit session, line) }
   expect inbox(session, :server) == List.filled(3, "1 pay n=9")
 }
