@@ -835,6 +835,29 @@ test "a loss is numbered, listed and cleared among the breakpoints" with scenari
   })
 }
 
+test "a quoted kind with a space meets a breakpoint, and is seen by a loss's clause"
+    with scenarios {
+  with_relay(() => {
+    begin_lesson([`client "good bye" n=1`])
+    expect relayed(:client, `1 "good bye" n=1`) == ""
+    for line in ["set n=2", "continue"] { _ = command(line) }
+    expect receive("server") == "1 \"good bye\" n=2\n"
+
+    for line in ["clear 1", `lose client b after client "good bye"`] { _ = command(line) }
+    expect relayed(:client, "2 b") == ""
+    expect receive("instructor") == "client sent: 2 b\nlost from client by loss 2: 2 b\n"
+  })
+}
+
+test "a kind is a whole word, and is compared with its quotes" with scenarios {
+  with_relay(() => {
+    begin_lesson([`client "good`, "client bye"])
+    expect not is_held(`1 "good bye" n=1`) and not is_held(`2 "bye"`)
+    expect relayed(:client, `3 "good bye`) == ""
+    expect receive("instructor").ends_with("held from client at breakpoint 1: 3 \"good bye\n")
+  })
+}
+
 test "an unused loss goes with its instructor" with scenarios {
   with_relay(() => {
     begin_with_losses(["client pay"])
