@@ -23,6 +23,7 @@ it's held, and is lost when she lets it go.
 13. No message is lost without her being told, in the live view and in the report.
 14. If my program keeps reading, then within the stated limits it receives all that the report says
     it got, whatever it sends meanwhile.
+15. A message's words are the same for its kind as for its fields.
 
 ## Other rules
 Messages

@@ -129,7 +129,12 @@ pub fn without_field(body: Body, name: Str) -> Text? {
   (words[..1] + kept).join(" ")
 }
 
-pub fn kind_of(body: Body) -> Str { body[..body.find_or_end(' ')] }
+pub fn kind_of(body: Body) -> Str {
+  // Rule 15. The fields are the other words.
+  claim result == split_words(body)[0]
+
+  body[..body.find_or_end(' ')]
+}
 
 // Removes the quotes around a value. Any escapes inside stay as they're written.
 pub fn unquoted(value: Str) -> Str {

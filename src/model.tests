@@ -238,8 +238,7 @@ fn Model.next_name(edit self) -> Int {
 
 // The name follows the kind, so that it stays where it is when a field is set.
 fn Note.body(self) -> Text {
-  text = @content.text()
-  at = text.find_or_end(' ')
+  (text, at) = (@content.text(), @content.kind.written.size)
   "{text[..at]} name={@name}{text[at..]}"
 }
 
@@ -577,7 +576,7 @@ fn random_content(edit rng: Rng) -> Content {
 fn random_shape(edit rng: Rng) -> Shape {
   Shape {
     from: one_of<Side?>(edit rng, [none, :client, :server]),
-    kind: one_of<Kind?>(edit rng, [none, none, :pay, :ok]),
+    kind: one_of<Kind?>(edit rng, [none, none, none, :pay, :ok, one_of(edit rng, Kind.all)]),
     checks: List.filled_by(rng.below(2), _ => Check {
       name: one_of<Name?>(edit rng, [none, :a, :ab]),
       comparison: one_of(edit rng, Comparison.all),

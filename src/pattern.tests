@@ -1,6 +1,6 @@
 import random { Rng }
 import ./body { split_words }
-import ./helpers { all_texts }
+import ./helpers { all_texts, plain_words }
 import ./message { parse_message }
 
 fn client_matches(pattern: Str, line: Str) -> Bool {
@@ -124,6 +124,18 @@ test "of all short texts, just the numbers can be compared, in a test or in a me
       expect client_matches("any * a<={text}", line)
     } else {
       expect client_matches("any * a<={text}", line) fails BadPattern.not_a_number
+    }
+  }
+}
+
+test "whatever the quotes, a message has just the kind that is its first word" {
+  for rest in all_texts(["a", " ", `"`, `\`], 6) {
+    for body in ["a{rest}", "\"{rest}"] {
+      for size in 1..=body.size {
+        pattern = Pattern { from: none, kind: body[..size], tests: [] }
+        expect pattern.matches(:client, parse_message("1 {body}", false))
+          == (body[..size] == plain_words(body)[0])
+      }
     }
   }
 }

@@ -12,6 +12,8 @@ pub table Kind | written: Str {
   two          | "2"
   padded_two   | "02"
   twenty       | "20"
+  quoted_pay   | `"pay"`
+  two_words    | `"pay now"`
 }
 
 pub type Name = a | ab
