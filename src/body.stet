@@ -37,11 +37,25 @@ pub fn split_words(text: Str) -> List<Str> {
   // So no body begins with what would be read as a reference.
   claim if text.starts_with("re=") { result.size > 0 and result[0].starts_with("re=") }
 
+  // The first word is at the front, and only a quote can take it past the first space.
+  spec front = text[..text.find_or_end(' ')]
+  claim if front.size > 0 {
+    result.size > 0 and text.starts_with(result[0]) and (front.has('"') or result[0] == front)
+  }
+
   var words = List<Str>(), start = 0, at = 0, is_after_stray = false
   while at < text.size {
     invariant words.size <= start <= at <= text.size
     invariant if text.starts_with("re=") {
       if words.is_empty() { start == 0 } else { words[0].starts_with("re=") }
+    }
+
+    invariant if front.size > 0 {
+      if words.is_empty() {
+        start == 0 and (front.has('"') or at <= front.size)
+      } else {
+        text.starts_with(words[0]) and (front.has('"') or words[0] == front)
+      }
     }
 
     if text[at] == ' ' {
@@ -133,7 +147,15 @@ pub fn kind_of(body: Body) -> Str {
   // Rule 15. The fields are the other words.
   claim result == split_words(body)[0]
 
-  body[..body.find_or_end(' ')]
+  // A body can be long, so it's only split if its kind has a quote.
+  front = body[..body.find_or_end(' ')]
+  if front.has('"') { split_words(body)[0] } else { front }
+}
+
+pub fn has_kind(body: Body, kind: Str) -> Bool {
+  claim result == (kind == kind_of(body))
+
+  body.starts_with(kind) and kind == kind_of(body)  // The first test is far quicker.
 }
 
 // Removes the quotes around a value. Any escapes inside stay as they're written.

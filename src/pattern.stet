@@ -1,6 +1,6 @@
 // A description of a message, written `SIDE KIND TEST...`, as in `client withdraw amount>100`.
 import json
-import ./body { any_value, kind_of, unquoted }
+import ./body { any_value, has_kind, unquoted }
 import ./message { Message }
 import ./side { Side }
 
@@ -143,6 +143,6 @@ fn Test.passes(self, message: Message) -> Bool {
 
 pub fn Pattern.matches(self, from: Side, message: Message) -> Bool {
   if @from is some(side) and side != from { return false }
-  if @kind is some(kind) and kind != kind_of(message.body) { return false }
+  if @kind is some(kind) and not has_kind(message.body, kind) { return false }
   @tests.all(each => each.passes(message))
 }
