@@ -3,8 +3,7 @@ import io
 import net
 import tasks
 import ./callers { Caller, dial, token, with_relay_printing_to }
-
-const output: Path = "printed.txt"
+import ./printing { output }
 
 fn end_as_instructor(port: net.Port, room: Str) {
   var instructor = dial(port, "instructor {room} {token}")
