@@ -24,6 +24,7 @@ it's held, and is lost when she lets it go.
 14. If my program keeps reading, then within the stated limits it receives all that the report says
     it got, whatever it sends meanwhile.
 15. A message's words are the same for its kind as for its fields.
+16. When output goes to a file, each conversation's report is there exactly once, in one piece.
 
 ## Other rules
 Messages

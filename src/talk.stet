@@ -45,6 +45,9 @@ pub fn handle_connection(edit connection: Connection, tokens: config.Tokens) {
   // So nothing that a caller is told about its greeting or its token depends on any room.
   claim never uses Rooms except [program.serve, instructor.serve]
 
+  // Rule 16. A connection can be stopped partway through its work, and others run beside it.
+  claim never uses Console
+
   connection.mark_idle()
 
   // A bad greeting closes the connection, since the caller may be speaking some other protocol.
