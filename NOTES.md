@@ -108,6 +108,9 @@ Beginnings and endings
   `not delivered`.
 - In a report, `got` means that the relay had the message ready for that connection, since it can't
   know what a program has read. After the connection has broken, it says `missed`.
+- Reports are printed one at a time, in the order that their conversations ended, and a shutdown
+  waits for them. None is printed for a conversation that no program joined.
+- A room's conversations are numbered from 1 again once it's empty and its reports are printed.
 - A printed report doesn't wait for a slow reader. If standard output is read slowly or not at all,
   all rooms stand still for up to 5 seconds, and then printed reports are cut short or lost. The
   instructor's isn't.

@@ -11,7 +11,7 @@ import server/listener
 import ./conversation { Conversation }
 import ./instructor
 import ./narration
-import ./program
+import ./printer
 import ./report { Report }
 import ./room { Room }
 import ./rooms { Rooms }
@@ -35,7 +35,7 @@ claim never uses Session.insert except [instructor.serve]
 claim never uses Session.repeat except [instructor.serve]
 claim never uses narration.live_page except [instructor.serve]
 claim never uses narration.status except [instructor.serve]
-claim never uses Report.next_page except [instructor.serve, program.print_report]
+claim never uses Report.next_page except [instructor.serve, printer.print_reports]
 
 // Rules 5 and 6. No other code settles a message.
 claim never uses Conversation.drop_next except [Session.drop_held, Session.lose_next]
@@ -76,6 +76,7 @@ fn main() {
       port => Console.line("listening on {address.line_with_port(port)}"),
       connection => talk.handle_connection(edit connection, tokens),
       talk.send_goodbye,
+      background: printer.print_reports,
     )
     if not has_listened { tasks.quit(1) }
   }

@@ -911,6 +911,27 @@ test "the report is given on request, and is sent and printed at the end" with s
   })
 }
 
+test "conversations that end at once are each printed once, though a program has yet to read"
+    with scenarios {
+  with_relay(() => {
+    rooms = ["bank", "shop"]
+    lines = List.filled_by(6, i => "{i + 1} {"x".repeat(16_000)}\n").join("")
+    for room in rooms {
+      _ = send("server {room}", "server {room}\n")
+      _ = send("client {room}", "client {room}\n{lines}")
+    }
+
+    since = checkpoint()
+    told = simulate(only: [], () => tasks.map(rooms, room => {
+      news = send("instructor {room}", "instructor {room} {token}\nend\n")
+      "{news[news.find_or_end('=')..]}"
+    }))
+
+    expect told.all(report => report.ends_with("== end of report\n"))
+    expect [told[0] + told[1], told[1] + told[0]].has(since.output())
+  })
+}
+
 test "a shutdown prints the conversations that it cuts short" with scenarios {
   with_relay(() => {
     exchange_once()

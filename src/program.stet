@@ -5,7 +5,6 @@ import tasks
 import server/config
 import server/listener { Connection }
 import ./message { BadLine }
-import ./report { Report }
 import ./room { RoomName }
 import ./rooms
 import ./session { Session }
@@ -40,21 +39,8 @@ fn Place.wait_until(self, test: pure fn(Session) -> Bool) -> Bool {
 unique type Occupant { place: Place } cleanup leave(place)
 
 fn leave(place: Place) {
-  is_last = place.change(session => {
-    session.disconnect(place.side)
-    not session.has_programs()
-  })
-
-  if is_last { print_report(place) }
+  place.change(session => session.disconnect(place.side))
   rooms.change(place.room, room => room.leave(place.session, place.side))
-}
-
-fn print_report(place: Place) {
-  var report = place.read(session => Report(place.room, place.session, session))
-  while place.read(session => report.next_page(session)) is some((lines, rest)) {
-    if not lines.is_empty() { Console.print(lines.trim_suffix("\n")) }
-    report = rest
-  }
 }
 
 // How far this connection has got.

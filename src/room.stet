@@ -24,6 +24,7 @@ pub type Room {
   instructor: Instructor? = none,
   attached: List<InstructorId> = [],  // This includes any who were replaced and have yet to leave.
   attach_count: Int = 0,
+  pub readonly unprinted: List<Int> = [],  // the sessions whose reports are due, oldest first
 }
 
 pub fn Room.new() -> Room {
@@ -38,11 +39,13 @@ pub fn Room.visit_tables(edit self, edit visitor: Visitor) {
 
 pub fn Room.session(self, number: Int) -> read Session { @sessions.at(number) }
 
-// Every change to a session comes through here, so the current one is never over.
+// Every change to a session comes through here, so the current one is never over, and each that a
+// program joined is due to be printed just once.
 pub fn Room.change_session<R, E>(edit self, number: Int, change: fn(edit Session) -> R fails E) -> R
     fails E {
   answer = change(edit @sessions.at_to_edit(number))
   if @session(@current).is_over {
+    if @has_occupant_in(@current) { @unprinted.push(@current) }
     @sessions.put(@current + 1, @session(@current).successor())
     @current += 1
   }
@@ -106,19 +109,28 @@ pub fn Room.follow_next(edit self, id: InstructorId) {
   @forget_old_sessions()
 }
 
+// The oldest report that was due has been printed.
+pub fn Room.mark_printed(edit self) {
+  _ = @unprinted.remove(0)
+  @forget_old_sessions()
+}
+
 fn Room.forget_old_sessions(edit self) {
   claim @current == old @current
   claim identical(@sessions.get(@current), (old @sessions).get(@current))
 
-  oldest_wanted = @instructor?.following else @current
+  oldest_wanted = min(@instructor?.following else @current, @unprinted.first() else @current)
   for number in @sessions.keys() {
-    is_wanted =
-      number == @current or number >= oldest_wanted or @occupants.any(each => each.0 == number)
+    is_wanted = number == @current or number >= oldest_wanted or @has_occupant_in(number)
     if not is_wanted { @sessions.remove(number) }
   }
 }
 
+fn Room.has_occupant_in(self, number: Int) -> Bool { @occupants.any(each => each.0 == number) }
+
 // Whether a program is connected to the current session.
 pub fn Room.is_in_use(self) -> Bool { @session(@current).has_programs() }
 
-pub fn Room.is_empty(self) -> Bool { @attached.is_empty() and @occupants.is_empty() }
+pub fn Room.is_empty(self) -> Bool {
+  @attached.is_empty() and @occupants.is_empty() and @unprinted.is_empty()
+}

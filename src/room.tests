@@ -11,6 +11,7 @@ test "a session is kept until its programs and the instructor are done with it" 
     expect room.join(:client) == number
     room.change_session(number, session => session.disconnect(:client))
     if number != 2 { room.leave(number, :client) }
+    room.mark_printed()
   }
 
   expect room.sessions.keys().sorted() == [1, 2, 3, 4]
@@ -21,6 +22,18 @@ test "a session is kept until its programs and the instructor are done with it" 
   expect not room.is_empty()
   room.leave(2, :client)
   expect room.is_empty()
+}
+
+test "a session that a program joined is kept until it has been printed" {
+  var room = Room()
+  room.change_session(1, session => session.end(:stopped))
+  expect room.join(:client) == 2
+  room.change_session(2, session => session.disconnect(:client))
+  room.leave(2, :client)
+  expect room.unprinted == [2] and room.sessions.has(2) and not room.is_empty()
+
+  room.mark_printed()
+  expect room.sessions.keys() == [3] and room.is_empty()
 }
 
 test "a program can't dial in again while its messages are still being passed on" {
@@ -88,8 +101,9 @@ fn stream(session: Session, side: Side) -> Text {
   List.filled_by(count, i => session.conversation.received(side, i + 1).message.line()).join("")
 }
 
-// The programs of a session that's over are disconnected.
+// A session that's over is printed, and its programs are disconnected.
 fn Driver.clear_out(edit self, number: Int) {
+  if @room.unprinted == [number] { @room.mark_printed() }
   for side in Side.all {
     if @room.occupants.has((number, side)) {
       @room.change_session(number, session => session.disconnect(side))
