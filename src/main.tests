@@ -422,6 +422,22 @@ test "the instructor drops, forges, edits and inserts, and neither side sees a g
   })
 }
 
+test "`status` doesn't count a reply that she already has as waiting" with scenarios {
+  with_relay(() => {
+    begin_lesson([])
+    _ = command("pause")
+    expect relayed(:client, "1 pay") == ""
+    _ = command("insert server audit")
+    expect receive("server") == "1 audit\n"
+    for _ in 0..2 { expect relayed(:server, "1 re=1 books") == "" }
+    expect command("status").lines().has("paused, with 1 message waiting")
+    expect relayed(:client, "2 b") == ""
+    expect command("status").lines().has("paused, with 2 messages waiting")
+    _ = command("step")
+    expect command("status").lines().has("paused, with 1 message waiting")
+  })
+}
+
 test "an insert that races with a message leaves the numbering unbroken" with scenarios {
   with_relay(() => {
     dial_in()
