@@ -530,6 +530,13 @@ pub fn Model.listing(self) -> List<Text> {
 
 pub fn Model.is_paused(self) -> Bool { @talk.is_paused }
 
+// The line of `status` that says how many messages are waiting.
+pub fn Model.flow_line(self) -> Text {
+  state = if @talk.is_paused { "paused" } else { "running" }
+  noun = if @talk.queue.size == 1 { "message" } else { "messages" }
+  "{state}, with {@talk.queue.size} {noun} waiting"
+}
+
 // The held copy's sender, how many copies it had sent by then, and the breakpoint that it met.
 pub fn Model.held(self) -> (Side, Int, Int?)? {
   if not @talk.has_held() { return none }

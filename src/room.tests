@@ -165,6 +165,7 @@ fn compare(steps: [Step]) {
     expect session.is_paused == model.is_paused()
     expect session.held.map(held => (held.from, held.serial, held.breakpoint)) == model.held()
     expect narration.status(session).contains("\nheld repeat from ") == model.holds_repeat()
+    expect narration.status(session).lines().has(model.flow_line())
     expect session.breakpoints.lines() == model.listing()
     expect driver.room.sessions.size() == 1
   }
