@@ -52,7 +52,7 @@ Pausing
 - A pause stops both directions, and messages keep the order in which they reached the relay.
 - An insert goes ahead of the held message. To put one after it, `step` first.
 - A reply to an insert is shown to the instructor at once, and never meets a breakpoint. If none is
-  attached, it's only in the report.
+  attached, it's only in the report. `status` never counts it as waiting.
 - An edit can't change a message's number or reference. To do that, `drop` and `insert`.
 - `continue` never runs past a breakpoint unannounced. So if a message that was only held for the
   pause meets one, it's held again, unless she has edited it.

@@ -43,6 +43,7 @@ pub type Session {
   lines_heard: Int = 0,
   bytes_heard: Int = 0,
   waiting: Fifo<Candidate> = Fifo(),  // from both sides, in order of arrival
+  queued_for_her: Int = 0,  // how many of those answer her inserts, and only keep their places
 }
   // The queue has just the copies that the record says are waiting, each once and in order.
   claim every side: Side {
@@ -157,7 +158,8 @@ pub fn Session.is_listening_to(self, side: Side) -> Bool {
 
 pub fn Session.is_full(self) -> Bool { @lines_heard >= max_lines or @bytes_heard >= max_bytes }
 
-pub fn Session.waiting_count(self) -> Size { @waiting.size }
+// She's shown a reply to an insert at once, so that never counts as waiting.
+pub fn Session.waiting_count(self) -> Int { @waiting.size - @queued_for_her }
 
 fn Session.has_begun(self) -> Bool { Side.all.all(side => @presence(side) != :absent) }
 
@@ -226,6 +228,7 @@ pub fn Session.hear(edit self, from: Side, line: [u8], has_crlf: Bool) -> Text? 
   // This is far quicker to prove before the journal grows.
   prove @breakpoints.is_sound(@conversation, @journal.items)
   serial = @conversation.sent_count(from)
+  if @conversation.answers_insert(from, serial) { @queued_for_her += 1 }
   @waiting.push_back(Candidate { from, serial, position: @journal.size })
   @journal.push_back(:sent(from, serial))
   @count_line(line)
@@ -589,6 +592,8 @@ fn Session.pass_next(edit self) {
   @conversation.pass_next(from, @held.take()?.edited)
   if @conversation.fate(from, serial) is some(:delivered(received)) {
     @journal.push_back(:received(other(from), received))
+  } else {
+    @queued_for_her -= 1
   }
 }
 
