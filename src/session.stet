@@ -627,6 +627,14 @@ fn Session.lose_next(edit self, loss: Int) {
   proof without_first(@waiting.items)
   @waiting.remove_first()
   @conversation.drop_next(from)
+
+  // These are far quicker to prove before the journal grows.
+  prove @breakpoints.is_sound(@conversation, @journal.items)
+  prove every index, each in @waiting.items {
+    each.serial
+      == @conversation.settled_count(each.from) + count_from(each.from, @waiting.items[..index]) + 1
+  }
+
   @journal.push_back(:lost(from, serial, loss))
 }
 
