@@ -1,9 +1,7 @@
 # Notes
 
 ## Open questions about the spec
-Should a message that meets both a loss and a breakpoint be lost without stopping? `lose` is meant
-to leave her nothing to type, but rule 6 says that the message waits for her. Rule 6 is kept, so
-it's held, and is lost when she lets it go.
+None.
 
 ## Rules that must always hold
 1. My program's new messages are numbered 1, 2, 3 and so on, whatever was added or removed, and a
