@@ -29,8 +29,7 @@ fn Place.change<R: Owned>(self, apply: pure fn(edit Session) -> R) -> R {
   rooms.change(@room, room => room.change_session(@session, apply))
 }
 
-// Waits for a hang-up or the end to make the test true. Returns false if the task is canceled
-// first.
+// Waits for a hang-up or the end to make the test true. Returns false if it's canceled first.
 fn Place.wait_until(self, test: pure fn(Session) -> Bool) -> Bool {
   rooms.changes_to_seating(@room).wait_until(forever, () => @read(test))
 }
