@@ -3,7 +3,7 @@ import io
 import net
 import tasks
 import ./callers { Caller, dial, token, with_relay_printing_to }
-import ./printing { output }
+import ./printing { output, prompt_conversation }
 
 fn end_as_instructor(port: net.Port, room: Str) {
   var instructor = dial(port, "instructor {room} {token}")
@@ -43,16 +43,21 @@ fn flood(caller: Caller) {
   for _ in 0..100 { caller.say(junk) }
 }
 
-// Whether or not its messages fit in its connection, the server sends 100 MB before it reads them.
-fn flood_after_the_end(port: net.Port, room: Str, count: Int) {
-  body = "x".repeat(16_000)
-  var server = dial(port, "server {room}")
+// Returns the server, with its conversation over and `count` messages left to read.
+fn end_with_unread(port: net.Port, room: Str, count: Int, body: Str) -> Caller {
+  server = dial(port, "server {room}")
   var instructor = dial(port, "instructor {room} {token}")
   client = dial(port, "client {room}")
   for number in 1..=count { client.say("{number} {body}") }
   instructor.skip_to("server got: {count} {body}")
   end_as_instructor(port, room)
+  server
+}
 
+// Whether or not its messages fit in its connection, the server sends 100 MB before it reads them.
+fn flood_after_the_end(port: net.Port, room: Str, count: Int) {
+  body = "x".repeat(16_000)
+  var server = end_with_unread(port, room, count, body)
   flood(server)
   for number in 1..=count {
     server.hear("{number} {body}")
@@ -60,6 +65,15 @@ fn flood_after_the_end(port: net.Port, room: Str, count: Int) {
   }
 
   server.hear_end()
+}
+
+// The relay's write fails while it has millions of late lines, which mustn't hold up other rooms.
+fn flood_and_reset_after_the_end(port: net.Port) {
+  server = end_with_unread(port, "reset", 2000, "x".repeat(16_000))
+  server.say("\n".repeat(100 << 20))
+  net.reset(server.socket)
+  _ = tasks.sleep(100ms)
+  prompt_conversation(port, "other")
 }
 
 // The server is no longer heard, since the client has filled the quota, but nothing has ended.
@@ -95,6 +109,7 @@ fn main() {
       () => {
         flood_after_the_end(port, "few", 10)
         flood_after_the_end(port, "many", 2000)
+        flood_and_reset_after_the_end(port)
         flood_into_a_full_conversation(port)
       },
     )
