@@ -114,7 +114,10 @@ fn take_part(edit connection: Connection, place: Place) -> MonotonicTime {
       () => discard_unheard(socket, place),
     ),
   ) catch :aborted {
-    if progress.is_reading { read_remains(edit connection, reader, occupant.place) }
+    if place.read(session => session.is_listening_to(place.side)) {
+      read_remains(edit connection, reader, occupant.place)
+    }
+
     fail listener.EndReason.aborted
   }
 
@@ -137,7 +140,7 @@ fn discard_unheard(socket: net.ConnId, place: Place) {
 // thing that the program sent would reset the connection, and destroy what it has yet to read.
 fn see_off(edit connection: Connection) {
   Net.shutdown(connection.socket)
-  loop {
+  while not listener.is_draining() {
     connection.mark_idle()
     _ = connection.read_some(batch_size) catch :closed | :idle { return }
   }
