@@ -144,7 +144,7 @@ pub fn without_field(body: Body, name: Str) -> Text? {
 }
 
 pub fn kind_of(body: Body) -> Str {
-  // Rule 15. The fields are the other words.
+  // Rule 9. The fields are the other words.
   claim result == split_words(body)[0]
 
   // A body can be long, so it's only split if its kind has a quote.

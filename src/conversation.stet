@@ -47,7 +47,7 @@ pub type Conversation {
   sides: Both<History> = Both { client: History {}, server: History {} },
   pub readonly changes: Int = 0,  // how many edits, drops, inserts and `repeat`s took effect
 }
-  // Rules 2 to 5 and 11, for both programs.
+  // Rules 1 to 5, for both programs.
   claim every side: Side { refers_to_known_messages(@sides.of(side)) }
   claim every side: Side { is_faithful(@sides.of(side), @sides.of(other(side))) }
   claim every side: Side { is_in_order(@sides.of(side)) }
@@ -694,7 +694,7 @@ pub fn Conversation.repeat(edit self, to: Side, number: Int) fails Misnumbered {
   @changes += 1
 }
 
-// Rule 11. A repeat that isn't hers comes from a resend, and `is_in_order` allows one for each.
+// Rule 1. A repeat that isn't hers comes from a resend, and `is_in_order` allows one for each.
 pub proof fn repeats_only_resends(talk: Conversation, from: Side, serial: Int) {
   require 1 <= serial <= talk.received_count(other(from))
 

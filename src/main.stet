@@ -41,7 +41,7 @@ claim never uses Report.next_page except [instructor.serve, printer.print_report
 claim never uses Conversation.drop_next except [Session.drop_held, Session.lose_next]
 claim never uses Conversation.pass_next except [Session.pass_next]
 
-// Rule 11. Nor does any other repeat one for her.
+// Rule 1. Nor does any other repeat one for her.
 claim never uses Conversation.repeat except [Session.repeat]
 
 data Options is cli.Cli {

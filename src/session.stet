@@ -605,7 +605,7 @@ fn Session.lose_next(edit self, loss: Int) {
   // Rules 3 and 6: a loss takes no reply to an insert, and nothing that she has yet to let go.
   proved require not @conversation.is_reply_to_insert(next.from, next.serial) and @may_go(next)
 
-  // Rule 12: the message meets this loss and none before it, and just this loss is used up.
+  // Rule 11: the message meets this loss and none before it, and just this loss is used up.
   proved require @breakpoints.is_first_met(loss, :loss, next, @conversation, @journal.items)
   claim not @breakpoints.has(loss)
     and @breakpoints.loss_count() == old @breakpoints.loss_count() - 1
@@ -615,7 +615,7 @@ fn Session.lose_next(edit self, loss: Int) {
     @conversation.received_count(side) == (old @conversation).received_count(side)
   }
 
-  // Rule 13: the live view is made from the journal, and the report from the fate.
+  // Rule 11 too: the live view is made from the journal, and the report from the fate.
   claim identical(@journal.items, old @journal.items + [Event.lost(next.from, next.serial, loss)])
   claim @conversation.fate(next.from, next.serial) is some(:dropped)
   claim @seats == old @seats and @is_over == old @is_over and @is_paused == old @is_paused

@@ -45,7 +45,7 @@ pub fn handle_connection(edit connection: Connection, tokens: config.Tokens) {
   // So nothing that a caller is told about its greeting or its token depends on any room.
   claim never uses Rooms except [program.serve, instructor.serve]
 
-  // Rule 16. A connection can be stopped partway through its work, and others run beside it.
+  // Rule 13. A connection can be stopped partway through its work, and others run beside it.
   claim never uses Console
 
   connection.mark_idle()
