@@ -42,6 +42,51 @@ fn attach(connection: Str = "instructor") {
   expect send(connection, "instructor bank {token}\n").ends_with("ok\n")
 }
 
+// Connects both programs, and then the instructor, who gives these conditions.
+fn begin_lesson(breakpoints: [Str] = [], losses: [Str] = []) {
+  dial_in()
+  attach()
+  for index, condition in breakpoints {
+    expect send("instructor", "break {condition}\n") == "breakpoint {index + 1}\nok\n"
+  }
+
+  for index, condition in losses {
+    expect command("lose {condition}") == "loss {breakpoints.size + index + 1}\nok\n"
+  }
+}
+
+// She catches up with the live view, and types a line. Returns what she's told from then on.
+fn answer_to(line: Str, on: Str = "instructor") -> Text {
+  _ = receive(on)
+  send(on, "{line}\n")
+}
+
+// The same, for one or more lines that all have to be accepted.
+fn command(lines: Str, on: Str = "instructor") -> ignorable Text {
+  news = answer_to(lines, on)
+  expect news.lines().count(line => line == "ok") == lines.lines().size
+  news
+}
+
+fn is_refused(line: Str) -> Bool {
+  answer = answer_to(line)
+  answer.starts_with("error ") and answer.count("\n") == 1
+}
+
+// One program sends a line and gets no error. Returns what the other one receives.
+fn relayed(from: Side, line: Str) -> Text {
+  expect send("{from}", "{line}\n") == ""
+  receive("{other(from)}")
+}
+
+// The relay has to exit cleanly within a second.
+fn shut_down_promptly() {
+  since = checkpoint()
+  send_sigterm()
+  expect since.exit_codes() == [0]
+  expect checkpoint().at - since.at < 1000
+}
+
 test "a room has one seat for a client and one for a server" with scenarios {
   with_relay(() => {
     dial_in()
@@ -89,10 +134,7 @@ test "of clients that dial in at once, just one gets the seat" with scenarios {
 test "a shutdown doesn't wait for an idle program" with scenarios {
   with_relay(() => {
     expect send("client", "client bank\n") == "ok\n"
-    since = checkpoint()
-    send_sigterm()
-    expect since.exit_codes() == [0]
-    expect checkpoint().at - since.at < 1000
+    shut_down_promptly()
   })
 }
 
@@ -180,10 +222,7 @@ test "a shutdown doesn't wait for a program that has hung up" with scenarios {
     expect send("client", "client bank\n") == "ok\n"
     close("client")
     wait(1s)
-    since = checkpoint()
-    send_sigterm()
-    expect since.exit_codes() == [0]
-    expect checkpoint().at - since.at < 1000
+    shut_down_promptly()
   })
 }
 
@@ -292,9 +331,7 @@ test "without the token, a room that's in use looks like an empty one, and stays
   with_relay(() => {
     since = checkpoint()
     when_empty = outsider_transcript("early")
-    dial_in()
-    attach()
-    _ = send("instructor", "break client login\n")
+    begin_lesson(breakpoints: ["client login"])
     _ = send("client", "1 login password=hunter2\n")
     _ = receive("instructor")
 
@@ -307,9 +344,8 @@ test "without the token, a room that's in use looks like an empty one, and stays
 
 test "a program can't use her commands in its own room" with scenarios {
   with_relay(() => {
-    dial_in()
-    attach()
-    _ = send("instructor", "pause\n")
+    begin_lesson()
+    command("pause")
     _ = send("client", "1 secret\n")
     line = each("continue", "status", "report", "instructor bank {token}")
     expect send("server", "{line}\n")
@@ -329,8 +365,7 @@ test "a second instructor takes over from the first" with scenarios {
 
 test "the instructor pauses and steps, and a pause outlasts a hang-up" with scenarios {
   with_relay(() => {
-    dial_in()
-    attach()
+    begin_lesson()
     expect send("instructor", "pause\n") == "ok\npaused\n"
     _ = send("client", "1 a\n2 b\n")
     close("client")
@@ -338,8 +373,7 @@ test "the instructor pauses and steps, and a pause outlasts a hang-up" with scen
     expect send("redial", "client bank\n") == "error that seat is taken\n"
     expect receive("server") == ""
 
-    _ = receive("instructor")
-    expect send("instructor", "status\n") == """
+    expect command("status") == """
       client: hung up
       server: talking
       paused, with 2 messages waiting
@@ -349,19 +383,18 @@ test "the instructor pauses and steps, and a pause outlasts a hang-up" with scen
       """
     expect send("instructor", "step\n") == "ok\nserver got: 1 a\nheld from client: 2 b\n"
     expect receive("server") == "1 a\n"
-    _ = send("instructor", "continue\n")
+    command("continue")
     expect receive_last("server") == "2 b\n"
   })
 }
 
 test "a program that has hung up waits for 10 minutes that aren't paused" with scenarios {
   with_relay(() => {
-    dial_in()
-    attach()
-    _ = send("instructor", "pause\n")
+    begin_lesson()
+    command("pause")
     close("client")
     wait(19m)
-    _ = send("instructor", "continue\n")
+    command("continue")
     wait(9m)
     expect receive("instructor") == ""
     wait(2m)
@@ -374,7 +407,7 @@ test "a pause passes to the next instructor, and ends when she leaves" with scen
   with_relay(() => {
     dial_in()
     attach("first")
-    _ = send("first", "pause\n")
+    command("pause", on: "first")
     _ = send("client", "1 a\n")
     expect send("second", "instructor bank {token}\n").ends_with("held from client: 1 a\nok\n")
     close("first")
@@ -386,8 +419,7 @@ test "a pause passes to the next instructor, and ends when she leaves" with scen
 
 test "a bad command changes nothing, and `end` disconnects both programs" with scenarios {
   with_relay(() => {
-    dial_in()
-    attach()
+    begin_lesson()
     expect send("instructor", "\nstop\nstep\n{"x".repeat(20_000)}\n") == """
       error that isn't a command, so try `help`
       error no message is held
@@ -401,11 +433,10 @@ test "a bad command changes nothing, and `end` disconnects both programs" with s
 
 test "the instructor drops, forges, edits and inserts, and neither side sees a gap" with scenarios {
   with_relay(() => {
-    dial_in()
-    attach()
-    _ = send("instructor", "pause\n")
+    begin_lesson()
+    command("pause")
     _ = send("client", "1 deposit amount=5\n2 withdraw amount=3\n")
-    _ = send("instructor", "drop\ninsert client re=1 ok\ninsert server audit\n")
+    command("drop\ninsert client re=1 ok\ninsert server audit")
     expect receive("client") == "1 re=1 ok\n"
     expect receive("server") == "1 audit\n"
 
@@ -413,7 +444,7 @@ test "the instructor drops, forges, edits and inserts, and neither side sees a g
     _ = send("server", "1 re=1 books balance=0\n")
     expect receive("instructor") == "server replied to you: 1 re=1 books balance=0\n"
 
-    _ = send("instructor", "set amount=300\ncontinue\n")
+    command("set amount=300\ncontinue")
     expect receive("server") == "2 withdraw amount=300\n"
     _ = send("server", "2 re=2 denied\n")
     expect receive("client") == "2 re=2 denied\n"
@@ -424,24 +455,23 @@ test "the instructor drops, forges, edits and inserts, and neither side sees a g
 
 test "`status` doesn't count a reply that she already has as waiting" with scenarios {
   with_relay(() => {
-    begin_lesson([])
-    _ = command("pause")
+    begin_lesson()
+    command("pause")
     expect relayed(:client, "1 pay") == ""
-    _ = command("insert server audit")
+    command("insert server audit")
     expect receive("server") == "1 audit\n"
     for _ in 0..2 { expect relayed(:server, "1 re=1 books") == "" }
     expect command("status").lines().has("paused, with 1 message waiting")
     expect relayed(:client, "2 b") == ""
     expect command("status").lines().has("paused, with 2 messages waiting")
-    _ = command("step")
+    command("step")
     expect command("status").lines().has("paused, with 1 message waiting")
   })
 }
 
 test "an insert that races with a message leaves the numbering unbroken" with scenarios {
   with_relay(() => {
-    dial_in()
-    attach()
+    begin_lesson()
     simulate(only: [], () => {
       _ = tasks.all(() => send("client", "1 a\n"), () => send("instructor", "insert server b\n"))
     })
@@ -464,22 +494,13 @@ test "a breakpoint is set before the programs dial in, and goes with its instruc
   })
 }
 
-// Connects both programs and the instructor, who sets these breakpoints.
-fn begin_lesson(conditions: [Str]) {
-  dial_in()
-  attach()
-  for index, condition in conditions {
-    expect send("instructor", "break {condition}\n") == "breakpoint {index + 1}\nok\n"
-  }
-}
-
 // The client sends a line, and she continues if it's held. Either way it has to arrive unchanged.
 fn is_held(line: Str) -> Bool {
   expect send("client", "{line}\n") == ""
   was_held = receive("instructor").contains("held from client")
   if was_held {
     expect receive("server") == ""
-    expect send("instructor", "continue\n").starts_with("ok\n")
+    expect command("continue").starts_with("ok\n")
   }
 
   expect receive("server") == "{line}\n"
@@ -488,7 +509,7 @@ fn is_held(line: Str) -> Bool {
 
 test "a breakpoint sees a number with a leading zero" with scenarios {
   with_relay(() => {
-    begin_lesson(["client * hour<12"])
+    begin_lesson(breakpoints: ["client * hour<12"])
     expect is_held("1 book hour=09")
     expect not is_held("2 book hour=012")
   })
@@ -497,7 +518,7 @@ test "a breakpoint sees a number with a leading zero" with scenarios {
 test "a breakpoint sees everyday numbers in a message, and takes nothing else for one"
     with scenarios {
   with_relay(() => {
-    begin_lesson(["client * amount>100"])
+    begin_lesson(breakpoints: ["client * amount>100"])
     large = ["+500", "0500", "500.", `"0500"`, "+.5e3"]
     others = ["0100", "-0500", ".5", "1,500", "$500", "0x500", "+-500", "+", "."]
     for index, amount in large { expect is_held("{index + 1} pay amount={amount}") }
@@ -509,7 +530,9 @@ test "a breakpoint sees everyday numbers in a message, and takes nothing else fo
 
 test "her own numbers may be everyday ones, and `~` still compares text" with scenarios {
   with_relay(() => {
-    begin_lesson(["client a n=+07", "client b n!=+07", "client c n~07", "client d n<09"])
+    begin_lesson(breakpoints: [
+      "client a n=+07", "client b n!=+07", "client c n~07", "client d n<09",
+    ])
     for index, seven in ["7", "007", "7.", ".7e1"] {
       expect is_held("{2 * index + 1} a n={seven}")
       expect not is_held("{2 * index + 2} b n={seven}")
@@ -523,7 +546,7 @@ test "her own numbers may be everyday ones, and `~` still compares text" with sc
 
 test "one stray quote hides nothing from a breakpoint, though two pair up" with scenarios {
   with_relay(() => {
-    begin_lesson(["client * amount>100"])
+    begin_lesson(breakpoints: ["client * amount>100"])
     expect is_held(`1 cut size=12" amount=500`)
     expect not is_held(`2 say text="a amount=500 b"`)
     expect not is_held(`3 cut w=12" amount=500 h=3"`)
@@ -532,23 +555,22 @@ test "one stray quote hides nothing from a breakpoint, though two pair up" with 
 
 test "she can set and unset a field that follows a stray quote" with scenarios {
   with_relay(() => {
-    begin_lesson([])
-    _ = send("instructor", "pause\n")
+    begin_lesson()
+    command("pause")
     _ = send("client", "1 cut size=5\" n=2\n2 cut size=5\" n=2\n")
-    _ = receive("instructor")
-    expect send("instructor", "set memo=\"a b\"\n").starts_with("error ")
-    expect send("instructor", "set n=3\n") == "edited to: cut size=5\" n=3\nok\n"
-    _ = send("instructor", "step\n")
+    expect is_refused(`set memo="a b"`)
+    expect command("set n=3") == "edited to: cut size=5\" n=3\nok\n"
+    command("step")
     expect receive("server") == "1 cut size=5\" n=3\n"
 
-    _ = send("instructor", "unset n\nstep\n")
+    command("unset n\nstep")
     expect receive("server") == "2 cut size=5\"\n"
   })
 }
 
 test "a reference can't hide behind a stray quote" with scenarios {
   with_relay(() => {
-    begin_lesson([])
+    begin_lesson()
     expect send("client", "1 cut size=5\" re=1\n").starts_with("error ")
     expect send("client", "01 cut\n").starts_with("error ")
     expect receive("server") == ""
@@ -556,43 +578,23 @@ test "a reference can't hide behind a stray quote" with scenarios {
   })
 }
 
-// Returns what she's told from the command on, which has to be accepted.
-fn command(line: Str) -> Text {
-  _ = receive("instructor")
-  news = send("instructor", "{line}\n")
-  expect news.lines().has("ok")
-  news
-}
-
-fn is_refused(line: Str) -> Bool {
-  _ = receive("instructor")
-  answer = send("instructor", "{line}\n")
-  answer.starts_with("error ") and answer.count("\n") == 1
-}
-
-// One program sends a line and gets no error. Returns what the other one receives.
-fn relayed(from: Side, line: Str) -> Text {
-  expect send("{from}", "{line}\n") == ""
-  receive("{other(from)}")
-}
-
 test "an `edit` that begins with the message's number is refused, unless that was its kind"
     with scenarios {
   with_relay(() => {
-    begin_lesson(["client *"])
+    begin_lesson(breakpoints: ["client *"])
     expect relayed(:client, "1 a n=5") == ""
     expect is_refused("edit 1 a n=6") and is_refused("edit 1")
     expect command("continue") == "ok\nrunning\nserver got: 1 a n=5\n"
-    _ = command("insert server audit")
+    command("insert server audit")
     expect receive("server") == "1 a n=5\n2 audit\n"
 
     expect relayed(:client, "2 b") == ""
     expect is_refused("edit 2 c")
-    for line in ["edit 404 gone", "continue"] { _ = command(line) }
+    for line in ["edit 404 gone", "continue"] { command(line) }
     expect receive("server") == "3 404 gone\n"
 
     expect relayed(:client, "3 3 x") == ""
-    for line in ["edit 3 y", "continue"] { _ = command(line) }
+    for line in ["edit 3 y", "continue"] { command(line) }
     expect receive("server") == "4 3 y\n"
   })
 }
@@ -600,7 +602,7 @@ test "an `edit` that begins with the message's number is refused, unless that wa
 test "she repeats a relayed message and an inserted one, and replies go where they would"
     with scenarios {
   with_relay(() => {
-    begin_lesson([])
+    begin_lesson()
     expect relayed(:client, "1 a\n2 b") == "1 a\n2 b\n"
     expect command("repeat server 1") == "ok\nserver got again: 1 a\n"
     expect receive("server") == "1 a\n"
@@ -610,7 +612,7 @@ test "she repeats a relayed message and an inserted one, and replies go where th
       expect is_refused(line)
     }
 
-    _ = command("insert server ping")
+    command("insert server ping")
     expect command("repeat server 3") == "ok\nserver got again: 3 ping\n"
     expect receive("server") == "3 ping\n3 ping\n"
     expect relayed(:server, "2 re=3 pong") == ""
@@ -621,7 +623,7 @@ test "she repeats a relayed message and an inserted one, and replies go where th
 
 test "a line with a used number is refused unless it's byte for byte the same" with scenarios {
   with_relay(() => {
-    begin_lesson([])
+    begin_lesson()
     expect relayed(:client, "1 pay n=5") == "1 pay n=5\n"
     for line in ["1 pay n=6", "1 pay n=05", "1 pay n=5\r", "3 pay n=5", "1 pay n=5 "] {
       expect send("client", "{line}\n") == "error the next message has to be number 2\n"
@@ -643,10 +645,10 @@ test "resends wait in order for the other program to join" with scenarios {
 
 test "after a lost ack, the request is a repeat and the ack is new" with scenarios {
   with_relay(() => {
-    begin_lesson(["server ack"])
+    begin_lesson(breakpoints: ["server ack"])
     expect relayed(:client, "1 pay n=5") == "1 pay n=5\n"
     expect relayed(:server, "1 re=1 ack") == ""
-    for line in ["drop", "clear 1", "continue"] { _ = command(line) }
+    for line in ["drop", "clear 1", "continue"] { command(line) }
     expect relayed(:client, "1 pay n=5") == "1 pay n=5\n"
     expect relayed(:server, "1 re=1 ack") == "1 re=1 ack\n"
     expect receive("instructor") == """
@@ -675,12 +677,12 @@ test "after a lost ack, the request is a repeat and the ack is new" with scenari
 
 test "a lost request is new when it's resent, and is a repeat after that" with scenarios {
   with_relay(() => {
-    begin_lesson(["client pay"])
+    begin_lesson(breakpoints: ["client pay"])
     expect relayed(:client, "1 pay") == ""
-    for line in ["set n=1", "drop", "continue"] { _ = command(line) }
+    for line in ["set n=1", "drop", "continue"] { command(line) }
     expect relayed(:client, "2 note") == "1 note\n"
     expect relayed(:client, "1 pay") == ""
-    _ = command("continue")
+    command("continue")
     expect receive("server") == "2 pay\n"
     expect relayed(:server, "1 re=2 ack") == "1 re=1 ack\n"
     expect relayed(:client, "1 pay") == "2 pay\n"
@@ -700,9 +702,9 @@ test "a lost request is new when it's resent, and is a repeat after that" with s
 
 test "copies that pile up follow the first, with its edits, on one `continue`" with scenarios {
   with_relay(() => {
-    begin_lesson(["client pay"])
+    begin_lesson(breakpoints: ["client pay"])
     for _ in 0..3 { expect relayed(:client, "1 pay n=5") == "" }
-    for line in ["set n=9", "insert server audit", "continue"] { _ = command(line) }
+    for line in ["set n=9", "insert server audit", "continue"] { command(line) }
     expect receive("server") == "1 audit\n" + "2 pay n=9\n".repeat(3)
     for _ in 0..2 { expect relayed(:server, "1 re=1 books") == "" }
     expect receive("instructor") == "server replied to you: 1 re=1 books\n".repeat(2)
@@ -711,24 +713,24 @@ test "copies that pile up follow the first, with its edits, on one `continue`" w
 
 test "`again` holds a repeat, which she can drop or pass on but not change" with scenarios {
   with_relay(() => {
-    begin_lesson(["client pay again"])
+    begin_lesson(breakpoints: ["client pay again"])
     expect relayed(:client, "1 pay n=5") == "1 pay n=5\n"
     expect relayed(:client, "1 pay n=5") == ""
     held = "held repeat from client at breakpoint 1: 1 pay n=5\n"
     expect receive("instructor").ends_with(held) and command("status").ends_with("{held}ok\n")
     for line in ["set n=1", "unset n", "edit bye"] { expect is_refused(line) }
-    for line in ["drop", "continue"] { _ = command(line) }
+    for line in ["drop", "continue"] { command(line) }
     expect receive("server") == ""
 
     expect relayed(:client, "1 pay n=5") == ""
-    _ = command("continue")
+    command("continue")
     expect receive("server") == "1 pay n=5\n"
   })
 }
 
 test "a resend, her `repeat` and an insert that race each give just one line" with scenarios {
   with_relay(() => {
-    begin_lesson([])
+    begin_lesson()
     expect relayed(:client, "1 a") == "1 a\n"
     simulate(only: [], () => {
       _ = tasks.all(
@@ -741,14 +743,6 @@ test "a resend, her `repeat` and an insert that race each give just one line" wi
   })
 }
 
-// Connects both programs and the instructor, who orders these losses.
-fn begin_with_losses(conditions: [Str]) {
-  begin_lesson([])
-  for index, condition in conditions {
-    expect command("lose {condition}") == "loss {index + 1}\nok\n"
-  }
-}
-
 // The whole answer to `status` while both programs talk freely.
 fn running_with(listed: Str) -> Text {
   "client: talking\nserver: talking\n{listed}running, with 0 messages waiting\nok\n"
@@ -756,7 +750,7 @@ fn running_with(listed: Str) -> Text {
 
 test "an ack is lost with nothing for her to type, and the resends get through" with scenarios {
   with_relay(() => {
-    begin_with_losses(["server ack"])
+    begin_lesson(losses: ["server ack"])
     expect relayed(:client, "1 pay n=5") == "1 pay n=5\n"
     _ = receive("instructor")
     expect relayed(:server, "1 re=1 ack") == ""
@@ -785,7 +779,7 @@ test "an ack is lost with nothing for her to type, and the resends get through" 
 test "a loss takes just the first message that meets it, and the numbering is repaired"
     with scenarios {
   with_relay(() => {
-    begin_with_losses(["client pay n>100"])
+    begin_lesson(losses: ["client pay n>100"])
     expect relayed(:client, "1 pay n=5\n2 pay n=500\n3 pay n=600\n2 pay n=500")
       == "1 pay n=5\n2 pay n=600\n3 pay n=500\n"
     expect relayed(:server, "1 re=3 ack") == "1 re=2 ack\n"
@@ -803,7 +797,7 @@ test "a loss takes just the first message that meets it, and the numbering is re
 
 test "typing `lose` twice loses two messages, by the lowest number first" with scenarios {
   with_relay(() => {
-    begin_with_losses(["client pay", "client pay"])
+    begin_lesson(losses: ["client pay", "client pay"])
     expect relayed(:client, "1 pay\n1 pay\n1 pay") == "1 pay\n"
     expect receive("instructor") == """
       client sent: 1 pay
@@ -826,9 +820,9 @@ test "typing `lose` twice loses two messages, by the lowest number first" with s
 
 test "only a loss that ends with `again` takes a repeat" with scenarios {
   with_relay(() => {
-    begin_lesson([])
+    begin_lesson()
     expect relayed(:client, "1 pay") == "1 pay\n"
-    for line in ["lose client pay", "lose client pay again"] { _ = command(line) }
+    for line in ["lose client pay", "lose client pay again"] { command(line) }
     expect relayed(:client, "1 pay") == ""
     expect receive("instructor") == "client resent: 1 pay\nlost from client by loss 2: 1 pay\n"
     expect relayed(:client, "1 pay") == "1 pay\n"
@@ -842,7 +836,7 @@ test "only a loss that ends with `again` takes a repeat" with scenarios {
 
 test "a loss is numbered, listed and cleared among the breakpoints" with scenarios {
   with_relay(() => {
-    begin_lesson(["client bye"])
+    begin_lesson(breakpoints: ["client bye"])
     expect command("lose client pay") == "loss 2\nok\n"
     expect command("status") == running_with("breakpoint 1: client bye\nloss 2: client pay\n")
     expect command("clear 2") == "ok\n"
@@ -854,12 +848,12 @@ test "a loss is numbered, listed and cleared among the breakpoints" with scenari
 test "a quoted kind with a space meets a breakpoint, and is seen by a loss's clause"
     with scenarios {
   with_relay(() => {
-    begin_lesson([`client "good bye" n=1`])
+    begin_lesson(breakpoints: [`client "good bye" n=1`])
     expect relayed(:client, `1 "good bye" n=1`) == ""
-    for line in ["set n=2", "continue"] { _ = command(line) }
+    for line in ["set n=2", "continue"] { command(line) }
     expect receive("server") == "1 \"good bye\" n=2\n"
 
-    for line in ["clear 1", `lose client b after client "good bye"`] { _ = command(line) }
+    for line in ["clear 1", `lose client b after client "good bye"`] { command(line) }
     expect relayed(:client, "2 b") == ""
     expect receive("instructor") == "client sent: 2 b\nlost from client by loss 2: 2 b\n"
   })
@@ -867,7 +861,7 @@ test "a quoted kind with a space meets a breakpoint, and is seen by a loss's cla
 
 test "a kind is a whole word, and is compared with its quotes" with scenarios {
   with_relay(() => {
-    begin_lesson([`client "good`, "client bye"])
+    begin_lesson(breakpoints: [`client "good`, "client bye"])
     expect not is_held(`1 "good bye" n=1`) and not is_held(`2 "bye"`)
     expect relayed(:client, `3 "good bye`) == ""
     expect receive("instructor").ends_with("held from client at breakpoint 1: 3 \"good bye\n")
@@ -876,7 +870,7 @@ test "a kind is a whole word, and is compared with its quotes" with scenarios {
 
 test "an unused loss goes with its instructor" with scenarios {
   with_relay(() => {
-    begin_with_losses(["client pay"])
+    begin_lesson(losses: ["client pay"])
     close("instructor")
     wait(1s)
     expect relayed(:client, "1 pay") == "1 pay\n"
@@ -888,10 +882,10 @@ test "commands keep their order while a loss searches a long conversation" with 
     dial_in()
     _ = relayed(:client, List.filled_by(500, i => "{i + 1} tick").join("\n"))
     attach()
-    for _ in 0..10 { _ = command("lose any * after any login") }
-    for line in ["lose any pay before any login", "pause"] { _ = command(line) }
+    for _ in 0..10 { command("lose any * after any login") }
+    for line in ["lose any pay before any login", "pause"] { command(line) }
     expect relayed(:client, "501 pay\n502 pay\n503 pay") == ""
-    expect command("step\nstep").lines().count(line => line == "ok") == 2
+    command("step\nstep")
     expect receive("server") == "501 pay\n"
     expect command("status").ends_with("held from client: 503 pay\nok\n")
   })
@@ -961,7 +955,7 @@ test "a shutdown doesn't let a held message go" with scenarios {
   with_relay(() => {
     attach()
     dial_in()
-    _ = send("instructor", "break client withdraw\n")
+    command("break client withdraw")
     _ = send("client", "1 withdraw\n")
     since = checkpoint()
     send_sigterm()
@@ -979,19 +973,17 @@ test "a shutdown settles no message, and she's sent the report that's printed" w
     }
 
     if her_turn == 2 { attach() }
-    _ = send("instructor", each("status\n", "pause\n", "break any *\n"))
+    command(each("status", "pause", "break any *"))
     _ = send("client", "1 ask\n2 more\n")
-    _ = send("instructor", each("status\n", "edit changed\n"))
+    _ = answer_to(each("status", "edit changed"))  // It's refused if nothing is held.
     _ = receive("server")
-    report = send("instructor", "report\n").trim_suffix("ok\n")
+    report = command("report").trim_suffix("ok\n")
 
     since = checkpoint()
-    send_sigterm()
-    expect since.exit_codes() == [0]
+    shut_down_promptly()
     expect since.output().replace("was disconnected\n", "") == report
     expect receive_last("server") == ""
     expect receive_last("instructor").ends_with(since.output())
-    expect checkpoint().at - since.at < 1000
   })
 }
 
@@ -1050,16 +1042,15 @@ fn leave_her_behind() {
 }
 
 // Returns all that she's told. After one read, she waits for the command to reach the relay.
-fn order_while_behind(command: Str) -> Text {
-  early = scenarios.write_bytes_until("instructor", "{command}\n", 0s, _ => true).bytes()
+fn order_while_behind(line: Str) -> Text {
+  early = scenarios.write_bytes_until("instructor", "{line}\n", 0s, _ => true).bytes()
   wait(1s)
   early.utf8_lossy() + receive("instructor")
 }
 
 test "her `pause` doesn't wait until she has caught up" with scenarios {
   with_relay(() => {
-    dial_in()
-    attach()
+    begin_lesson()
     leave_her_behind()
     news = order_while_behind("pause")
     expect news.find_bytes("\nok\n") is some(at) and at < news.size / 2
@@ -1067,8 +1058,8 @@ test "her `pause` doesn't wait until she has caught up" with scenarios {
 }
 
 // Sends a command, and returns how many bytes of news came before its answer, and the answer.
-fn answer_among_news(command: Str) -> (Int, Text) {
-  lines = order_while_behind(command).lines()
+fn answer_among_news(typed: Str) -> (Int, Text) {
+  lines = order_while_behind(typed).lines()
   at = lines.find_where(line => line == "ok" or line.starts_with("error ")) else panic("no answer")
   (lines[..at].sum(line => line.size), lines[at])
 }
@@ -1078,20 +1069,18 @@ const most_news_ahead = 192 << 10
 
 test "however far behind she is, any command is answered next" with scenarios {
   with_relay(() => {
-    dial_in()
-    attach()
+    begin_lesson()
     leave_her_behind()
-    command = each("break any *", "insert server hi", "status", "end", "drop", "nonsense")
-    (news_size, answer) = answer_among_news(command)
+    typed = each("break any *", "insert server hi", "status", "end", "drop", "nonsense")
+    (news_size, answer) = answer_among_news(typed)
     expect news_size < most_news_ahead
-    expect (answer == "ok") == (command is not "drop" | "nonsense")
+    expect (answer == "ok") == (typed is not "drop" | "nonsense")
   })
 }
 
 test "while she's being shown one conversation, no command acts on the next" with scenarios {
   with_relay(() => {
-    dial_in()
-    attach()
+    begin_lesson()
     leave_her_behind()
 
     // Attaching again skips the live view, so then it's the report that she's behind with.
@@ -1155,11 +1144,10 @@ test "partway through any line, she's still told the news, and the line is refus
 
 test "`end` disconnects a program that forgets to end its lines" with scenarios {
   with_relay(() => {
-    dial_in()
-    attach()
+    begin_lesson()
     expect send("client", "1 hello".repeat(3000))
       == "error a message's body is at most 16384 bytes\n"
-    _ = send("instructor", "end\n")
+    command("end")
     expect write_bytes("client", "1 hello", 1s).is_closed()
   })
 }
@@ -1168,7 +1156,7 @@ test "old programs that stay connected delay no report or newcomer, and aren't h
     with scenarios {
   with_relay(() => {
     since = checkpoint()
-    begin_lesson([])
+    begin_lesson()
     expect relayed(:client, "1 a") == "1 a\n"
     news = command("end")
     expect since.output().ends_with("== end of report\n") and news.ends_with(since.output())
@@ -1177,7 +1165,7 @@ test "old programs that stay connected delay no report or newcomer, and aren't h
     expect receive_last("client") == ""
     expect send("server", "1 re=1 late\n") == ""
     expect send("new client", "1 b\n") == "" and receive("new server") == "1 b\n"
-    _ = command("end")
+    command("end")
     expect not since.output().contains("late")
   })
 }
@@ -1194,7 +1182,8 @@ fn end_with_unread(lines: Str, is_redial: Bool) -> net.Conn {
     wait(1s)
     expect send("new client", "client bank\n") == "ok\n"
   } else {
-    _ = send("instructor", "instructor bank {token}\nend\n")
+    attach()
+    command("end")
   }
 
   server
@@ -1249,10 +1238,7 @@ test "a program has 10 minutes from the end, whether or not its messages have al
 test "a shutdown doesn't wait for a program whose conversation has ended" with scenarios {
   with_relay(() => {
     server = end_with_unread("1 a\n", is_redial: each(false, true))
-    since = checkpoint()
-    send_sigterm()
-    expect since.exit_codes() == [0]
-    expect checkpoint().at - since.at < 1000
+    shut_down_promptly()
     expect read_at_most(server, 100) == "1 a\n" and read_at_most(server, 100) is none
   })
 }
@@ -1360,22 +1346,20 @@ test "a drop that races with a takeover either counts and is seen, or is refused
   with_relay(() => {
     dial_in()
     attach("first")
-    _ = send("first", "pause\n")
+    command("pause", on: "first")
     _ = send("client", "1 a\n")
     (_, greeting) = simulate(only: [], () => {
       tasks.all(() => send("first", "drop\n"), () => send("second", "instructor bank {token}\n"))
     })
 
-    _ = send("second", "continue\n")
+    command("continue", on: "second")
     expect receive("server") == if greeting.contains("held from client") { "1 a\n" } else { "" }
   })
 }
 
 test "if she leaves just as messages meet her breakpoint, none is left waiting" with scenarios {
   with_relay(() => {
-    dial_in()
-    attach()
-    _ = send("instructor", "break any *\n")
+    begin_lesson(breakpoints: ["any *"])
     (client_heard, server_heard, _) = simulate(only: [], () => {
       tasks.all(
         () => send("client", "1 a\n2 b\n"),
@@ -1391,7 +1375,7 @@ test "if she leaves just as messages meet her breakpoint, none is left waiting" 
 
 test "of messages that race for one loss, just one is lost, and she's told which" with scenarios {
   with_relay(() => {
-    begin_with_losses(["any *"])
+    begin_lesson(losses: ["any *"])
     (client_heard, server_heard) = simulate(only: [], () => {
       tasks.all(() => send("client", "1 a\n"), () => send("server", "1 b\n"))
     })
@@ -1405,7 +1389,7 @@ test "of messages that race for one loss, just one is lost, and she's told which
 
 test "a `clear` that races with a message either saves it, or is refused" with scenarios {
   with_relay(() => {
-    begin_with_losses(["client a"])
+    begin_lesson(losses: ["client a"])
     (_, answer) = simulate(only: [], () => {
       tasks.all(() => send("client", "1 a\n"), () => send("instructor", "clear 1\n"))
     })
