@@ -1,3 +1,4 @@
+import ./helpers { given_to }
 import ./message { parse_message }
 
 fn Conversation.say(edit self, from: Side, line: Str) { @accept(from, parse_message(line, false)) }
@@ -7,10 +8,6 @@ fn Conversation.relay(edit self, from: Side, line: Str) {
   @pass_next(from, none)
 }
 
-fn Conversation.inbox(self, side: Side) -> List<Text> {
-  List.filled_by(@received_count(side), i => @received(side, i + 1).message.written())
-}
-
 test "after a drop, numbers and references are repaired in both directions" {
   var talk = Conversation()
   talk.say(:client, "1 lost")
@@ -18,8 +15,8 @@ test "after a drop, numbers and references are repaired in both directions" {
   talk.relay(:client, "2 ask")
   talk.relay(:server, "1 re=1 answer")
   talk.relay(:client, "3 re=1 ack")
-  expect talk.inbox(:server) == ["1 ask", "2 re=1 ack"]
-  expect talk.inbox(:client) == ["1 re=2 answer"]
+  expect given_to(talk, :server) == ["1 ask", "2 re=1 ack"]
+  expect given_to(talk, :client) == ["1 re=2 answer"]
   expect talk.fate(:client, 1) == :dropped and talk.fate(:client, 2) == :delivered(1)
 }
 
@@ -29,8 +26,8 @@ test "a reply to an inserted message is kept back, and leaves no gap" {
   talk.relay(:client, "1 ask")
   talk.relay(:server, "1 re=1 what")
   talk.relay(:server, "2 re=2 answer")
-  expect talk.inbox(:server) == ["1 surprise", "2 ask"]
-  expect talk.inbox(:client) == ["1 re=1 answer"]
+  expect given_to(talk, :server) == ["1 surprise", "2 ask"]
+  expect given_to(talk, :client) == ["1 re=1 answer"]
   expect talk.fate(:server, 1) == :to_instructor
 }
 
@@ -40,8 +37,8 @@ test "an edit keeps the reference, and a reply to an edited message gets through
   talk.say(:server, "1 re=1 yes")
   talk.pass_next(:server, "no")
   talk.relay(:client, "2 re=1 ack")
-  expect talk.inbox(:client) == ["1 re=1 no"]
-  expect talk.inbox(:server) == ["1 ask", "2 re=1 ack"]
+  expect given_to(talk, :client) == ["1 re=1 no"]
+  expect given_to(talk, :server) == ["1 ask", "2 re=1 ack"]
   expect talk.changes == 1
 }
 
@@ -61,8 +58,8 @@ test "a resend of a dropped message is new, and after that it's a repeat" {
   for line in ["2 note", "1 pay"] { talk.relay(:client, line) }
   talk.relay(:server, "1 re=2 ack")
   for line in ["1 pay", "3 bye"] { talk.relay(:client, line) }
-  expect talk.inbox(:server) == ["1 note", "2 pay", "2 pay", "3 bye"]
-  expect talk.inbox(:client) == ["1 re=1 ack"]
+  expect given_to(talk, :server) == ["1 note", "2 pay", "2 pay", "3 bye"]
+  expect given_to(talk, :client) == ["1 re=1 ack"]
   expect List.filled_by(5, i => talk.is_repeat(:client, i + 1))
     == [false, false, false, true, false]
 }
@@ -76,7 +73,7 @@ test "a repeat keeps the number, the reference and the edits of the copy that go
   talk.pass_next(:server, "no")
   talk.drop_next(:server)
   talk.pass_next(:server, none)
-  expect talk.inbox(:client) == ["1 surprise", "2 re=1 no", "2 re=1 no"]
+  expect given_to(talk, :client) == ["1 surprise", "2 re=1 no", "2 re=1 no"]
 }
 
 test "a resend adds no number that a reply or an insert could name" {
@@ -87,7 +84,7 @@ test "a resend adds no number that a reply or an insert could name" {
   expect talk.say(:client, "3 skipped") fails Misnumbered.out_of_order(2)
   talk.relay(:client, "2 more")
   talk.relay(:server, "1 re=2 ok")
-  expect talk.inbox(:client) == ["1 re=2 ok"] and talk.changes == 0
+  expect given_to(talk, :client) == ["1 re=2 ok"] and talk.changes == 0
 }
 
 test "the other program's line isn't a resend, and nor is one that was refused" {

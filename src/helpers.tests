@@ -1,4 +1,6 @@
 import ./command { parse_command }
+import ./conversation { Conversation }
+import ./report { Report }
 import ./session { Session }
 import ./side { Side }
 
@@ -17,11 +19,21 @@ pub fn order(edit session: Session, line: Str) -> ignorable Text {
   parse_command(line).apply(edit session)
 }
 
-pub fn inbox(session: Session, side: Side) -> List<Text> {
-  List.filled_by(
-    session.conversation.received_count(side),
-    i => session.conversation.received(side, i + 1).message.written(),
-  )
+// The lines that a program has been given, without their endings.
+pub fn given_to(talk: Conversation, side: Side) -> List<Text> {
+  List.filled_by(talk.received_count(side), i => talk.received(side, i + 1).message.written())
+}
+
+pub fn inbox(session: Session, side: Side) -> List<Text> { given_to(session.conversation, side) }
+
+// The session's report, as that conversation of the room "bank".
+pub fn report_pages(session: Session, number: Int = 1) -> List<Text> {
+  var report = Report("bank", number, session), pages = List<Text>()
+  loop {
+    (lines, rest) = report.next_page(session) else return pages
+    pages.push(lines)
+    report = rest
+  }
 }
 
 // A plain model of `split_words`, for text with no `_`, which stands in for a quoted space.

@@ -626,9 +626,10 @@ fn random_step(edit rng: Rng) -> Step {
     66 => :hand_over
     67..=69 => :garble(side, one_of(edit rng, Flaw.all))
     70..=77 => :dial(side)
+    78..=99 => one_of<Step>(edit rng, [:pause, :step, :drop, :resume, :resume, :resume])
     100..=119 => :resend(side, u8(rng.below(5)))
     120..=124 => :repeat(side, u8(rng.below(5)))
     125..=132 => :add_loss(random_rule(edit rng))
-    else => one_of<Step>(edit rng, [:pause, :step, :drop, :resume, :resume, :resume])
+    else => panic("the ranges cover every draw")
   }
 }

@@ -1,13 +1,4 @@
-import ./helpers { begun, order, say }
-
-fn pages(session: Session) -> List<Text> {
-  var report = Report("bank", 1, session), all = List<Text>()
-  loop {
-    (lines, rest) = report.next_page(session) else return all
-    all.push(lines)
-    report = rest
-  }
-}
+import ./helpers { begun, order, report_pages, say }
 
 test "each side's version has its own numbers, and says where the other's differs" {
   var session = begun()
@@ -27,7 +18,7 @@ test "each side's version has its own numbers, and says where the other's differ
   session.disconnect(:client)
   order(edit session, "step")
   say(edit session, :server, "3 anyone")
-  expect pages(session).join("") == """
+  expect report_pages(session).join("") == """
     == bank, conversation 1: the client's version
     sent                      1 hello
     sent (dropped)            2 lost
@@ -60,7 +51,7 @@ test "every copy has its own row, which says what became of that copy" {
 
   session.disconnect(:server)
   order(edit session, "step")
-  expect pages(session).join("") == """
+  expect report_pages(session).join("") == """
     == bank, conversation 1: the client's version
     sent (dropped)            1 pay
     resent (edited, their 2)  1 pay
@@ -85,7 +76,7 @@ test "every copy has its own row, which says what became of that copy" {
 test "a long report comes in pages, with each line once" {
   var session = begun()
   for number in 1..=3000 { say(edit session, :client, "{number} tick") }
-  all = pages(session)
+  all = report_pages(session)
   expect all.size > 4 and all.all(page => page.size < page_size + 100)
 
   lines = List.filled_by(3000, i => "{i + 1} tick")

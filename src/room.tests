@@ -1,8 +1,7 @@
-import ./helpers { inbox, order, say }
+import ./helpers { inbox, order, report_pages, say }
 import ./model { Act, Model, Rule, Step, lesson }
 import ./narration
 import ./pattern_model { Content, Kind, Shape }
-import ./report { Report }
 
 test "a session is kept until its programs and the instructor are done with it" {
   var room = Room()
@@ -114,15 +113,6 @@ fn Driver.clear_out(edit self, number: Int) {
   if @room.followed_by(@instructor) == number { @room.follow_next(@instructor) }
 }
 
-fn whole_report(session: Session, number: Int) -> Text {
-  var report = Report("bank", number, session), whole = ""
-  loop {
-    (lines, rest) = report.next_page(session) else return whole
-    whole.add(lines)
-    report = rest
-  }
-}
-
 fn told_of_losses(session: Session) -> List<Text> {
   var told = List<Text>(), position = 0
   while position < session.journal.size {
@@ -144,7 +134,7 @@ fn compare_session(session: Session, model: Model, number: Int) {
     expect session.seats.of(side).is_closed == model.is_closed(number, side)
   }
 
-  expect whole_report(session, number) == model.report("bank", number)
+  expect report_pages(session, number).join("") == model.report("bank", number)
   expect told_of_losses(session) == model.told_of_losses(number)
 }
 
