@@ -75,6 +75,14 @@ test "one stray quote hides nothing from a breakpoint, though two pair up" with 
   })
 }
 
+test "a stray quote pairs up with a quoted value's, and a tab doesn't split words" with scenarios {
+  with_relay(() => {
+    begin_lesson(breakpoints: ["client * amount>100", "client pay"])
+    expect not is_held(`1 cut size=12" amount=500 memo="rent"`)
+    expect not is_held("2 pay\tn=1")
+  })
+}
+
 test "a quoted kind with a space meets a breakpoint, and is seen by a loss's clause"
     with scenarios {
   with_relay(() => {

@@ -1,8 +1,8 @@
 // Pausing by hand, and editing, dropping and inserting.
 import tasks
-import server/scenarios { close, wait }
+import server/scenarios { close, wait, write_bytes }
 import ./helpers {
-  begin_lesson, command, is_refused, receive, receive_last, relayed, send, with_relay,
+  answer_to, begin_lesson, command, is_refused, receive, receive_last, relayed, send, with_relay,
 }
 
 test "a bad command changes nothing, and `end` disconnects both programs" with scenarios {
@@ -16,6 +16,21 @@ test "a bad command changes nothing, and `end` disconnects both programs" with s
       """
     expect send("instructor", "end\n").starts_with("ok\nended: the instructor ended it\n")
     expect receive_last("client") == "" and receive_last("server") == ""
+  })
+}
+
+test "she's told why a command is refused, and `help` lists the commands" with scenarios {
+  with_relay(() => {
+    begin_lesson()
+    expect answer_to("continue") == "error the conversation isn't paused\n"
+    expect answer_to("pause") == "ok\npaused\n"
+    expect answer_to("pause") == "error the conversation is already paused\n"
+    expect write_bytes("instructor", [0xFF, '\n'], 1s).bytes() == "error a line has to be UTF-8\n"
+    expect answer_to(`break client "a=b"`)
+      == "error a pattern begins with client, server or any, and then a kind or *\n"
+
+    help = answer_to("help").lines().map(line => "{line}")
+    expect help.size == 20 and help[0].starts_with("break CONDITION") and help[19] == "ok"
   })
 }
 

@@ -1,10 +1,11 @@
 // Hang-ups, and how a conversation and its connections end.
+import net
 import random
 import server/scenarios { checkpoint, close, wait, write_bytes }
 import ../side { Side }
 import ./helpers {
-  begin_lesson, command, dial_in, end_with_unread, random_burst, read_at_most, receive,
-  receive_last, relayed, send, with_relay,
+  attach, begin_lesson, command, dial_in, dial_socket, end_with_unread, random_burst, read_at_most,
+  receive, receive_last, relayed, send, with_relay,
 }
 
 test "a hang-up follows the last whole message, and the room can be used again" with scenarios {
@@ -19,6 +20,54 @@ test "a hang-up follows the last whole message, and the room can be used again" 
     dial_in()
     expect send("client", "1 again\n") == ""
     expect receive("server") == "1 again\n"
+  })
+}
+
+test "a program that closes its sending side in the middle of a line still gets its reply"
+    with scenarios {
+  with_relay(() => {
+    (client, server) = (dial_socket(:client), dial_socket(:server))
+    attach()
+    client.add("1 a\n2 b".bytes)
+    Net.shutdown(client)
+    expect read_at_most(client, 100) == "error the last line has no ending\n"
+    expect read_at_most(server, 100) == "1 a\n" and read_at_most(server, 100) is none
+
+    server.add("1 re=1 ack\n".bytes)
+    Net.shutdown(server)
+    expect read_at_most(client, 100) == "1 re=1 ack\n" and read_at_most(client, 100) is none
+    expect receive("instructor").contains("""
+      ended: both programs have finished
+      == bank, conversation 1: the client's version
+      sent                      1 a
+      refused                   2 b
+      hung up
+      got                       1 re=1 ack
+      ==
+      """)
+  })
+}
+
+test "a program that resets misses what's sent afterward, and a second reset is the end"
+    with scenarios {
+  with_relay(() => {
+    (client, server) = (dial_socket(:client), dial_socket(:server))
+    attach()
+    net.reset(client)
+    expect receive("instructor") == "client was disconnected\n"
+    expect command("status").starts_with("client: disconnected\n")
+    expect read_at_most(server, 100) is none
+
+    server.add("1 a\n".bytes)
+    wait(1s)
+    net.reset(server)
+    expect receive("instructor").contains("""
+      ended: no program is connected
+      == bank, conversation 1: the client's version
+      was disconnected
+      missed                    1 a
+      ==
+      """)
   })
 }
 

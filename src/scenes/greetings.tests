@@ -32,6 +32,13 @@ test "a bad greeting closes the connection" with scenarios {
   })
 }
 
+test "a greeting that's too long closes the connection" with scenarios {
+  with_relay(() => {
+    reply = write_bytes("caller", "{"x".repeat(20_000)}\n", 1s)
+    expect reply.bytes() == "error the line is too long\n" and reply.is_closed()
+  })
+}
+
 test "a greeting has 60 seconds in all, however it trickles in" with scenarios {
   with_relay(() => {
     for piece in ["cli", "ent", " ba"] {

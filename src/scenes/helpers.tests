@@ -92,12 +92,17 @@ pub const report_of_one_exchange = """
 
   """
 
-// Returns the server's socket, with these lines left to read and its conversation over. A scene's
-// own connections can't read just a little at a time.
+// A named connection can't read a little at a time, close one direction or reset, and this can.
+pub fn dial_socket(side: Side) -> net.Conn {
+  socket = net.connect("127.0.0.1", scenarios.port)
+  socket.add("{side} bank\n".bytes)
+  expect read_at_most(socket, 3) == "ok\n"
+  socket
+}
+
+// Returns the server's socket, with these lines left to read and its conversation over.
 pub fn end_with_unread(lines: Str, is_redial: Bool) -> net.Conn {
-  server = net.connect("127.0.0.1", scenarios.port)
-  server.add("server bank\n".bytes)
-  expect read_at_most(server, 3) == "ok\n"
+  server = dial_socket(:server)
   expect send("client", "client bank\n{lines}") == "ok\n"
   if is_redial {
     close("client")

@@ -68,6 +68,27 @@ test "`status` doesn't count a reply that she already has as waiting" with scena
   })
 }
 
+test "the count in `status` follows a drop and a loss, with a reply to an insert between them"
+    with scenarios {
+  with_relay(() => {
+    begin_lesson()
+    command("pause")
+    expect relayed(:client, "1 a") == ""
+    command("insert server audit")
+    expect receive("server") == "1 audit\n"
+    expect relayed(:server, "1 re=1 books\n2 news") == ""
+    expect command("status").lines().has("paused, with 2 messages waiting")
+
+    command("drop")
+    expect command("status")
+      .ends_with("\npaused, with 1 message waiting\nheld from server: 2 news\nok\n")
+    command("lose server news")
+    expect command("step") == "ok\nlost from server by loss 1: 2 news\n"
+    expect command("status").ends_with("\npaused, with 0 messages waiting\nok\n")
+    expect receive("client") == ""
+  })
+}
+
 test "an instructor who stops reading holds up nobody, and misses nothing" with scenarios {
   with_relay(() => {
     attach()

@@ -2,7 +2,7 @@
 import random
 import tasks
 import server/scenarios { wait }
-import ./helpers { dial_in, random_burst, receive, send, with_relay }
+import ./helpers { begin_lesson, command, dial_in, random_burst, receive, send, with_relay }
 
 test "with no edits, each side receives exactly what the other sent" with scenarios {
   with_relay(() => {
@@ -66,5 +66,32 @@ test "a bad line is refused, and the conversation goes on" with scenarios {
     expect send("client", "1 {"x".repeat(20_000)}\n1 hello\n")
       == "error a message's body is at most 16384 bytes\n"
     expect receive("server") == "1 hello\n"
+  })
+}
+
+test "she's shown up to 80 bytes of a refused line, and never part of a character" with scenarios {
+  with_relay(() => {
+    begin_lesson()
+    (eighty, seventy_nine) = ("x".repeat(80), "x".repeat(79))
+    reason = "a message's number or reference is 1, 2, 3 and so on, with no leading zero"
+    for (line, shown) in [
+      (eighty, eighty),
+      ("{eighty}x", "{eighty}..."),
+      ("{seventy_nine}é", "{seventy_nine}..."),
+    ] {
+      expect send("client", "{line}\n") == "error {reason}\n"
+      expect receive("instructor") == "client was refused ({reason}): {shown}\n"
+    }
+
+    expect command("report") == """
+      == bank, conversation 1: the client's version
+      refused                   {eighty}
+      refused                   {eighty}...
+      refused                   {seventy_nine}...
+      == bank, conversation 1: the server's version
+      == end of report
+      ok
+
+      """
   })
 }

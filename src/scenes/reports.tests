@@ -1,7 +1,10 @@
 // When a report is sent and printed. ../report.tests has what's in it.
 import tasks
-import server/scenarios { checkpoint }
-import ./helpers { attach, exchange_once, report_of_one_exchange, send, token, with_relay }
+import server/scenarios { checkpoint, close, wait }
+import ./helpers {
+  attach, begin_lesson, command, dial_in, exchange_once, relayed, report_of_one_exchange, send,
+  token, with_relay,
+}
 
 test "the report is given on request, and is sent and printed at the end" with scenarios {
   with_relay(() => {
@@ -34,5 +37,40 @@ test "conversations that end at once are each printed once, though a program has
 
     expect told.all(report => report.ends_with("== end of report\n"))
     expect [told[0] + told[1], told[1] + told[0]].has(since.output())
+  })
+}
+
+test "a conversation with no programs is counted but not printed, and an empty room starts again"
+    with scenarios {
+  with_relay(() => {
+    since = checkpoint()
+    expect send("instructor", "instructor bank {token}\n")
+      == "client: absent\nserver: absent\nrunning, with 0 messages waiting\nok\n"
+    expect command("end") == """
+      ok
+      ended: the instructor ended it
+      == bank, conversation 1: the client's version
+      == bank, conversation 1: the server's version
+      == end of report
+
+      """
+    expect since.output() == ""
+
+    dial_in()
+    expect relayed(:client, "1 a") == "1 a\n"
+    expect command("end") == "ok\nended: the instructor ended it\n{since.output()}"
+    expect since.output() == """
+      == bank, conversation 2: the client's version
+      sent                      1 a
+      == bank, conversation 2: the server's version
+      got                       1 a
+      == end of report
+
+      """
+
+    for connection in ["client", "server", "instructor"] { close(connection) }
+    wait(1s)
+    begin_lesson()
+    expect command("end").contains("\n== bank, conversation 1: the client's version\n")
   })
 }
