@@ -1,9 +1,9 @@
 // Has the built relay print the largest report, of 4 GB. README.md says how to run this.
 import io
-import /test/callers { with_relay_printing_to }
-import /test/printing {
+import /test/helpers/printed_reports {
   check_reports, conversation_with_long_report, output, prompt_conversation, wait_for_printing,
 }
+import /test/helpers/relay { with_relay_printing_to }
 
 fn main() {
   count = 250_000

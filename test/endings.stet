@@ -2,11 +2,12 @@
 import io
 import net
 import tasks
-import ./callers { Caller, dial, token, with_relay_printing_to }
-import ./printing { output, prompt_conversation }
+import ./helpers/callers { Caller, attach, dial }
+import ./helpers/printed_reports { output, prompt_conversation }
+import ./helpers/relay { with_relay_printing_to }
 
 fn end_as_instructor(port: net.Port, room: Str) {
-  var instructor = dial(port, "instructor {room} {token}")
+  var instructor = attach(port, room)
   instructor.say("end")
   instructor.skip_to("== end of report")
 }
@@ -16,7 +17,7 @@ fn slow_server<E>(port: net.Port, room: Str, end: fn() fails E) {
   body = "put {"x".repeat(1000)}"
   _ = tasks.all(
     () => {
-      client = dial(port, "client {room}")
+      client = dial(port, "client", room)
       for number in 1..=300 { client.say("{number} {body}") }
       Net.shutdown(client.socket)
       _ = tasks.sleep(500ms)
@@ -25,7 +26,7 @@ fn slow_server<E>(port: net.Port, room: Str, end: fn() fails E) {
       end()
     },
     () => {
-      var server = dial(port, "server {room}")
+      var server = dial(port, "server", room)
       for number in 1..=300 {
         server.hear("{number} {body}")
         _ = tasks.sleep(100ms)
@@ -45,9 +46,9 @@ fn flood(caller: Caller) {
 
 // Returns the server, with its conversation over and `count` messages left to read.
 fn end_with_unread(port: net.Port, room: Str, count: Int, body: Str) -> Caller {
-  server = dial(port, "server {room}")
-  var instructor = dial(port, "instructor {room} {token}")
-  client = dial(port, "client {room}")
+  server = dial(port, "server", room)
+  var instructor = attach(port, room)
+  client = dial(port, "client", room)
   for number in 1..=count { client.say("{number} {body}") }
   instructor.skip_to("server got: {count} {body}")
   end_as_instructor(port, room)
@@ -79,11 +80,11 @@ fn flood_and_reset_after_the_end(port: net.Port) {
 // The server is no longer heard, since the client has filled the quota, but nothing has ended.
 fn flood_into_a_full_conversation(port: net.Port) {
   (count, body) = (4095, "x".repeat(16 << 10))
-  var client = dial(port, "client full")
+  var client = dial(port, "client", "full")
   for number in 1..=count + 1 { client.say("{number} {body}") }
   client.hear("error the conversation is full")
 
-  var server = dial(port, "server full")
+  var server = dial(port, "server", "full")
   flood(server)
   var number = 1
   while number <= count {
@@ -104,7 +105,7 @@ fn count_got_by_server(room: Str) -> Int {
 fn main() {
   with_relay_printing_to(output, port => {
     _ = tasks.all(
-      () => slow_server(port, "redial", () => { _ = dial(port, "client redial") }),
+      () => slow_server(port, "redial", () => { _ = dial(port, "client", "redial") }),
       () => slow_server(port, "end", () => end_as_instructor(port, "end")),
       () => {
         flood_after_the_end(port, "few", 10)

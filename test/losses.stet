@@ -1,13 +1,14 @@
 // Runs the built relay with 100 losses and breakpoints, in conversations that fill their quotas.
 import net
 import tasks
-import ./callers { dial, token, with_relay }
+import ./helpers/callers { attach, dial }
+import ./helpers/relay { with_relay }
 
 // The client fills the quota. Its first message is lost, so all the others are renumbered. Its last
 // is held, and on `continue` 98 losses search the whole conversation, and the last of them takes
 // it.
 fn conversation_with_losses(port: net.Port, room: Str, count: Int, body: Str) {
-  var instructor = dial(port, "instructor {room} {token}")
+  var instructor = attach(port, room)
   orders = ["lose client *", "break client last"]
     + List.filled(97, "lose client last after server *")
     + ["lose client last before server *"]
@@ -29,12 +30,12 @@ fn conversation_with_losses(port: net.Port, room: Str, count: Int, body: Str) {
       instructor.skip_to("== end of report")
     },
     () => {
-      var server = dial(port, "server {room}")
+      var server = dial(port, "server", room)
       for number in 1..=count - 2 { server.hear("{number} {body}") }
       server.hear_end()
     },
     () => {
-      var client = dial(port, "client {room}")
+      var client = dial(port, "client", room)
       for number in 1..count { client.say("{number} {body}") }
       client.say("{count} last")
       Net.shutdown(client.socket)
@@ -44,7 +45,7 @@ fn conversation_with_losses(port: net.Port, room: Str, count: Int, body: Str) {
 }
 
 fn main() {
-  with_relay(2, port => {
+  with_relay(port => {
     conversation_with_losses(port, "many", 250_000, "tick")
     conversation_with_losses(port, "large", 4095, "x".repeat(16 << 10))
   })

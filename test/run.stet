@@ -2,15 +2,16 @@
 // rooms, and conversations that fill their quotas.
 import net
 import tasks
-import ./callers { dial, token, with_relay }
+import ./helpers/callers { attach, dial }
+import ./helpers/relay { with_relay }
 
 // The client sends all that it has and closes its sending side, before the server has dialed in.
 fn half_closed_client(port: net.Port, room: Str) {
-  var client = dial(port, "client {room}")
+  var client = dial(port, "client", room)
   client.say("1 ask room={room}")
   Net.shutdown(client.socket)
 
-  var server = dial(port, "server {room}")
+  var server = dial(port, "server", room)
   server.hear("1 ask room={room}")
   server.hear_end()
   server.say("1 re=1 answer room={room}")
@@ -22,8 +23,8 @@ fn half_closed_client(port: net.Port, room: Str) {
 // The client sends a burst and exits without reading, so the relay's writes to it fail.
 fn client_that_exits_at_once(port: net.Port) {
   count = 3000
-  var server = dial(port, "server exit")
-  var client = dial(port, "client exit")
+  var server = dial(port, "server", "exit")
+  var client = dial(port, "client", "exit")
   client.say("x".repeat(20_000))
   client.hear("error a message's body is at most 16384 bytes")
   lines = List.filled_by(count, i => "{i + 1} hi" + if i % 2 == 0 { "" } else { "\r" })
@@ -47,7 +48,7 @@ fn client_that_resets_before_an_answer(
   rest: Str,
   gap: Duration,
 ) {
-  var server = dial(port, "server {room}")
+  var server = dial(port, "server", room)
   client = net.connect("127.0.0.1", port)
   Net.reset_on_close(client)
   client.add("client {room}\n{first}".bytes)
@@ -63,12 +64,12 @@ fn client_that_resets_before_an_answer(
 // connection can hold. So it's stuck unless the relay reads while it writes.
 fn echo_behind_a_long_queue(port: net.Port) {
   (count, body) = (1900, "x".repeat(16_000))
-  var client = dial(port, "client echo")
+  var client = dial(port, "client", "echo")
   for number in 1..=count { client.say("{number} {body}") }
   _ = tasks.all(
     () => for number in 1..=count { client.hear("{number} re={number} {body}") },
     () => {
-      var server = dial(port, "server echo")
+      var server = dial(port, "server", "echo")
       for number in 1..=count {
         server.hear("{number} {body}")
         server.say("{number} re={number} {body}")
@@ -80,7 +81,7 @@ fn echo_behind_a_long_queue(port: net.Port) {
 // The client sends `count` messages, which fill the quota, while the first is held. That one is
 // dropped, so all the others are renumbered, and each is tested against 100 breakpoints.
 fn full_conversation(port: net.Port, room: Str, count: Int, body: Str) {
-  var instructor = dial(port, "instructor {room} {token}")
+  var instructor = attach(port, room)
   for condition in ["client * #=1"] + List.filled(99, "any * after server * a>1") {
     instructor.say("break {condition}")
     instructor.skip_to("ok")
@@ -101,12 +102,12 @@ fn full_conversation(port: net.Port, room: Str, count: Int, body: Str) {
       if client_rows != count + 2 or server_rows != count { panic("the report is incomplete") }
     },
     () => {
-      var server = dial(port, "server {room}")
+      var server = dial(port, "server", room)
       for number in 1..count { server.hear("{number} {body}") }
       server.hear_end()
     },
     () => {
-      var client = dial(port, "client {room}")
+      var client = dial(port, "client", room)
       for number in 1..=count + 1 { client.say("{number} {body}") }
       client.hear("error the conversation is full")
       client.hear_end()
@@ -117,7 +118,7 @@ fn full_conversation(port: net.Port, room: Str, count: Int, body: Str) {
 // The client fills the quota with one message while it's held, so all the rest are repeats. Each
 // has her edit, and is tested against 100 breakpoints. She repeats it once more herself.
 fn conversation_of_resends(port: net.Port, room: Str, count: Int, body: Str, edited: Str) {
-  var instructor = dial(port, "instructor {room} {token}")
+  var instructor = attach(port, room)
   for condition in ["client *"] + List.filled(99, "any * after server * a>1 again") {
     instructor.say("break {condition}")
     instructor.skip_to("ok")
@@ -136,12 +137,12 @@ fn conversation_of_resends(port: net.Port, room: Str, count: Int, body: Str, edi
       if client_rows != count + 2 or server_rows != count + 2 { panic("the report is incomplete") }
     },
     () => {
-      var server = dial(port, "server {room}")
+      var server = dial(port, "server", room)
       for _ in 0..=count { server.hear("1 {edited}") }
       server.hear_end()
     },
     () => {
-      var client = dial(port, "client {room}")
+      var client = dial(port, "client", room)
       for _ in 0..=count { client.say("1 {body}") }
       client.hear("error the conversation is full")
       client.hear_end()
@@ -150,12 +151,11 @@ fn conversation_of_resends(port: net.Port, room: Str, count: Int, body: Str, edi
 }
 
 fn main() {
-  (room_count, race_count) = (100, 1500)
-  with_relay(room_count + 2 * race_count + 6, port => {
-    _ = tasks.map_index(room_count, i => half_closed_client(port, "room-{i}"))
+  with_relay(port => {
+    _ = tasks.map_index(100, i => half_closed_client(port, "room-{i}"))
     client_that_exits_at_once(port)
     echo_behind_a_long_queue(port)
-    for i in 0..race_count {
+    for i in 0..1500 {
       gap = 1us * (i % 300)
       client_that_resets_before_an_answer(port, "greeting-{i}", "", "", gap)
       client_that_resets_before_an_answer(port, "long-{i}", "x".repeat(20_000), "1 tail\n", gap)

@@ -2,15 +2,15 @@
 import io
 import net
 import tasks
-import ./callers { dial, token }
+import ./callers { attach, dial }
 
 pub const output: Path = "printed.txt"
 
 // Each side's version has `count` messages, and the server's take 16 KB each.
 pub fn conversation_with_long_report(port: net.Port, room: Str, count: Int) {
   edited = "y".repeat(16 << 10)
-  var server = dial(port, "server {room}"), client = dial(port, "client {room}")
-  var instructor = dial(port, "instructor {room} {token}")
+  var server = dial(port, "server", room), client = dial(port, "client", room)
+  var instructor = attach(port, room)
   instructor.say("break client *")
   instructor.skip_to("ok")
   client.say("1 a")
@@ -30,7 +30,7 @@ pub fn conversation_with_long_report(port: net.Port, room: Str, count: Int) {
 // A conversation of one message, which has two seconds in all.
 pub fn prompt_conversation(port: net.Port, room: Str) {
   began = Clock.monotonic()
-  var server = dial(port, "server {room}"), client = dial(port, "client {room}")
+  var server = dial(port, "server", room), client = dial(port, "client", room)
   client.say("1 hi")
   server.hear("1 hi")
   taken = Clock.monotonic() - began

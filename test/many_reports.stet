@@ -1,9 +1,9 @@
 // Has the built relay print long and short reports that are all due at once, through a shutdown.
 import tasks
-import ./callers { with_relay_printing_to }
-import ./printing {
+import ./helpers/printed_reports {
   check_reports, conversation_with_long_report, output, prompt_conversation, wait_for_printing,
 }
+import ./helpers/relay { with_relay_printing_to }
 
 fn main() {
   long = List.filled_by(4, i => ("long-{i}", 10_000))

@@ -1,43 +1,25 @@
-// What the scripts share: starting the built relay, and calling it.
+// Starts and stops the built relay.
 import exec
 import io
 import net
 import settings
 import tasks
-import server/listener { Connection }
+import server/listener
 
 pub const token = "sixteen-bytes-or-more"
 
-pub unique type Caller { pub socket: net.Conn, pub connection: Connection }
+// The rooms that a program has dialed in to, and whose reports haven't been seen yet.
+pub shared port DueReports = RoomSet { add, remove, count }
 
-pub fn dial(port: net.Port, greeting: Str) -> Caller {
-  socket = net.connect("127.0.0.1", port)
-  var caller = Caller { connection: listener.wrap_outgoing(socket.id(), 60s), socket }
-  caller.say(greeting)
-  caller.skip_to("ok")
-  caller
-}
+default DueReports = RoomSet {}
 
-pub fn Caller.say(self, line: Str) { @socket.add("{line}\n".bytes) }
+pub type RoomSet { names: Set<Text> = Set() }
 
-pub fn Caller.next_line(edit self) -> Text { @connection.read_line(1 << 20).utf8_lossy() }
+fn RoomSet.add(edit self, room: Str) { _ = @names.add(room) }
 
-pub fn Caller.hear(edit self, expected: Str) {
-  line = @next_line()
-  if line != expected { panic("expected {expected}, and got {line}") }
-}
+fn RoomSet.remove(edit self, room: Str) { _ = @names.swap_remove(room) }
 
-// Returns how many lines came before it.
-pub fn Caller.skip_to(edit self, wanted: Str) -> ignorable Int {
-  var count = 0
-  while @next_line() != wanted { count += 1 }
-  count
-}
-
-pub fn Caller.hear_end(edit self) {
-  line = @next_line() catch :closed { return }
-  panic("expected the end, and got {line}")
-}
+fn RoomSet.count(self) -> Int { @names.size }
 
 fn start_relay(output: exec.Stdio) -> (exec.Child, net.Port) {
   program = Env.get("PROGRAM") else panic("PROGRAM isn't set")
@@ -57,20 +39,33 @@ fn stop_relay(relay: exec.Child, patience: Duration) {
   if exec.stop(relay, :term, patience) is not :exited(0) { panic("the relay didn't stop cleanly") }
 }
 
-// Runs the relay until `lessons` has ended, and it has printed that many reports.
-pub fn with_relay<E>(report_count: Int, lessons: fn(net.Port) fails E) {
+// Runs the relay until `lessons` has ended, and it has printed a report for each room that a
+// program dialed in to.
+pub fn with_relay<E>(lessons: fn(net.Port) fails E) {
   (relay, port) = start_relay(:pipe)
   var output = listener.wrap_outgoing(Exec.stream(relay, :output) else panic("no output"), 120s)
   _ = output.read_line(1000)
 
-  _ = tasks.all(
-    () => for _ in 0..report_count {
-      while output.read_line(1 << 20) != "== end of report" {}
+  tasks.cancel_when_with(
+    edit output,
+    () => {
+      lessons(port)
+      while DueReports.count() > 0 and tasks.sleep(10ms) is :woke {}
     },
-    () => lessons(port),
+    printed => read_reports(edit printed) catch _ {},
   )
 
+  if DueReports.count() > 0 { panic("{DueReports.count()} reports weren't printed") }
   stop_relay(relay, 10s)
+}
+
+// Goes on until it's canceled, or the relay's output ends or times out.
+fn read_reports(edit output: listener.Connection) {
+  loop {
+    heading = output.read_line(1000).utf8_lossy()
+    while output.read_line(1 << 20) != "== end of report" {}
+    DueReports.remove(heading.trim_prefix("== ").cut(',').0)
+  }
 }
 
 // Runs the relay with its output sent to a file, and shuts it down as soon as `lessons` has ended.
