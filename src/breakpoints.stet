@@ -118,7 +118,7 @@ fn Condition.is_met(
   edit budget: Int,
 ) -> Bool fails OutOfBudget {
   proved require @is_sound(conversation, journal.items) and candidate.position <= journal.size
-  proved require is_repeat == conversation.was_given_before(candidate.from, candidate.serial)
+  proved require is_repeat == conversation.spec_is_repeat(candidate.from, candidate.serial)
   claim @is_sound(conversation, journal.items) and @is_like(old self)
   claim if succeeds {
     result == (old self).is_true_of(candidate, conversation, journal.items)
@@ -247,7 +247,7 @@ pub fn Breakpoints.rewound(take self) -> Breakpoints {
 // The rest defines the terms of the claims above.
 
 spec fn fits(pattern: Pattern, conversation: Conversation, from: Side, serial: Int) -> Bool {
-  conversation.message(from, serial) is some(message)
+  conversation.spec_sent(from, serial) is some(message)
     and if pattern.matches(from, message) returns is_match { is_match }
 }
 
@@ -276,7 +276,7 @@ spec fn Clause.is_true_of(
 ) -> Bool {
   match self {
     :answering(pattern) => {
-      conversation.subject(next.from, next.serial) is some(:relayed(original, _))
+      conversation.spec_answered(next.from, next.serial) is some(:relayed(original, _))
         and fits(pattern, conversation, other(next.from), original)
     }
     :after(search) => was_sent(search.pattern, conversation, events, next.position)
@@ -303,7 +303,7 @@ spec fn Condition.is_true_of(
   conversation: Conversation,
   events: [Event],
 ) -> Bool {
-  @is_for_repeats == conversation.was_given_before(next.from, next.serial)
+  @is_for_repeats == conversation.spec_is_repeat(next.from, next.serial)
     and fits(@pattern, conversation, next.from, next.serial)
     and every clause in @clauses { clause.is_true_of(next, conversation, events) }
 }

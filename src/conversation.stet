@@ -13,9 +13,10 @@ import ./side { Both, Side, other }
 // What became of a copy that a program sent. The serial is that of its receiver's copy.
 pub type Fate = delivered(serial: Int) | dropped | to_instructor
 
-// Where a message that a program received came from. The serial is that of its sender's copy.
-// A copy that comes from her `repeat` counts as inserted.
-pub type Origin = relayed(serial: Int, is_edited: Bool) | inserted
+// Where a copy that a program received came from.
+pub type Origin =
+  | relayed(serial: Int, is_edited: Bool)  // The serial is that of its sender's copy.
+  | instructor  // It's an insert, or else her `repeat`, which `Delivery.is_repeat` tells apart.
 
 // A repeat shares its message with the first copy, since an edit can make it far longer than the
 // resend that counted toward the quota.
@@ -112,7 +113,7 @@ spec fn sends_in_sequence(own: History) -> Bool {
 spec fn receives_in_sequence(own: History) -> Bool {
   is_increasing(own.first_received)
     and (every n in 1..=own.first_received.count {
-      own.got_as(n) is some(got) and got.message.number == n
+      own.spec_received_as(n) is some(got) and got.message.number == n
     })
     and every i in 1..=own.received.count {
       own.received.get(i) is some(got)
@@ -133,7 +134,7 @@ spec fn is_increasing(serials: FirstCopies) -> Bool {
 }
 
 // The first copy that the program received with this number.
-spec fn History.got_as(self, number: Int) -> Delivery? {
+spec fn History.spec_received_as(self, number: Int) -> Delivery? {
   @received.get(try @first_received.get(number))
 }
 
@@ -179,7 +180,7 @@ spec fn answers_the_same(
 ) -> Bool {
   match written {
     none => repaired is none
-    some(n) => sender.got_as(n) is some(answered)
+    some(n) => sender.spec_received_as(n) is some(answered)
       and answered.origin is :relayed(original, _)
       and receiver.sent.get(original) is some(asked)
       and repaired == asked.number
@@ -208,8 +209,8 @@ spec fn is_accounted_for(own: History, peer: History) -> Bool {
         peer.received.get(n) is some(got) and got.origin is :relayed(serial, _) and serial == i
       some(:to_instructor) => own.sent.get(i) is some(sent)
         and sent.reply_to is some(n)
-        and own.got_as(n) is some(answered)
-        and answered.origin is :inserted
+        and own.spec_received_as(n) is some(answered)
+        and answered.origin is :instructor
       some(:dropped) => true
       none => false
     }
@@ -310,7 +311,7 @@ spec fn has_same_rows(was: History, now: History) -> Bool {
 proof fn keeps_repeats(was: Conversation, now: Conversation, side: Side) {
   require has_same_rows(was.sides.of(side), now.sides.of(side))
   claim every serial in 1..=was.sent_count(side) {
-    now.was_given_before(side, serial) == was.was_given_before(side, serial)
+    now.spec_is_repeat(side, serial) == was.spec_is_repeat(side, serial)
   }
 }
 
@@ -352,7 +353,7 @@ fn Conversation.received_as(self, side: Side, number: Int) -> read Delivery {
 
 // Whether a program has already sent this very message, with the same ending.
 pub fn Conversation.has_sent(self, side: Side, message: Message) -> Bool {
-  claim result == any serial in 1..=@sent_count(side) { @message(side, serial) == message }
+  claim result == any serial in 1..=@sent_count(side) { @spec_sent(side, serial) == message }
 
   @sides.of(side).first_sent.get(message.number) is some(first) and @sent(side, first) == message
 }
@@ -372,16 +373,16 @@ fn Conversation.earlier_delivery(self, side: Side, serial: Int) -> read Delivery
 }
 
 pub fn Conversation.is_repeat(self, side: Side, serial: Int) -> Bool {
-  claim result == @was_given_before(side, serial)
+  claim result == @spec_is_repeat(side, serial)
 
   @earlier_delivery(side, serial) is not none
 }
 
 // An earlier copy of the very same message was delivered.
-pub spec fn Conversation.was_given_before(self, side: Side, serial: Int) -> Bool {
+pub spec fn Conversation.spec_is_repeat(self, side: Side, serial: Int) -> Bool {
   opaque
-  @message(side, serial) is some(sent) and any earlier in 1..serial {
-    @message(side, earlier) == sent and @sides.of(side).fates.get(earlier) is some(:delivered(_))
+  @spec_sent(side, serial) is some(sent) and any earlier in 1..serial {
+    @spec_sent(side, earlier) == sent and @sides.of(side).fates.get(earlier) is some(:delivered(_))
   }
 }
 
@@ -390,31 +391,32 @@ pub fn Conversation.fate(self, side: Side, serial: Int) -> Fate? {
   @sides.of(side).fates.get(serial)
 }
 
-// Returns where the message that this one answers came from, or none if it isn't a reply.
+// Returns where the message that this one answers came from, or none if it isn't a reply. That goes
+// by its first copy, so `:instructor` always means an insert here.
 pub fn Conversation.answered(self, side: Side, serial: Int) -> Origin? {
   require 1 <= serial <= @sent_count(side)
-  claim result == @subject(side, serial)
+  claim result == @spec_answered(side, serial)
 
   @received_as(side, try @sent(side, serial).reply_to).origin
 }
 
-// These are `sent` and `answered` for claims, which need an answer for every serial.
-pub spec fn Conversation.message(self, side: Side, serial: Int) -> Message? {
+// Claims need an answer for every serial, which `sent` and `answered` don't have.
+pub spec fn Conversation.spec_sent(self, side: Side, serial: Int) -> Message? {
   @sides.of(side).sent.get(serial)
 }
 
-pub spec fn Conversation.subject(self, side: Side, serial: Int) -> Origin? {
-  @sides.of(side).got_as(try (try @message(side, serial)).reply_to)?.origin
+pub spec fn Conversation.spec_answered(self, side: Side, serial: Int) -> Origin? {
+  @sides.of(side).spec_received_as(try (try @spec_sent(side, serial)).reply_to)?.origin
 }
 
-pub spec fn Conversation.is_reply_to_insert(self, side: Side, serial: Int) -> Bool {
-  @subject(side, serial) is some(:inserted)
+pub spec fn Conversation.spec_answers_insert(self, side: Side, serial: Int) -> Bool {
+  @spec_answered(side, serial) is some(:instructor)
 }
 
 pub fn Conversation.answers_insert(self, side: Side, serial: Int) -> Bool {
-  claim result == @is_reply_to_insert(side, serial)
+  claim result == @spec_answers_insert(side, serial)
 
-  @answered(side, serial) is some(:inserted)
+  @answered(side, serial) is some(:instructor)
 }
 
 // Since `was`, neither program has sent a message.
@@ -427,7 +429,7 @@ pub spec fn Conversation.has_heard_no_more(self, was: Conversation) -> Bool {
 spec fn Conversation.has_same_repeats(self, was: Conversation) -> Bool {
   every side: Side {
     every serial in 1..=was.sent_count(side) {
-      @was_given_before(side, serial) == was.was_given_before(side, serial)
+      @spec_is_repeat(side, serial) == was.spec_is_repeat(side, serial)
     }
   }
 }
@@ -443,7 +445,7 @@ pub spec fn Conversation.has_inserted(
   @received_count(to) == was.received_count(to) + 1
     and @received_count(other(to)) == was.received_count(other(to))
     and @sides.of(to).received.get(@received_count(to)) is some(got)
-    and got.origin is :inserted
+    and got.origin is :instructor
     and not got.is_repeat
     and got.message.reply_to == reply_to
     and got.message.body == body
@@ -454,7 +456,7 @@ pub spec fn Conversation.has_repeated(self, was: Conversation, to: Side, number:
   @received_count(to) == was.received_count(to) + 1
     and @received_count(other(to)) == was.received_count(other(to))
     and @sides.of(to).received.get(@received_count(to)) is some(got)
-    and got.origin is :inserted
+    and got.origin is :instructor
     and got.is_repeat
     and got.message.number == number
 }
@@ -509,7 +511,7 @@ pub spec fn Conversation.lines_given(self, to: Side, first: Int, last: Int) -> [
 
 // It's a resend, or else it has the next number and answers nothing unknown.
 pub spec fn Conversation.is_acceptable(self, from: Side, message: Message) -> Bool {
-  (any serial in 1..=@sent_count(from) { @message(from, serial) == message })
+  (any serial in 1..=@sent_count(from) { @spec_sent(from, serial) == message })
     or (message.number == @highest_sent(from) + 1
       and (message.reply_to is none
         or (message.reply_to is some(n) and 1 <= n <= @highest_received(from))))
@@ -562,7 +564,7 @@ pub fn Conversation.pass_next(edit self, from: Side, edited: Body?) {
   require @settled_count(from) < @sent_count(from)
   proved require edited is none or not @is_repeat(from, @settled_count(from) + 1)
   spec next = old @settled_count(from) + 1
-  claim if (old self).is_reply_to_insert(from, next) {
+  claim if (old self).spec_answers_insert(from, next) {
     @has_kept_one(old self, from)
   } else {
     @has_passed_one(old self, from, edited)
@@ -592,7 +594,7 @@ fn Conversation.pass_repeat(edit self, from: Side, serial: Int) {
 
 fn Conversation.pass_new(edit self, from: Side, serial: Int, edited: Body?) {
   proved require serial == @settled_count(from) + 1 and serial <= @sent_count(from)
-  proved require not @is_repeat(from, serial) and not @is_reply_to_insert(from, serial)
+  proved require not @is_repeat(from, serial) and not @spec_answers_insert(from, serial)
   claim @has_passed_one(old self, from, edited)
 
   var message = @renumbered(from, serial)
@@ -611,7 +613,7 @@ fn Conversation.pass_new(edit self, from: Side, serial: Int, edited: Body?) {
 // A message that's new to its receiver, with the number and the reference that it needs there.
 fn Conversation.renumbered(self, from: Side, serial: Int) -> Message {
   proved require serial == @settled_count(from) + 1 and serial <= @sent_count(from)
-  proved require not @is_reply_to_insert(from, serial)
+  proved require not @spec_answers_insert(from, serial)
   spec written = @sent(from, serial)
   claim result.number == @highest_received(other(from)) + 1 and result.body == written.body
   claim answers_the_same(written.reply_to, result.reply_to, @sides.of(from), @sides.of(other(from)))
@@ -632,7 +634,7 @@ fn Conversation.renumbered(self, from: Side, serial: Int) -> Message {
   reply_to: Int? = match @answered(from, serial) {
     none => none
     some(:relayed(original, _)) => @sent(other(from), original).number
-    some(:inserted) => panic("a reply to an insert isn't passed on")
+    some(:instructor) => panic("a reply to an insert isn't passed on")
   }
 
   Message { ..@sent(from, serial), number: @highest_received(other(from)) + 1, reply_to }
@@ -650,7 +652,7 @@ proof fn has_next_number(own: History, peer: History, next: Message) {
     peer.received.get(before) is some(got) and got.message.number == next.number - 1
   }
 
-  prove peer.got_as(next.number) is none
+  prove peer.spec_received_as(next.number) is none
 }
 
 // Removes the oldest copy that's waiting from a side.
@@ -676,7 +678,7 @@ pub fn Conversation.insert(edit self, to: Side, reply_to: Int?, body: Body) fail
   }
 
   message = Message { number: @highest_received(to) + 1, reply_to, body }
-  @sides.of(to).receive_new(message, :inserted)
+  @sides.of(to).receive_new(message, :instructor)
   @changes += 1
 }
 
@@ -689,7 +691,7 @@ pub fn Conversation.repeat(edit self, to: Side, number: Int) fails Misnumbered {
   claim if fails { identical(self, old self) }
 
   if not (1 <= number <= @highest_received(to)) { fail :nothing_to_repeat(number) }
-  again = Delivery { ..@received_as(to, number), origin: :inserted, is_repeat: true }
+  again = Delivery { ..@received_as(to, number), origin: :instructor, is_repeat: true }
   @sides.of(to).received.add(again)
   @changes += 1
 }
@@ -700,7 +702,9 @@ pub proof fn repeats_only_resends(talk: Conversation, from: Side, serial: Int) {
 
   spec got = talk.received(other(from), serial)
   claim if got.is_repeat and got.origin is :relayed(resend, _) {
-    any earlier in 1..resend { talk.message(from, earlier) == talk.message(from, resend) }
+    any earlier in 1..resend {
+      talk.spec_sent(from, earlier) == talk.spec_sent(from, resend)
+    }
   }
 }
 

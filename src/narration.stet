@@ -43,7 +43,7 @@ fn describe(session: Session, event: Event) -> Text {
       remark = match delivery.origin {
         _ if delivery.is_repeat => " again"
         :relayed(_, is_edited) => if is_edited { " (edited)" } else { "" }
-        :inserted => " (inserted)"
+        :instructor => " (inserted)"
       }
 
       "{side} got{remark}: {delivery.message.written()}"

@@ -85,7 +85,7 @@ fn fate_remark(conversation: Conversation, side: Side, serial: Int) -> Text {
 
 fn origin_remark(conversation: Conversation, side: Side, delivery: Delivery) -> Text {
   match delivery.origin {
-    :inserted => if delivery.is_repeat { " (by the instructor)" } else { " (inserted)" }
+    :instructor => if delivery.is_repeat { " (by the instructor)" } else { " (inserted)" }
     :relayed(serial, is_edited) => {
       there = conversation.sent(other(side), serial).number
       crossing_remark(delivery.message.number, there, is_edited)

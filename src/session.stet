@@ -72,8 +72,8 @@ pub type Session {
       and @waiting.size > 0
       and held.from == @waiting.items[0].from
       and held.serial == @waiting.items[0].serial
-      and not @conversation.is_reply_to_insert(held.from, held.serial)
-      and (held.edited is none or not @conversation.was_given_before(held.from, held.serial))
+      and not @conversation.spec_answers_insert(held.from, held.serial)
+      and (held.edited is none or not @conversation.spec_is_repeat(held.from, held.serial))
   }
   // Short of the end, a program is told that the other has hung up only when nothing is waiting.
   claim every method {
@@ -531,7 +531,7 @@ fn Session.pass_or_hold(edit self, edit budget: Int) fails OutOfBudget {
 
 fn Session.pass_or_lose(edit self, edit budget: Int) fails OutOfBudget {
   proved require @waiting.size > 0 and @may_go(@waiting.items[0])
-  proved require not @conversation.is_reply_to_insert(
+  proved require not @conversation.spec_answers_insert(
     @waiting.items[0].from,
     @waiting.items[0].serial,
   )
@@ -583,7 +583,7 @@ fn Session.pass_next(edit self) {
   claim @conversation.has_heard_no_more(old @conversation)
   claim if old @held is some(held) { @has_passed(held) }
   spec next = old @waiting.items[0]
-  claim @conversation.is_reply_to_insert(next.from, next.serial)
+  claim @conversation.spec_answers_insert(next.from, next.serial)
     == not @conversation.has_delivered(next.from, next.serial, old @held?.edited)
 
   Candidate { from, serial, .. } = @waiting.first() else panic("a message is waiting")
@@ -603,7 +603,7 @@ fn Session.lose_next(edit self, loss: Int) {
   spec next = old @waiting.items[0]
 
   // Rules 3 and 6: a loss takes no reply to an insert, and nothing that she has yet to let go.
-  proved require not @conversation.is_reply_to_insert(next.from, next.serial) and @may_go(next)
+  proved require not @conversation.spec_answers_insert(next.from, next.serial) and @may_go(next)
 
   // Rule 11: the message meets this loss and none before it, and just this loss is used up.
   proved require @breakpoints.is_first_met(loss, :loss, next, @conversation, @journal.items)
@@ -704,13 +704,13 @@ pub spec fn Session.has_let_go(self, held: Held, was: Session) -> Bool {
 spec fn Session.may_go(self, next: Candidate) -> Bool { @held is not none or not @must_wait(next) }
 
 spec fn Session.must_wait(self, next: Candidate) -> Bool {
-  not @conversation.is_reply_to_insert(next.from, next.serial)
+  not @conversation.spec_answers_insert(next.from, next.serial)
     and (@is_paused or @breakpoints.is_met(:breakpoint, next, @conversation, @journal.items))
 }
 
 spec fn Session.first_meets(self, role: Role) -> Bool {
   @waiting.items.first() is some(next)
-    and not @conversation.is_reply_to_insert(next.from, next.serial)
+    and not @conversation.spec_answers_insert(next.from, next.serial)
     and @breakpoints.is_met(role, next, @conversation, @journal.items)
 }
 
