@@ -1,5 +1,7 @@
-// One conversation from start to end: who is connected, and which message goes next. Nothing here
-// waits or touches a socket.
+// A `Session` is what README.md, NOTES.md and the reports call a *conversation*: one run of a
+// client and a server, from start to end. It knows who is connected and which message goes next,
+// and its `Conversation` is just the record of the messages. Nothing here waits or touches a
+// socket.
 import shared_state { Visitor }
 import ./body { Body }
 import ./breakpoints { Breakpoints, Candidate, Condition, OutOfBudget, Role, max_breakpoints }
