@@ -1,6 +1,6 @@
 // The instructor's commands: how they're written, and what each does to a session.
 import ./body { Body, Field, has_set, kind_of, parse_field, split_words, with_field, without_field }
-import ./breakpoints { Condition, Role, parse_condition }
+import ./traps { Condition, Role, parse_condition }
 import ./message { BadLine, parse_content, parse_number, read_body }
 import ./narration
 import ./session { Session }
@@ -30,7 +30,7 @@ const help = """
   """
 
 pub type Command =
-  | add_breakpoint(Role, Condition)
+  | add_trap(Role, Condition)
   | clear(number: Int)
   | pause
   | step
@@ -61,8 +61,8 @@ BadCommand is Shown {
 pub fn parse_command(line: [u8]) -> Command {
   text = (line.utf8() else fail BadLine.not_utf8).trim()
   match split_words(text) {
-    ["break", ..] => :add_breakpoint(:breakpoint, parse_condition(after_first_word(text)))
-    ["lose", ..] => :add_breakpoint(:loss, parse_condition(after_first_word(text)))
+    ["break", ..] => :add_trap(:breakpoint, parse_condition(after_first_word(text)))
+    ["lose", ..] => :add_trap(:loss, parse_condition(after_first_word(text)))
     ["clear", number] => :clear(parse_number(number) else fail BadCommand.unknown)
     ["pause"] => :pause
     ["step"] => :step
@@ -98,7 +98,7 @@ pub fn Command.prepare(self, edit session: Session) -> Bool {
 pub fn Command.apply(self, edit session: Session) -> Text {
   claim if self is not :rewrite(_) | :set(_) | :unset(_) | :drop | :insert(_, _, _) | :repeat(_, _)
       and not (old session).has_edit() {
-    if self is :add_breakpoint(_, _) | :clear(_) {
+    if self is :add_trap(_, _) | :clear(_) {
       session.has_changed_nothing(old session)
     } else {
       session.has_changed_only_by_losses(old session) and not session.has_edit()
@@ -135,8 +135,8 @@ pub fn Command.apply(self, edit session: Session) -> Text {
   }
 
   match self {
-    :add_breakpoint(role, condition) => return "{role} {session.add_breakpoint(role, condition)}\n"
-    :clear(number) => session.clear_breakpoint(number)
+    :add_trap(role, condition) => return "{role} {session.add_trap(role, condition)}\n"
+    :clear(number) => session.clear_trap(number)
     :pause => session.pause()
     :step => session.step()
     :resume => session.resume()

@@ -22,9 +22,9 @@ import ./talk
 // to take her place, to use her commands or to be shown a conversation.
 claim never uses instructor.serve except [talk.handle_connection]
 claim never uses Room.attach except [instructor.serve]
-claim never uses Session.lose_instructor except [instructor.serve]
-claim never uses Session.add_breakpoint except [instructor.serve]
-claim never uses Session.clear_breakpoint except [instructor.serve]
+claim never uses Session.leave_unattended except [instructor.serve]
+claim never uses Session.add_trap except [instructor.serve]
+claim never uses Session.clear_trap except [instructor.serve]
 claim never uses Session.search_losses except [instructor.serve]
 claim never uses Session.pause except [instructor.serve]
 claim never uses Session.step except [instructor.serve]

@@ -84,7 +84,7 @@ pub fn describe_edit(body: Body) -> Text { "edited to: {printable(body)}" }
 
 pub fn status(session: Session) -> Text {
   var lines = Side.all.map(side => "{side}: {session.presence(side).name.replace("_", " ")}")
-  lines.append(session.breakpoints.lines())
+  lines.append(session.traps.lines())
   flow = if session.is_paused { "paused" } else { "running" }
   lines.push("{flow}, with {session.waiting_count().with_noun("message", "messages")} waiting")
   if session.held is some(held) {

@@ -92,7 +92,7 @@ pub fn Room.detach(edit self, id: InstructorId) {
   @attached.retain(each => each != id)
   if @followed_by(id) is none { return }
   @instructor = none
-  @change_session(@current, session => session.lose_instructor())
+  @change_session(@current, session => session.leave_unattended())
   @forget_old_sessions()
 }
 

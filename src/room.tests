@@ -156,7 +156,7 @@ fn compare(steps: [Step]) {
     expect session.held.map(held => (held.from, held.serial, held.breakpoint)) == model.held()
     expect narration.status(session).contains("\nheld repeat from ") == model.holds_repeat()
     expect narration.status(session).lines().has(model.flow_line())
-    expect session.breakpoints.lines() == model.listing()
+    expect session.traps.lines() == model.listing()
     expect driver.room.sessions.size() == 1
   }
 }

@@ -4,7 +4,7 @@
 // socket.
 import shared_state { Visitor }
 import ./body { Body }
-import ./breakpoints { Breakpoints, Candidate, Condition, OutOfBudget, Role, max_breakpoints }
+import ./traps { Traps, Candidate, Condition, OutOfBudget, Role, max_traps }
 import ./conversation { Conversation }
 import ./fifo { Fifo }
 import ./journal { Ending, Event }
@@ -38,7 +38,7 @@ pub type Session {
   pub readonly conversation: Conversation = Conversation(),
   pub readonly journal: Fifo<Event> = Fifo(),
   pub readonly seats: Both<Seat> = Both { client: Seat {}, server: Seat {} },
-  pub readonly breakpoints: Breakpoints = Breakpoints(),
+  pub readonly traps: Traps = Traps(),
   pub readonly is_over: Bool = false,
   pub readonly is_paused: Bool = false,
   pub readonly held: Held? = none,
@@ -66,7 +66,7 @@ pub type Session {
   claim every index in 1..@waiting.size {
     @waiting.items[index - 1].position < @waiting.items[index].position
   }
-  claim @breakpoints.is_sound(@conversation, @journal.items)
+  claim @traps.is_sound(@conversation, @journal.items)
   // What she's shown as held is the next to go, and isn't a reply that only she may see. A
   // repeat has no edits.
   claim if @held is some(held) {
@@ -93,9 +93,9 @@ pub type Session {
     drop_held,
     insert,
     repeat,
-    add_breakpoint,
-    clear_breakpoint,
-    lose_instructor,
+    add_trap,
+    clear_trap,
+    leave_unattended,
   ] {
     if not (old self).has_edit() { @has_changed_only_by_losses(old self) and not @has_edit() }
   }
@@ -111,7 +111,7 @@ pub type Session {
     step,
     drop_held,
     resume,
-    lose_instructor,
+    leave_unattended,
     run,
     release_held,
     pass_or_lose,
@@ -124,14 +124,14 @@ pub type Session {
   }
   // Her breakpoints stay until she changes them or leaves, and so does a pause. A loss may also be
   // used up, but only she adds one.
-  claim every method except [add_breakpoint, clear_breakpoint, lose_instructor] {
-    @breakpoints.is_like_but_for_losses((old self).breakpoints)
+  claim every method except [add_trap, clear_trap, leave_unattended] {
+    @traps.is_like_but_for_losses((old self).traps)
   }
-  claim every method except [resume, lose_instructor, run] {
+  claim every method except [resume, leave_unattended, run] {
     if (old self).is_paused { @is_paused or @is_over }
   }
   // Only she can bring about a pause.
-  claim every method except [pause, add_breakpoint] {
+  claim every method except [pause, add_trap] {
     if (old self).is_unattended() { @is_unattended() }
   }
 
@@ -139,9 +139,9 @@ pub fn Session.new() -> Session { Session {} }
 
 // The session that follows this one in its room.
 pub fn Session.successor(self) -> Session {
-  claim result.breakpoints.is_like(@breakpoints) and not result.is_paused and not result.is_over
+  claim result.traps.is_like(@traps) and not result.is_paused and not result.is_over
 
-  Session { breakpoints: @breakpoints.rewound() }
+  Session { traps: @traps.rewound() }
 }
 
 pub fn Session.visit_tables(edit self, edit visitor: Visitor) {
@@ -228,7 +228,7 @@ pub fn Session.hear(edit self, from: Side, line: [u8], has_crlf: Bool) -> Text? 
   }
 
   // This is far quicker to prove before the journal grows.
-  prove @breakpoints.is_sound(@conversation, @journal.items)
+  prove @traps.is_sound(@conversation, @journal.items)
   serial = @conversation.sent_count(from)
   if @conversation.answers_insert(from, serial) { @queued_for_her += 1 }
   @waiting.push_back(Candidate { from, serial, position: @journal.size })
@@ -268,16 +268,16 @@ Refusal is Shown {
 }
 
 // Returns the number of the new breakpoint or loss.
-pub fn Session.add_breakpoint(edit self, role: Role, take condition: Condition) -> Int {
+pub fn Session.add_trap(edit self, role: Role, take condition: Condition) -> Int {
   claim if not old @has_edit() { @has_changed_nothing(old self) }
 
-  @breakpoints.add(role, condition)
+  @traps.add(role, condition)
 }
 
-pub fn Session.clear_breakpoint(edit self, number: Int) {
+pub fn Session.clear_trap(edit self, number: Int) {
   claim if not old @has_edit() { @has_changed_nothing(old self) }
 
-  @breakpoints.remove(number)
+  @traps.remove(number)
 }
 
 // Stops both directions.
@@ -310,13 +310,7 @@ pub fn Session.search_losses(edit self) -> Bool {
   if @held is none { return true }
   next = @waiting.first() else panic("a held message is waiting")
   var budget = budget_per_slice
-  _ = @breakpoints.first_met(
-    :loss,
-    next,
-    @conversation,
-    @journal,
-    edit budget,
-  ) catch OutOfBudget(_) {
+  _ = @traps.first_met(:loss, next, @conversation, @journal, edit budget) catch OutOfBudget(_) {
     return false
   }
 
@@ -391,7 +385,7 @@ pub fn Session.insert(edit self, to: Side, reply_to: Int?, body: Body) {
   @conversation.insert(to, reply_to, body)
 
   // This is far quicker to prove before the journal grows.
-  prove @breakpoints.is_sound(@conversation, @journal.items)
+  prove @traps.is_sound(@conversation, @journal.items)
   @journal.push_back(:received(to, @conversation.received_count(to)))
 }
 
@@ -409,7 +403,7 @@ pub fn Session.repeat(edit self, to: Side, number: Int) {
 
   if not @can_reach(to) { fail Refusal.unreachable(to) }
   @conversation.repeat(to, number)
-  prove @breakpoints.is_sound(@conversation, @journal.items)
+  prove @traps.is_sound(@conversation, @journal.items)
   @journal.push_back(:received(to, @conversation.received_count(to)))
 }
 
@@ -429,17 +423,17 @@ pub fn Session.resume(edit self) fails Refusal {
 }
 
 // Leaves nothing waiting for an instructor who has gone.
-pub fn Session.lose_instructor(edit self) {
+pub fn Session.leave_unattended(edit self) {
   claim @is_unattended()
   claim if not old @has_edit() { @has_changed_nothing(old self) }
   claim if old @held is some(held) and held.may_pass() { @has_passed(held) }
 
-  @breakpoints = Breakpoints()
+  @traps = Traps()
   if @is_paused { @run() }
 }
 
 fn Session.run(edit self) {
-  claim if old @breakpoints.is_empty() { @is_unattended() }
+  claim if old @traps.is_empty() { @is_unattended() }
   claim if old @held is some(held) and held.may_pass() { @has_let_go(held, old self) }
   claim if old @held is some(held) and not held.may_pass() and (old self).first_meets(:breakpoint) {
     @has_settled_nothing(old self)
@@ -457,9 +451,9 @@ fn Session.run(edit self) {
 
   @held = none
   @is_paused = false
-  spec before = @breakpoints
+  spec before = @traps
   @advance()
-  proof breakpoints.stays_alike(old @breakpoints, before, @breakpoints)
+  proof traps.stays_alike(old @traps, before, @traps)
 }
 
 // Whether there are messages that only need another call of `advance`.
@@ -509,7 +503,7 @@ fn Session.pass_slice(edit self) {
     }
 
     @pass_or_hold(edit budget) catch OutOfBudget(_) { return }
-    budget -= max_breakpoints
+    budget -= max_traps
   }
 }
 
@@ -526,7 +520,7 @@ fn Session.pass_or_hold(edit self, edit budget: Int) fails OutOfBudget {
   next = @waiting.first() else panic("a message is waiting")
   if @conversation.answers_insert(next.from, next.serial) { return @pass_next() }
   if @is_paused { return @hold(next, none) }
-  met = @breakpoints.first_met(:breakpoint, next, @conversation, @journal, edit budget)
+  met = @traps.first_met(:breakpoint, next, @conversation, @journal, edit budget)
   if met is not none { return @hold(next, met) }
   @pass_or_lose(edit budget)
 }
@@ -539,7 +533,7 @@ fn Session.pass_or_lose(edit self, edit budget: Int) fails OutOfBudget {
   )
   claim @seats == old @seats and @is_over == old @is_over and @is_paused == old @is_paused
   claim @conversation.has_heard_no_more(old @conversation)
-  claim if old @breakpoints.is_empty() { succeeds }
+  claim if old @traps.is_empty() { succeeds }
   claim if succeeds {
     @held is none and @waiting.size == old @waiting.size - 1
   } else {
@@ -549,7 +543,7 @@ fn Session.pass_or_lose(edit self, edit budget: Int) fails OutOfBudget {
   claim if succeeds and old @held is some(held) { @has_let_go(held, old self) }
 
   next = @waiting.first() else panic("a message is waiting")
-  met = @breakpoints.first_met(:loss, next, @conversation, @journal, edit budget)
+  met = @traps.first_met(:loss, next, @conversation, @journal, edit budget)
   if met is some(loss) { @lose_next(loss) } else { @pass_next() }
 }
 
@@ -580,7 +574,7 @@ fn Session.pass_next(edit self) {
   // none ever gets past a loss.
   proved require @may_go(@waiting.items[0]) and not @first_meets(:loss)
   claim @seats == old @seats and @is_over == old @is_over and @is_paused == old @is_paused
-  claim @held is none and identical(@breakpoints, old @breakpoints)
+  claim @held is none and identical(@traps, old @traps)
   claim @waiting.size == old @waiting.size - 1
   claim @conversation.has_heard_no_more(old @conversation)
   claim if old @held is some(held) { @has_passed(held) }
@@ -608,9 +602,8 @@ fn Session.lose_next(edit self, loss: Int) {
   proved require not @conversation.spec_answers_insert(next.from, next.serial) and @may_go(next)
 
   // Rule 11: the message meets this loss and none before it, and just this loss is used up.
-  proved require @breakpoints.is_first_met(loss, :loss, next, @conversation, @journal.items)
-  claim not @breakpoints.has(loss)
-    and @breakpoints.loss_count() == old @breakpoints.loss_count() - 1
+  proved require @traps.is_first_met(loss, :loss, next, @conversation, @journal.items)
+  claim not @traps.has(loss) and @traps.loss_count() == old @traps.loss_count() - 1
   claim @waiting.size == old @waiting.size - 1
     and @conversation.has_heard_no_more(old @conversation)
   claim every side: Side {
@@ -624,14 +617,14 @@ fn Session.lose_next(edit self, loss: Int) {
   claim @held is none
 
   Candidate { from, serial, .. } = @waiting.first() else panic("a message is waiting")
-  @breakpoints.remove(loss) catch _ { panic("the loss is unused") }
+  @traps.remove(loss) catch _ { panic("the loss is unused") }
   @held = none
   proof without_first(@waiting.items)
   @waiting.remove_first()
   @conversation.drop_next(from)
 
   // These are far quicker to prove before the journal grows.
-  prove @breakpoints.is_sound(@conversation, @journal.items)
+  prove @traps.is_sound(@conversation, @journal.items)
   prove every index, each in @waiting.items {
     each.serial
       == @conversation.settled_count(each.from) + count_from(each.from, @waiting.items[..index]) + 1
@@ -679,7 +672,7 @@ pub spec fn Session.has_changed_nothing(self, was: Session) -> Bool {
 
 // Since `was`, there has been one change for each loss that has gone, and no other.
 pub spec fn Session.has_changed_only_by_losses(self, was: Session) -> Bool {
-  used = was.breakpoints.loss_count() - @breakpoints.loss_count()
+  used = was.traps.loss_count() - @traps.loss_count()
   used >= 0 and @conversation.changes == was.conversation.changes + used
 }
 
@@ -707,14 +700,14 @@ spec fn Session.may_go(self, next: Candidate) -> Bool { @held is not none or not
 
 spec fn Session.must_wait(self, next: Candidate) -> Bool {
   not @conversation.spec_answers_insert(next.from, next.serial)
-    and (@is_paused or @breakpoints.is_met(:breakpoint, next, @conversation, @journal.items))
+    and (@is_paused or @traps.is_met(:breakpoint, next, @conversation, @journal.items))
 }
 
 spec fn Session.first_meets(self, role: Role) -> Bool {
   @waiting.items.first() is some(next)
     and not @conversation.spec_answers_insert(next.from, next.serial)
-    and @breakpoints.is_met(role, next, @conversation, @journal.items)
+    and @traps.is_met(role, next, @conversation, @journal.items)
 }
 
 // There's nothing to stop a message.
-pub spec fn Session.is_unattended(self) -> Bool { not @is_paused and @breakpoints.is_empty() }
+pub spec fn Session.is_unattended(self) -> Bool { not @is_paused and @traps.is_empty() }

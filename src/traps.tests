@@ -72,11 +72,11 @@ test "the next session keeps the breakpoints, and searches its own history" {
 test "breakpoints are listed, cleared and limited" {
   var session = begun()
   for _ in 0..100 { order(edit session, "break any pay") }
-  expect order(edit session, "break any *") fails BadBreakpoint.too_many
+  expect order(edit session, "break any *") fails BadTrap.too_many
   for number in 1..100 { order(edit session, "clear {number}") }
-  expect order(edit session, "clear 1") fails BadBreakpoint.no_such_number
-  expect order(edit session, "break any pay when any *") fails BadBreakpoint.bad_clause
-  expect session.breakpoints.lines() == ["breakpoint 100: any pay"]
+  expect order(edit session, "clear 1") fails BadTrap.no_such_number
+  expect order(edit session, "break any pay when any *") fails BadTrap.bad_clause
+  expect session.traps.lines() == ["breakpoint 100: any pay"]
 }
 
 test "a long search is spread over several slices, and nothing passes meanwhile" {
@@ -100,7 +100,7 @@ test "`again` ends a condition after a whole pattern, and is a kind where one is
 
   expect parse_condition(
     each("any * again again", "any * again a=1", "any * again after any *", "any * Again")
-  ) fails BadBreakpoint.bad_clause
+  ) fails BadTrap.bad_clause
   expect parse_condition(
     each("again", "again any *", "any * after again")
   ) fails BadPattern.no_side_and_kind
@@ -147,11 +147,11 @@ test "losses share the limit with breakpoints, and one that's used up makes room
     for line in ["lose any pay", "break any bye"] { order(edit session, line) }
   }
 
-  expect order(edit session, each("lose any *", "break any *")) fails BadBreakpoint.too_many
+  expect order(edit session, each("lose any *", "break any *")) fails BadTrap.too_many
   say(edit session, :client, "1 pay")
-  expect order(edit session, "clear 1") fails BadBreakpoint.no_such_number
+  expect order(edit session, "clear 1") fails BadTrap.no_such_number
   expect order(edit session, "lose any *") == "loss 101\n"
-  expect session.breakpoints.lines()[..2] == ["breakpoint 2: any bye", "loss 3: any pay"]
+  expect session.traps.lines()[..2] == ["breakpoint 2: any bye", "loss 3: any pay"]
 }
 
 test "the next session keeps just the unused losses, and they search its own history" {
@@ -172,14 +172,14 @@ test "a loss takes no insert, no repeat of hers and no reply to an insert" {
   }
 
   for _ in 0..2 { say(edit session, :server, "1 re=1 pong") }
-  expect inbox(session, :server) == ["1 ping", "1 ping"] and session.breakpoints.lines().size == 2
+  expect inbox(session, :server) == ["1 ping", "1 ping"] and session.traps.lines().size == 2
 }
 
 test "a message that meets a loss still waits at a breakpoint or a pause, and is lost after that" {
   var session = begun()
   for line in ["lose client pay", each("break client pay", "pause")] { order(edit session, line) }
   for line in ["1 pay", "2 bye"] { say(edit session, :client, line) }
-  expect held_number(session) == 1 and session.breakpoints.lines().has("loss 1: client pay")
+  expect held_number(session) == 1 and session.traps.lines().has("loss 1: client pay")
 
   if each(false, true) {
     order(edit session, "step")
@@ -188,7 +188,7 @@ test "a message that meets a loss still waits at a breakpoint or a pause, and is
 
   order(edit session, "continue")
   expect inbox(session, :server) == ["1 bye"] and not session.is_paused
-  expect not session.breakpoints.lines().has("loss 1: client pay")
+  expect not session.traps.lines().has("loss 1: client pay")
 }
 
 test "a loss is kept if she drops the message herself" {
@@ -203,6 +203,6 @@ test "a held message that meets a loss is delivered if she leaves" {
   var session = begun()
   for line in ["lose client pay", "break client pay"] { order(edit session, line) }
   say(edit session, :client, "1 pay")
-  session.lose_instructor()
+  session.leave_unattended()
   expect inbox(session, :server) == ["1 pay"]
 }

@@ -1,6 +1,6 @@
-// The conditions that pause a conversation or lose a message. They look at messages as their
-// senders wrote them, so a dropped message still counts as an earlier one, and an inserted one
-// doesn't.
+// A *trap* is a breakpoint, which pauses the conversation, or a loss, which drops a message. A user
+// never sees the word. Their conditions look at messages as their senders wrote them, so a dropped
+// message still counts as an earlier one, and an inserted one doesn't.
 import ./body { split_words }
 import ./conversation { Conversation }
 import ./fifo { Fifo }
@@ -8,7 +8,7 @@ import ./journal { Event }
 import ./pattern { Pattern, parse_pattern }
 import ./side { Side, other }
 
-pub const max_breakpoints = 100
+pub const max_traps = 100
 
 // A message that's about to be passed on, and where its `sent` event is in the journal.
 pub data Candidate { from: Side, serial: Int, position: Int }
@@ -52,14 +52,14 @@ type Clause = answering(Pattern) | after(Search) | before(Search)
 // One that's for repeats is met by nothing else, and no other is met by a repeat.
 pub type Condition { written: Text, pattern: Pattern, clauses: List<Clause>, is_for_repeats: Bool }
 
-pub type BadBreakpoint = bad_clause | too_many | no_such_number
+pub type BadTrap = bad_clause | too_many | no_such_number
 
-BadBreakpoint is Shown {
+BadTrap is Shown {
   fn text(self) -> Text {
     match self {
       :bad_clause =>
         "what follows a kind has to be a test, or answering, after, before or a final again"
-      :too_many => "a room has at most {max_breakpoints} breakpoints and losses"
+      :too_many => "a room has at most {max_traps} breakpoints and losses"
       :no_such_number => "there's no such breakpoint or loss"
     }
   }
@@ -73,7 +73,7 @@ pub fn parse_condition(written: Str) -> Condition {
   var clauses = List<Clause>(), at = size
   while words[at..] is not [] | ["again"] {
     keyword = words[at]
-    if keyword is not "answering" | "after" | "before" { fail BadBreakpoint.bad_clause }
+    if keyword is not "answering" | "after" | "before" { fail BadTrap.bad_clause }
     (subject, subject_size) = parse_pattern(words[at + 1..])
     clauses.push(match keyword {
       "answering" => :answering(subject)
@@ -145,21 +145,20 @@ fn Condition.rewind(edit self) {
 // A breakpoint holds each message that meets its condition. A loss drops one, and is then used up.
 pub type Role = breakpoint | loss
 
-data Entry { number: Int, role: Role, condition: Condition }
+data Trap { number: Int, role: Role, condition: Condition }
 
-// Losses are kept among the breakpoints, since they share their numbers, limit and lifetime.
-pub type Breakpoints { list: List<Entry> = [], added: Int = 0 }
+// Breakpoints and losses are in one list, since they share their numbers, limit and lifetime.
+pub type Traps { list: List<Trap> = [], added: Int = 0 }
   // They're in order of number, and no number is given out twice.
   claim every at, each in @list {
     each.number <= @added and every before in 0..at { @list[before].number < each.number }
   }
 
-pub fn Breakpoints.new() -> Breakpoints { Breakpoints {} }
+pub fn Traps.new() -> Traps { Traps {} }
 
-// Returns the new entry's number.
-pub fn Breakpoints.add(edit self, role: Role, take condition: Condition) -> Int
-    fails BadBreakpoint {
-  claim succeeds == (old @list.size < max_breakpoints)
+// Returns the new trap's number.
+pub fn Traps.add(edit self, role: Role, take condition: Condition) -> Int fails BadTrap {
+  claim succeeds == (old @list.size < max_traps)
   claim if succeeds {
     @list.size == old @list.size + 1
       and identical(@list[..old @list.size], old @list)
@@ -172,14 +171,14 @@ pub fn Breakpoints.add(edit self, role: Role, take condition: Condition) -> Int
     identical(self, old self)
   }
 
-  if @list.size >= max_breakpoints { fail :too_many }
+  if @list.size >= max_traps { fail :too_many }
   condition.rewind()
   @added += 1
-  @list.push(Entry { number: @added, role, condition })
+  @list.push(Trap { number: @added, role, condition })
   @added
 }
 
-pub fn Breakpoints.remove(edit self, number: Int) fails BadBreakpoint {
+pub fn Traps.remove(edit self, number: Int) fails BadTrap {
   claim if old @list.find_where(each => each.number == number) is some(at) {
     succeeds and identical(@list, (old @list).without(at))
   } else {
@@ -194,12 +193,12 @@ pub fn Breakpoints.remove(edit self, number: Int) fails BadBreakpoint {
   _ = @list.remove(@list.find_where(each => each.number == number) else fail :no_such_number)
 }
 
-pub fn Breakpoints.lines(self) -> List<Text> {
+pub fn Traps.lines(self) -> List<Text> {
   @list.map(each => "{each.role} {each.number}: {each.condition.written}")
 }
 
 // Returns the number of the first breakpoint, or the first loss, that the candidate meets.
-pub fn Breakpoints.first_met(
+pub fn Traps.first_met(
   edit self,
   role: Role,
   candidate: Candidate,
@@ -236,8 +235,8 @@ pub fn Breakpoints.first_met(
   none
 }
 
-// The same breakpoints, for a conversation that has no history yet.
-pub fn Breakpoints.rewound(take self) -> Breakpoints {
+// The same traps, for a conversation that has no history yet.
+pub fn Traps.rewound(take self) -> Traps {
   claim result.is_like(old self) and every each in result.list { each.condition.is_fresh() }
 
   for edit each in @list { each.condition.rewind() }
@@ -325,45 +324,45 @@ spec fn Condition.is_fresh(self) -> Bool {
   }
 }
 
-pub spec fn Breakpoints.is_empty(self) -> Bool { @list.is_empty() }
+pub spec fn Traps.is_empty(self) -> Bool { @list.is_empty() }
 
 // No search has gone past a message that it should have found.
-pub spec fn Breakpoints.is_sound(self, conversation: Conversation, events: [Event]) -> Bool {
+pub spec fn Traps.is_sound(self, conversation: Conversation, events: [Event]) -> Bool {
   every each in @list { each.condition.is_sound(conversation, events) }
 }
 
-spec fn Entry.is_like(self, was: Entry) -> Bool {
+spec fn Trap.is_like(self, was: Trap) -> Bool {
   @number == was.number and @role == was.role and @condition.is_like(was.condition)
 }
 
-// They're the same breakpoints and losses, though they may have searched further.
-pub spec fn Breakpoints.is_like(self, was: Breakpoints) -> Bool {
+// They're the same traps, though they may have searched further.
+pub spec fn Traps.is_like(self, was: Traps) -> Bool {
   @list.size == was.list.size and every at in 0..@list.size { @list[at].is_like(was.list[at]) }
 }
 
 // They're the same too, except that some losses may have gone.
-pub spec fn Breakpoints.is_like_but_for_losses(self, was: Breakpoints) -> Bool {
+pub spec fn Traps.is_like_but_for_losses(self, was: Traps) -> Bool {
   (every each in @list {
     any before in was.list { each.is_like(before) }
   }) and every before in was.list { before.role == :loss or @has(before.number) }
 }
 
-pub proof fn stays_alike(first: Breakpoints, second: Breakpoints, third: Breakpoints) {
+pub proof fn stays_alike(first: Traps, second: Traps, third: Traps) {
   require second.is_like_but_for_losses(first) and third.is_like_but_for_losses(second)
   claim third.is_like_but_for_losses(first)
 }
 
-pub spec fn Breakpoints.has(self, number: Int) -> Bool {
+pub spec fn Traps.has(self, number: Int) -> Bool {
   any each in @list { each.number == number }
 }
 
-pub spec fn Breakpoints.has_loss(self, number: Int) -> Bool {
+pub spec fn Traps.has_loss(self, number: Int) -> Bool {
   any each in @list { each.number == number and each.role == :loss }
 }
 
-pub spec fn Breakpoints.loss_count(self) -> Int { @list.count(each => each.role == :loss) }
+pub spec fn Traps.loss_count(self) -> Int { @list.count(each => each.role == :loss) }
 
-pub spec fn Breakpoints.is_met(
+pub spec fn Traps.is_met(
   self,
   role: Role,
   next: Candidate,
@@ -376,7 +375,7 @@ pub spec fn Breakpoints.is_met(
 }
 
 // Of those with this role that the message meets, this is the lowest number.
-pub spec fn Breakpoints.is_first_met(
+pub spec fn Traps.is_first_met(
   self,
   number: Int,
   role: Role,
