@@ -19,6 +19,10 @@ pub const max_bytes = 64 << 20
 // one core, so a long queue or a long search is worked through a slice at a time.
 const budget_per_slice = 2000
 
+// A search charges the budget for each earlier message that it matches, but nothing counts the
+// matches of the message itself. So it's charged as if it had faced as many traps as there can be.
+const cost_of_a_message = max_traps
+
 pub table Presence | is_connected: Bool | has_left: Bool {
   absent           | false              | false
   talking          | true               | false
@@ -45,7 +49,10 @@ pub type Session {
   lines_heard: Int = 0,
   bytes_heard: Int = 0,
   waiting: Fifo<Candidate> = Fifo(),  // from both sides, in order of arrival
-  queued_for_her: Int = 0,  // how many of those answer her inserts, and only keep their places
+
+  // How many of those answer her inserts. She's shown them at once, and they're only in the queue
+  // because each side's copies are settled in order. `hear` counts them in, and `pass_next` out.
+  queued_replies_to_inserts: Int = 0,
 }
   // The queue has just the copies that the record says are waiting, each once and in order.
   claim every side: Side {
@@ -161,7 +168,7 @@ pub fn Session.is_listening_to(self, side: Side) -> Bool {
 pub fn Session.is_full(self) -> Bool { @lines_heard >= max_lines or @bytes_heard >= max_bytes }
 
 // She's shown a reply to an insert at once, so that never counts as waiting.
-pub fn Session.waiting_count(self) -> Int { @waiting.size - @queued_for_her }
+pub fn Session.waiting_count(self) -> Int { @waiting.size - @queued_replies_to_inserts }
 
 fn Session.has_begun(self) -> Bool { Side.all.all(side => @presence(side) != :absent) }
 
@@ -230,7 +237,7 @@ pub fn Session.hear(edit self, from: Side, line: [u8], has_crlf: Bool) -> Text? 
   // This is far quicker to prove before the journal grows.
   prove @traps.is_sound(@conversation, @journal.items)
   serial = @conversation.sent_count(from)
-  if @conversation.answers_insert(from, serial) { @queued_for_her += 1 }
+  if @conversation.answers_insert(from, serial) { @queued_replies_to_inserts += 1 }
   @waiting.push_back(Candidate { from, serial, position: @journal.size })
   @journal.push_back(:sent(from, serial))
   @count_line(line)
@@ -336,9 +343,8 @@ pub fn Session.drop_held(edit self) fails Refusal {
     fails
   }
 
-  Held { from, serial, .. } = @held.take() else fail :nothing_held
-  proof without_first(@waiting.items)
-  @waiting.remove_first()
+  if @held.take() is none { fail :nothing_held }
+  Candidate { from, serial, .. } = take_next(edit @waiting)
   @conversation.drop_next(from)
   @journal.push_back(:dropped(from, serial))
   @advance()
@@ -503,7 +509,7 @@ fn Session.pass_slice(edit self) {
     }
 
     @pass_or_hold(edit budget) catch OutOfBudget(_) { return }
-    budget -= max_traps
+    budget -= cost_of_a_message
   }
 }
 
@@ -582,14 +588,12 @@ fn Session.pass_next(edit self) {
   claim @conversation.spec_answers_insert(next.from, next.serial)
     == not @conversation.has_delivered(next.from, next.serial, old @held?.edited)
 
-  Candidate { from, serial, .. } = @waiting.first() else panic("a message is waiting")
-  proof without_first(@waiting.items)
-  @waiting.remove_first()
+  Candidate { from, serial, .. } = take_next(edit @waiting)
   @conversation.pass_next(from, @held.take()?.edited)
-  if @conversation.fate(from, serial) is some(:delivered(received)) {
-    @journal.push_back(:received(other(from), received))
-  } else {
-    @queued_for_her -= 1
+  match @conversation.fate(from, serial) {
+    some(:delivered(received)) => @journal.push_back(:received(other(from), received))
+    some(:to_instructor) => @queued_replies_to_inserts -= 1  // She was told of it when it arrived.
+    some(:dropped) | none => panic("it has been passed on")
   }
 }
 
@@ -616,11 +620,9 @@ fn Session.lose_next(edit self, loss: Int) {
   claim @seats == old @seats and @is_over == old @is_over and @is_paused == old @is_paused
   claim @held is none
 
-  Candidate { from, serial, .. } = @waiting.first() else panic("a message is waiting")
   @traps.remove(loss) catch _ { panic("the loss is unused") }
   @held = none
-  proof without_first(@waiting.items)
-  @waiting.remove_first()
+  Candidate { from, serial, .. } = take_next(edit @waiting)
   @conversation.drop_next(from)
 
   // These are far quicker to prove before the journal grows.
@@ -631,6 +633,22 @@ fn Session.lose_next(edit self, loss: Int) {
   }
 
   @journal.push_back(:lost(from, serial, loss))
+}
+
+// A message leaves the queue only through here, and its caller then settles it in the record.
+fn take_next(edit waiting: Fifo<Candidate>) -> Candidate {
+  proved require waiting.size > 0
+  claim result == (old waiting.items)[0] and identical(waiting.items, (old waiting.items)[1..])
+  claim every index in 0..old waiting.size {
+    every side: Side {
+      count_from(side, waiting.items[..index])
+        == count_from(side, (old waiting.items)[..index + 1]) - Int(result.from == side)
+    }
+  }
+
+  next = waiting.first() else panic("a message is waiting")
+  waiting.remove_first()
+  next
 }
 
 // The rest defines the terms of the claims above.
@@ -653,16 +671,6 @@ spec fn lists_messages(events: [Event], conversation: Conversation) -> Bool {
 }
 
 spec fn count_from(side: Side, queue: [Candidate]) -> Int { queue.count(each => each.from == side) }
-
-proof fn without_first(queue: [Candidate]) {
-  require queue.size > 0
-  claim every index in 0..queue.size {
-    every side: Side {
-      count_from(side, queue[1..][..index])
-        == count_from(side, queue[..index + 1]) - Int(queue[0].from == side)
-    }
-  }
-}
 
 pub spec fn Session.has_edit(self) -> Bool { @held is some(held) and held.edited is not none }
 
