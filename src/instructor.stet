@@ -42,7 +42,7 @@ pub fn serve(edit connection: Connection, name: RoomName) {
   // Her commands have to arrive even while she's slow to read.
   claim never uses Connection.send except [Connection.send_while_reading]
 
-  (id, position, status) = rooms.change(name, room => {
+  (id, position, status) = rooms.enter(name, room => {
     session = room.session(room.current)
     (position, status) = (session.journal.size, narration.status(session))
     (room.attach(), position, status)

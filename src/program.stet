@@ -88,7 +88,7 @@ pub fn serve(edit connection: Connection, name: RoomName, side: Side) {
   // A program may be waiting to write before it reads, so no write to it may stop the reading.
   claim never uses Connection.send except [Connection.send_while_reading]
 
-  number = rooms.change(name, room => room.join(side))
+  number = rooms.enter(name, room => room.join(side))
     else return send(edit connection, "error that seat is taken\n")
   ended_at = take_part(edit connection, Place { room: name, session: number, side })
   tasks.limit_waits(ended_at + time_to_finish - Clock.monotonic(), () => see_off(edit connection))

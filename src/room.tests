@@ -3,37 +3,7 @@ import ./model { Act, Model, Rule, Step, lesson }
 import ./narration
 import ./pattern_model { Content, Kind, Shape }
 
-test "a session is kept until its programs and the instructor are done with it" {
-  var room = Room()
-  id = room.attach()
-  for number in 1..=3 {
-    expect room.join(:client) == number
-    room.change_session(number, session => session.disconnect(:client))
-    if number != 2 { room.leave(number, :client) }
-    room.mark_printed()
-  }
-
-  expect room.sessions.keys().sorted() == [1, 2, 3, 4]
-  for _ in 0..3 { room.follow_next(id) }
-  expect room.sessions.keys().sorted() == [2, 4]
-
-  room.detach(id)
-  expect not room.is_empty()
-  room.leave(2, :client)
-  expect room.is_empty()
-}
-
-test "a session that a program joined is kept until it has been printed" {
-  var room = Room()
-  room.change_session(1, session => session.end(:stopped))
-  expect room.join(:client) == 2
-  room.change_session(2, session => session.disconnect(:client))
-  room.leave(2, :client)
-  expect room.unprinted == [2] and room.sessions.has(2) and not room.is_empty()
-
-  room.mark_printed()
-  expect room.sessions.keys() == [3] and room.is_empty()
-}
+pub fn kept_sessions(room: Room) -> List<Int> { room.sessions.keys().sorted() }
 
 test "a program can't dial in again while its messages are still being passed on" {
   var room = Room()
@@ -102,7 +72,6 @@ fn stream(session: Session, side: Side) -> Text {
 
 // A session that's over is printed, and its programs are disconnected.
 fn Driver.clear_out(edit self, number: Int) {
-  if @room.unprinted == [number] { @room.mark_printed() }
   for side in Side.all {
     if @room.occupants.has((number, side)) {
       @room.change_session(number, session => session.disconnect(side))
@@ -111,6 +80,7 @@ fn Driver.clear_out(edit self, number: Int) {
   }
 
   if @room.followed_by(@instructor) == number { @room.follow_next(@instructor) }
+  if @room.take_notices().is_release { @room.forget_old_sessions(_ => false) }
 }
 
 fn told_of_losses(session: Session) -> List<Text> {

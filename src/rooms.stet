@@ -1,14 +1,16 @@
 // The rooms, which all connections share. A room exists for as long as somebody is in it, or it
 // has a report to be printed.
-import shared_state { Queue, SharedState, Table, Visitor }
+import shared_state { KeyQueue, SharedState, Table, Tx, Visitor }
 import tasks
-import ./room { Room, RoomName }
+import ./room { Notices, Room, RoomName }
 
 pub shared port Rooms = SharedState<State>
 
 pub type State {
   rooms: Table<RoomName, Room> = Table(),
-  unprinted: Queue<(RoomName, Int)> = Queue(),  // conversations, in the order that they ended
+
+  // The reports that are due, by room and session, in the order that their conversations ended.
+  unprinted: KeyQueue<(RoomName, Int)> = KeyQueue(),
 }
 
 fn State.visit_tables(edit self, edit visitor: Visitor) {
@@ -30,26 +32,48 @@ pub fn changes_to_seating(name: RoomName) -> tasks.Notify { seating_changed.deri
 
 const report_due = tasks.Notify.new()
 
-// If `change` fails, the room stays as it was.
-pub fn change<R: Owned, E>(name: RoomName, apply: pure fn(edit Room) -> R fails E) -> R fails E {
+// A newcomer's first change to a room, which makes the room if there's none of that name.
+pub fn enter<R: Owned>(name: RoomName, apply: pure fn(edit Room) -> R) -> R {
   shared_state.change(Rooms, (state, tx) => {
     if not state.rooms.has(name) { state.rooms.put(name, Room()) }
-    edit room = state.rooms.at_to_edit(name)
-    (number, seats) = (room.current, room.session(room.current).seats)
-    answer = apply(edit room)
-    if room.current != number or room.session(number).seats != seats {
-      tx.wake_all(changes_to_seating(name))
-    }
-
-    if room.current != number and room.unprinted.last() == number {
-      state.unprinted.push_back((name, number))
-      tx.wake_all(report_due)
-    }
-
-    if room.is_empty() { state.rooms.remove(name) }
-    tx.wake_all(changes_to(name))
-    answer
+    state.change_room(name, edit tx, apply)
   })
+}
+
+// The caller has to be in the room. If `apply` fails, the room stays as it was.
+pub fn change<R: Owned, E>(name: RoomName, apply: pure fn(edit Room) -> R fails E) -> R fails E {
+  shared_state.change(Rooms, (state, tx) => state.change_room(name, edit tx, apply))
+}
+
+fn State.change_room<R, E>(
+  edit self,
+  name: RoomName,
+  edit tx: Tx,
+  apply: pure fn(edit Room) -> R fails E,
+) -> R fails E {
+  edit room = @rooms.at_to_edit(name)
+  answer = apply(edit room)
+  @act_on(room.take_notices(), name, edit tx)
+  tx.wake_all(changes_to(name))
+  answer
+}
+
+fn State.act_on(edit self, notices: Notices, name: RoomName, edit tx: Tx) {
+  if notices.is_seating_changed { tx.wake_all(changes_to_seating(name)) }
+  for number in notices.reports_due {
+    @unprinted.push_back((name, number))
+    tx.wake_all(report_due)
+  }
+
+  // This comes last, so that it keeps a session whose report has only just fallen due.
+  if notices.is_release { @clear_out(name) }
+}
+
+// Forgets the sessions that nobody needs, and then the room itself if nothing is left.
+fn State.clear_out(edit self, name: RoomName) {
+  edit room = @rooms.at_to_edit(name)
+  room.forget_old_sessions(number => @unprinted.has((name, number)))
+  if room.is_empty() { @rooms.remove(name) }
 }
 
 // The caller has to be in the room, or be printing one of its reports.
@@ -64,14 +88,13 @@ pub fn next_unprinted() -> (RoomName, Int)? {
 }
 
 fn first_unprinted() -> (RoomName, Int)? {
-  shared_state.read(Rooms, state => copy state.unprinted.first())
+  shared_state.read(Rooms, state => state.unprinted.first())
 }
 
 // Call this for each conversation that `next_unprinted` returns.
 pub fn mark_printed() {
   shared_state.change(Rooms, (state, _) => {
     (name, _) = state.unprinted.pop_front() else panic("a report was due")
-    state.rooms.at_to_edit(name).mark_printed()
-    if state.rooms.at(name).is_empty() { state.rooms.remove(name) }
+    state.clear_out(name)
   })
 }
