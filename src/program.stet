@@ -1,17 +1,17 @@
-// The connection of a student's client or server. It keeps its own place in the list of what the
-// program has been given, so a slow reader holds up nobody else.
+// The connection of a student's client or server.
 import net
 import tasks
 import server/config
 import server/listener { Connection }
 import ./message { BadLine }
+import ./place { Place }
 import ./room { RoomName }
 import ./rooms
-import ./session { Session }
 import ./side { Side }
 import ./wire { Input, Reader, has_input, max_unheard_size, send }
+import ./work { Progress, has_work, next_work }
 
-const batch_size = 32 << 10
+const read_size = 32 << 10
 
 // How long a program that has hung up waits to hear more. TCP doesn't say if it's still there.
 const patience_after_hang_up = 10m
@@ -19,69 +19,12 @@ const patience_after_hang_up = 10m
 // How long a program has to read the rest of its messages, from the end of its conversation.
 const time_to_finish = 10m
 
-data Place { room: RoomName, session: Int, side: Side }
-
-fn Place.read<R: Owned>(self, look: pure fn(Session) -> R) -> R {
-  rooms.read(@room, room => look(room.session(@session)))
-}
-
-fn Place.change<R: Owned>(self, apply: pure fn(edit Session) -> R) -> R {
-  rooms.change(@room, room => room.change_session(@session, apply))
-}
-
-// Waits for a hang-up or the end to make the test true. Returns false if it's canceled first.
-fn Place.wait_until(self, test: pure fn(Session) -> Bool) -> Bool {
-  rooms.changes_to_seating(@room).wait_until(forever, () => @read(test))
-}
-
 // However the connection ends, this is dropped, and that frees the seat.
 unique type Occupant { place: Place } cleanup leave(place)
 
 fn leave(place: Place) {
   place.change(session => session.disconnect(place.side))
   rooms.change(place.room, room => room.leave(place.session, place.side))
-}
-
-// How far this connection has got.
-data Progress { written: Int = 0, is_reading: Bool = true, is_writing: Bool = true }
-
-type Work = messages(lines: Text, count: Int) | backlog | end_of_stream | end_of_session
-
-fn has_work(session: Session, side: Side, progress: Progress) -> Bool {
-  progress.written < session.conversation.received_count(side)
-    or (progress.is_writing and session.seats.of(side).is_closed)
-    or session.has_backlog()
-    or session.is_over
-}
-
-fn next_work(session: Session, side: Side, progress: Progress) -> Work? {
-  // The program's next messages go out whole and in order, and before its stream is ended.
-  claim (result is some(:messages(_, _)))
-    == (progress.written < session.conversation.received_count(side))
-  claim if result is some(:messages(lines, count)) {
-    1 <= count <= session.conversation.received_count(side) - progress.written
-      and lines
-        == session.conversation.lines_given(side, progress.written + 1, progress.written + count)
-  }
-
-  claim if session.has_backlog() { result is some(:messages(_, _) | :backlog) }
-  claim if result is some(:end_of_stream) { session.seats.of(side).is_closed }
-  claim if result is some(:end_of_session) { session.is_over }
-
-  if not has_work(session, side, progress) { return none }
-  var lines = "", count = 0
-  for serial in progress.written + 1..=session.conversation.received_count(side) {
-    invariant serial == progress.written + count + 1
-    invariant lines == session.conversation.lines_given(side, progress.written + 1, serial - 1)
-
-    if lines.size >= batch_size { break }
-    lines.add(session.conversation.received(side, serial).message.line())
-    count += 1
-  }
-
-  if count > 0 { return :messages(lines, count) }
-  if session.has_backlog() { return :backlog }
-  if session.is_over { :end_of_session } else { :end_of_stream }
 }
 
 pub fn serve(edit connection: Connection, name: RoomName, side: Side) {
@@ -129,7 +72,7 @@ fn take_part(edit connection: Connection, place: Place) -> MonotonicTime {
 fn discard_unheard(socket: net.ConnId, place: Place) {
   if not place.wait_until(session => not session.is_listening_to(place.side)) { return }
   var ignored = List<u8>()
-  while Net.read(socket, edit ignored, batch_size) is :ok(_) and tasks.yield_now() {
+  while Net.read(socket, edit ignored, read_size) is :ok(_) and tasks.yield_now() {
     ignored.clear()
   }
 
@@ -142,7 +85,7 @@ fn see_off(edit connection: Connection) {
   Net.shutdown(connection.socket)
   while not listener.is_draining() {
     connection.mark_idle()
-    _ = connection.read_some(batch_size) catch :closed | :idle { return }
+    _ = connection.read_some(read_size) catch :closed | :idle { return }
   }
 }
 
@@ -151,7 +94,7 @@ fn see_off(edit connection: Connection) {
 fn read_remains(edit connection: Connection, reader: Reader, place: Place) {
   var remains = copy connection.buffered()
   while remains.size < max_unheard_size {
-    :ok(count) = Net.read_some(connection.socket, edit remains, batch_size) else break
+    :ok(count) = Net.read_some(connection.socket, edit remains, read_size) else break
     if count == 0 { break }
   }
 
@@ -171,7 +114,7 @@ fn relay(edit connection: Connection, edit reader: Reader, place: Place, edit pr
     connection.mark_idle()
 
     // Lines that arrived during a write come first, or they'd wait for a whole queue to be written.
-    work = if progress.is_reading and has_input(connection) {
+    work = if progress.is_listening and has_input(connection) {
       none
     } else {
       place.read(session => next_work(session, place.side, progress))
@@ -191,14 +134,14 @@ fn relay(edit connection: Connection, edit reader: Reader, place: Place, edit pr
         progress.is_writing = false
       }
       some(:end_of_session) => return
-      none if progress.is_reading => {
+      none if progress.is_listening => {
         next = reader.read(
           edit connection,
           rooms.changes_to(place.room),
           () => place.read(session => has_work(session, place.side, progress)),
         ) else continue
-        progress.is_reading = handle_input(edit connection, place, progress, next)
-        if not progress.is_reading { place.change(session => session.hang_up(place.side)) }
+        progress.is_listening = handle_input(edit connection, place, progress, next)
+        if not progress.is_listening { place.change(session => session.hang_up(place.side)) }
       }
       none => wait_for_work(edit connection, place, progress)
     }
