@@ -8,10 +8,8 @@ import ./place { Place }
 import ./room { RoomName }
 import ./rooms
 import ./side { Side }
-import ./wire { Input, Reader, has_input, max_unheard_size, send }
+import ./wire { Input, Reader, has_input, read_size, send }
 import ./work { Progress, has_work, next_work }
-
-const read_size = 32 << 10
 
 // How long a program that has hung up waits to hear more. TCP doesn't say if it's still there.
 const patience_after_hang_up = 10m
@@ -57,10 +55,7 @@ fn take_part(edit connection: Connection, place: Place) -> MonotonicTime {
       () => discard_unheard(socket, place),
     ),
   ) catch :aborted {
-    if place.read(session => session.is_listening_to(place.side)) {
-      read_remains(edit connection, reader, occupant.place)
-    }
-
+    hear_remains(connection, reader, occupant.place)
     fail listener.EndReason.aborted
   }
 
@@ -90,22 +85,14 @@ fn see_off(edit connection: Connection) {
 }
 
 // A program may send its last messages and exit, and then a write to it fails before they've all
-// been read. The Connection reads no more after that, but the socket still has what arrived.
-fn read_remains(edit connection: Connection, reader: Reader, place: Place) {
-  var remains = copy connection.buffered()
-  while remains.size < max_unheard_size {
-    :ok(count) = Net.read_some(connection.socket, edit remains, read_size) else break
-    if count == 0 { break }
-  }
-
-  (whole_lines, after) = remains.cut_last('\n')
-  if after is none { return }
-  for index, ended in whole_lines.split('\n') {
-    if index == 0 and reader.is_skipping { continue }
-    if lack_of_room(place) is not none { return }
-    line = ended.strip_suffix("\r") else ended
-    _ = place.change(session => session.hear(place.side, line, line.size < ended.size))
-  }
+// been heard. It can't be told of a refusal any more.
+fn hear_remains(connection: Connection, reader: Reader, place: Place) {
+  if not place.read(session => session.is_listening_to(place.side)) { return }
+  reader.read_remains(connection, (line, has_crlf) => {
+    if lack_of_room(place) is not none { return false }
+    _ = place.change(session => session.hear(place.side, line, has_crlf))
+    true
+  })
 }
 
 fn relay(edit connection: Connection, edit reader: Reader, place: Place, edit progress: Progress) {

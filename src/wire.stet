@@ -8,6 +8,9 @@ import ./session { max_bytes }
 // takes, with room for the line endings and for the line that's refused.
 pub const max_unheard_size = max_bytes + (1 << 20)
 
+// The most that's asked of a socket at once.
+pub const read_size = 32 << 10
+
 pub fn send(edit connection: Connection, lines: Str) {
   connection.send_while_reading(lines, max_unheard_size)
 }
@@ -16,7 +19,7 @@ pub fn send(edit connection: Connection, lines: Str) {
 pub type Input = line(List<u8>) | too_long(List<u8>) | unfinished(List<u8>) | end_of_stream
 
 // `is_skipping` says that what comes next is the rest of an overlong line.
-pub type Reader { pub readonly is_skipping: Bool = false }
+pub type Reader { is_skipping: Bool = false }
 
 pub fn Reader.new() -> Reader { Reader {} }
 
@@ -49,4 +52,23 @@ pub fn Reader.read(
 
   whole = try line
   if replace(edit @is_skipping, false) { none } else { :line(whole) }
+}
+
+// Takes the place of `read` once a write has failed. The Connection reads no more after that, but
+// the socket still has what arrived. Gives `hear` each whole line, and whether it ended with CR LF,
+// until that returns false.
+pub fn Reader.read_remains(self, connection: Connection, hear: fn([u8], Bool) -> Bool) {
+  var remains = copy connection.buffered()
+  while remains.size < max_unheard_size {
+    :ok(count) = Net.read_some(connection.socket, edit remains, read_size) else break
+    if count == 0 { break }
+  }
+
+  (whole_lines, after) = remains.cut_last('\n')
+  if after is none { return }
+  for index, ended in whole_lines.split('\n') {
+    if index == 0 and @is_skipping { continue }
+    line = ended.strip_suffix("\r") else ended
+    if not hear(line, line.size < ended.size) { return }
+  }
 }
