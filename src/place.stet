@@ -14,7 +14,15 @@ pub fn Place.change<R: Owned>(self, apply: pure fn(edit Session) -> R) -> R {
   rooms.change(@room, room => room.change_session(@session, apply))
 }
 
-// Waits for a hang-up or the end to make the test true. Returns false if it's canceled first.
-pub fn Place.wait_until(self, test: pure fn(Session) -> Bool) -> Bool {
-  rooms.changes_to_seating(@room).wait_until(forever, () => @read(test))
+pub fn Place.is_heard(self) -> Bool { @read(session => session.is_listening_to(@side)) }
+
+// Waits for the program's hang-up or the end. Returns false if it's canceled first.
+pub fn Place.wait_until_unheard(self) -> Bool {
+  rooms.changes_to_seating(@room).wait_until(forever, () => not @is_heard())
+}
+
+// Returns false if it's canceled first. The program may leave before this wakes, and its session
+// may be forgotten, so this doesn't look at the session.
+pub fn Place.wait_for_end(self) -> Bool {
+  rooms.changes_to_seating(@room).wait_until(forever, () => not rooms.is_current(@room, @session))
 }

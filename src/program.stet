@@ -1,4 +1,17 @@
-// The connection of a student's client or server.
+// The connection of a student's client or server, from `ok` to its close. `serve` has the stages:
+//
+// 1. The program is seated, and `relay` takes its lines and writes its messages. If it hangs up or
+//    is refused for a quota, the relay stops listening, but goes on writing.
+// 2. The conversation ends, and the program's `time_to_finish` begins. `relay` writes the messages
+//    that are left, and returns.
+// 3. The seat is freed, and `see_off` ends the stream and waits for the program to close.
+//
+// If the connection breaks or the relay shuts down, a `listener.EndReason` skips the later stages.
+//
+// What a program sends once the relay has stopped listening is thrown away, by whatever has it:
+// - `handle_input` drops a line that crossed with the end, and `relay` takes no more after that.
+// - `discard_unheard` empties the socket beside `relay`, from the hang-up or the end on.
+// - `see_off` takes over from it in stage 3.
 import net
 import tasks
 import server/config
@@ -17,6 +30,24 @@ const patience_after_hang_up = 10m
 // How long a program has to read the rest of its messages, from the end of its conversation.
 const time_to_finish = 10m
 
+pub fn serve(edit connection: Connection, name: RoomName, side: Side) {
+  // A program may be waiting to write before it reads, so no write to it may stop the reading.
+  claim never uses Connection.send except [Connection.send_while_reading]
+
+  number = rooms.enter(name, room => room.join(side))
+    else return send(edit connection, "error that seat is taken\n")
+  place = Place { room: name, session: number, side }
+  var occupant: Occupant? = Occupant { place }
+  tasks.cancel_when(
+    () => {
+      take_part(edit connection, place)
+      occupant = none  // This frees the seat.
+      see_off(edit connection)
+    },
+    () => wait_until_out_of_time(place),
+  )
+}
+
 // However the connection ends, this is dropped, and that frees the seat.
 unique type Occupant { place: Place } cleanup leave(place)
 
@@ -25,77 +56,27 @@ fn leave(place: Place) {
   rooms.change(place.room, room => room.leave(place.session, place.side))
 }
 
-pub fn serve(edit connection: Connection, name: RoomName, side: Side) {
-  // A program may be waiting to write before it reads, so no write to it may stop the reading.
-  claim never uses Connection.send except [Connection.send_while_reading]
-
-  number = rooms.enter(name, room => room.join(side))
-    else return send(edit connection, "error that seat is taken\n")
-  ended_at = take_part(edit connection, Place { room: name, session: number, side })
-  tasks.limit_waits(ended_at + time_to_finish - Clock.monotonic(), () => see_off(edit connection))
+// One write can wait for a long time, so this has a task of its own. It cuts off stage 2 or 3.
+fn wait_until_out_of_time(place: Place) {
+  if place.wait_for_end() { _ = tasks.sleep(time_to_finish) }
 }
 
-// Holds the seat until all of the program's messages have been written. Returns when the
-// conversation ended.
-fn take_part(edit connection: Connection, place: Place) -> MonotonicTime {
-  occupant = Occupant { place }
+// Stages 1 and 2.
+fn take_part(edit connection: Connection, place: Place) {
   socket = connection.socket
-  var reader = Reader(), progress = Progress {}, ended_at: MonotonicTime? = none
-
-  // One write can wait for a long time, so another task looks out for the end.
-  tasks.cancel_when_with(
-    edit ended_at,
-    () => relay(edit connection, edit reader, occupant.place, edit progress),
-    seen_at => tasks.cancel_when(
-      () => {
-        if not place.wait_until(session => session.is_over) { return }
-        seen_at = Clock.monotonic()
-        _ = tasks.sleep(time_to_finish)
-      },
-      () => discard_unheard(socket, place),
-    ),
+  var reader = Reader()
+  tasks.cancel_when(
+    () => relay(edit connection, edit reader, place),
+    () => discard_unheard(socket, place),
   ) catch :aborted {
-    hear_remains(connection, reader, occupant.place)
+    hear_remains(connection, reader, place)
     fail listener.EndReason.aborted
   }
-
-  ended_at else Clock.monotonic()
 }
 
-// Once a program is no longer heard, this keeps it from getting stuck in a write, where it would
-// read no more. It runs until it's canceled.
-fn discard_unheard(socket: net.ConnId, place: Place) {
-  if not place.wait_until(session => not session.is_listening_to(place.side)) { return }
-  var ignored = List<u8>()
-  while Net.read(socket, edit ignored, read_size) is :ok(_) and tasks.yield_now() {
-    ignored.clear()
-  }
-
-  _ = tasks.sleep(forever)
-}
-
-// Ends the stream, and waits for the program to close its side. If the relay closed first, the next
-// thing that the program sent would reset the connection, and destroy what it has yet to read.
-fn see_off(edit connection: Connection) {
-  Net.shutdown(connection.socket)
-  while not listener.is_draining() {
-    connection.mark_idle()
-    _ = connection.read_some(read_size) catch :closed | :idle { return }
-  }
-}
-
-// A program may send its last messages and exit, and then a write to it fails before they've all
-// been heard. It can't be told of a refusal any more.
-fn hear_remains(connection: Connection, reader: Reader, place: Place) {
-  if not place.read(session => session.is_listening_to(place.side)) { return }
-  reader.read_remains(connection, (line, has_crlf) => {
-    if lack_of_room(place) is not none { return false }
-    _ = place.change(session => session.hear(place.side, line, has_crlf))
-    true
-  })
-}
-
-fn relay(edit connection: Connection, edit reader: Reader, place: Place, edit progress: Progress) {
+// Returns once the conversation has ended, and all of the program's messages have been written.
+fn relay(edit connection: Connection, edit reader: Reader, place: Place) {
+  var progress = Progress {}
   send(edit connection, "ok\n")
   loop {
     connection.mark_idle()
@@ -135,7 +116,7 @@ fn relay(edit connection: Connection, edit reader: Reader, place: Place, edit pr
   }
 }
 
-// Returns false once nothing more is to be read from the program.
+// Returns whether the relay is to go on listening.
 fn handle_input(
   edit connection: Connection,
   place: Place,
@@ -180,7 +161,8 @@ fn send_error(edit connection: Connection, progress: Progress, reason: Str) {
   if progress.is_writing { send(edit connection, "error {reason}\n") }
 }
 
-// A shutdown doesn't interrupt `wait_for`, so this waits a little at a time.
+// For a program that has hung up. A shutdown doesn't interrupt `wait_for`, so this waits a little
+// at a time.
 fn wait_for_work(edit connection: Connection, place: Place, progress: Progress) {
   var deadline = Clock.monotonic() + patience_after_hang_up
   while Clock.monotonic() < deadline {
@@ -197,4 +179,38 @@ fn wait_for_work(edit connection: Connection, place: Place, progress: Progress) 
   }
 
   place.change(session => session.time_out())
+}
+
+// Once a program is no longer heard, this keeps it from getting stuck in a write, where it would
+// read no more. It runs until it's canceled.
+fn discard_unheard(socket: net.ConnId, place: Place) {
+  if not place.wait_until_unheard() { return }
+  var ignored = List<u8>()
+  while Net.read(socket, edit ignored, read_size) is :ok(_) and tasks.yield_now() {
+    ignored.clear()
+  }
+
+  _ = tasks.sleep(forever)
+}
+
+// A program may send its last messages and exit, and then a write to it fails before they've all
+// been heard. It can't be told of a refusal any more.
+fn hear_remains(connection: Connection, reader: Reader, place: Place) {
+  if not place.is_heard() { return }
+  reader.read_remains(connection, (line, has_crlf) => {
+    if lack_of_room(place) is not none { return false }
+    _ = place.change(session => session.hear(place.side, line, has_crlf))
+    true
+  })
+}
+
+// Stage 3. Ends the stream, and waits for the program to close its side. If the relay closed first,
+// the next thing that the program sent would reset the connection, and destroy what it has yet to
+// read.
+fn see_off(edit connection: Connection) {
+  Net.shutdown(connection.socket)
+  while not listener.is_draining() {
+    connection.mark_idle()
+    _ = connection.read_some(read_size) catch :closed | :idle { return }
+  }
 }

@@ -81,6 +81,11 @@ pub fn read<R: Owned>(name: RoomName, look: pure fn(Room) -> R) -> R {
   shared_state.read(Rooms, state => look(state.rooms.at(name)))
 }
 
+// Unlike `read`, this may be asked by a caller that has left the room.
+pub fn is_current(name: RoomName, number: Int) -> Bool {
+  shared_state.read(Rooms, state => state.rooms.get(name)?.current == number)
+}
+
 // Waits for a conversation to print. A canceled task gets those that are left, and then none.
 pub fn next_unprinted() -> (RoomName, Int)? {
   _ = report_due.wait_until(forever, () => first_unprinted() is not none)

@@ -139,6 +139,26 @@ test "old programs that stay connected delay no report or newcomer, and aren't h
   })
 }
 
+test "old programs that stay connected don't keep their room, or outlast their 10 minutes"
+    with scenarios {
+  with_relay(() => {
+    server = end_with_unread("1 a\n", is_redial: false)
+    close("instructor")
+    wait(1s)
+    for side in Side.all { expect send("new {side}", "{side} bank\n") == "ok\n" }
+    attach()
+    expect command("report").starts_with("== bank, conversation 1: the client's version\n==")
+
+    // That conversation has the old one's number, and goes on past the old one's time.
+    expect read_at_most(server, 100) == "1 a\n"
+    wait(11m)
+    _ = Net.write(server, "1 late\n")
+    wait(1s)
+    expect Net.write(server, "2 late\n") is not :sent
+    expect send("new client", "1 b\n") == "" and receive("new server") == "1 b\n"
+  })
+}
+
 test "after the end, a program that keeps reading gets just its messages, whatever it sends" (
   seed: u64,
 ) with scenarios {
