@@ -2,7 +2,37 @@
 import tasks
 import server/scenarios { close, wait, write_bytes }
 import ./helpers {
-  answer_to, begin_lesson, command, is_refused, receive, receive_last, relayed, send, with_relay,
+  answer_to, attach, begin_lesson, command, dial_in, is_refused, receive, receive_last, relayed,
+  send, with_relay,
+}
+
+test "README.md's first lesson goes as it says" with scenarios {
+  with_relay(() => {
+    attach()
+    dial_in()
+    command("break client withdraw amount>100")
+    expect relayed(:client, "1 withdraw amount=500") == ""
+    command("insert server audit")
+    expect receive("server") == "1 audit\n"
+    expect relayed(:server, "1 re=1 books balance=70") == ""
+    command("set amount=-500\ncontinue")
+    expect receive("server") == "2 withdraw amount=-500\n"
+    expect relayed(:server, "2 re=2 ok balance=570") == "1 re=1 ok balance=570\n"
+    expect command("end") == """
+      ok
+      ended: the instructor ended it
+      == bank, conversation 1: the client's version
+      sent (edited, their 2)    1 withdraw amount=500
+      got (their 2)             1 re=1 ok balance=570
+      == bank, conversation 1: the server's version
+      got (inserted)            1 audit
+      sent (to the instructor)  1 re=1 books balance=70
+      got (edited, their 1)     2 withdraw amount=-500
+      sent (their 1)            2 re=2 ok balance=570
+      == end of report
+
+      """
+  })
 }
 
 test "a bad command changes nothing, and `end` disconnects both programs" with scenarios {
