@@ -346,6 +346,9 @@ pub fn Session.drop_held(edit self) fails Refusal {
   if @held.take() is none { fail :nothing_held }
   Candidate { from, serial, .. } = take_next(edit @waiting)
   @conversation.drop_next(from)
+
+  // This is far quicker to prove before the journal grows.
+  prove @traps.is_sound(@conversation, @journal.items)
   @journal.push_back(:dropped(from, serial))
   @advance()
 }
@@ -590,6 +593,9 @@ fn Session.pass_next(edit self) {
 
   Candidate { from, serial, .. } = take_next(edit @waiting)
   @conversation.pass_next(from, @held.take()?.edited)
+
+  // This is far quicker to prove before the journal grows.
+  prove @traps.is_sound(@conversation, @journal.items)
   match @conversation.fate(from, serial) {
     some(:delivered(received)) => @journal.push_back(:received(other(from), received))
     some(:to_instructor) => @queued_replies_to_inserts -= 1  // She was told of it when it arrived.
